@@ -1,0 +1,13 @@
+# Notes
+
+## Open questions about the spec
+- **Does a test that flaked on an earlier revision excuse today's failure?** We say no. It may be really broken now, so it's undecided until it passes on this revision or fails too often for chance.
+- **What if one machine failed nearly everything, and no other machine has tried those tests?** The machine or the revision may be at fault. We discount the run, call the machine only suspected, and ask for reruns elsewhere.
+- **Do a bad machine's passes count?** We say no, since a pass can help to get a test called flaky and quarantined.
+
+## Rules that must always hold
+1. A test is called flaky only after it both passed and failed on the same revision.
+2. Runs attributed to a bad machine never count against a test.
+3. The requested reruns never exceed the budget.
+4. A case that isn't settled is labeled undecided. No failure is dropped, and a test that passed on a revision is never called broken there.
+5. Quarantine never hides a real breakage: a test that has only failed on this revision is never sent there.
