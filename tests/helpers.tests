@@ -1,0 +1,33 @@
+// Short ways to write a history.
+import flaky { Finding, Report, TestResult }
+
+// One test's results, with P for a pass and F for a failure. Each word is a revision, and the last
+// is "head". So "P FP F" passed on r0, passed at the second try on r1, and failed on head. A "-" is
+// a revision that didn't run the test.
+pub fn timeline(name: Str, words: Str) -> List<TestResult> {
+  revisions = words.words().list()
+  var history = List<TestResult>()
+  for i, word in revisions {
+    revision = if i == revisions.size - 1 { "head" } else { "r{i}" }
+    for letter in word.bytes {
+      if letter != '-' { history.push(result_of(name, revision, "ci", letter)) }
+    }
+  }
+
+  history
+}
+
+fn result_of(name: Str, revision: Str, machine: Str, letter: u8) -> TestResult {
+  require letter is 'P' | 'F'
+
+  TestResult {
+    test: name,
+    revision,
+    machine,
+    outcome: if letter == 'P' { :passed } else { :failed },
+  }
+}
+
+pub fn finding_of(report: Report, name: Str) -> Finding {
+  report.finding(name) else panic("the report has no such test")
+}
