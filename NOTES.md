@@ -11,3 +11,8 @@
 3. The requested reruns never exceed the budget.
 4. A case that isn't settled is labeled undecided. No failure is dropped, and a test that passed on a revision is never called broken there.
 5. Quarantine never hides a real breakage: a test that has only failed on this revision is never sent there.
+
+## Other rules
+- Names of tests, revisions and machines are compared exactly, with no trimming or case folding.
+- A test's revisions are in the order of its first counted result on each. Branches aren't told apart, so a streak can run across them.
+- A test with no history is assumed to fail 5% of the time, and that guess weighs as much as five runs.

@@ -3,12 +3,18 @@
 
 pub module
 
+import ./policy as policies
 import ./results
 import ./verdicts
+
+pub type Positive = policies.Positive
+
+pub type Chance = policies.Chance
 
 pub type Outcome = results.Outcome
 pub type TestResult = results.TestResult
 pub type Tally = results.Tally
+pub type Policy = policies.Policy
 pub type Verdict = verdicts.Verdict
 pub type Evidence = verdicts.Evidence
 
@@ -29,13 +35,14 @@ UnknownRevision is Shown {
 
 // Judges each test on one revision. The history is oldest first, and includes that revision's
 // results.
-pub fn triage(history: [TestResult], revision: Str) -> Report fails UnknownRevision {
+pub fn triage(history: [TestResult], revision: Str, policy: Policy = Policy {}) -> Report
+    fails UnknownRevision {
   if not history.any(run => run.revision == revision) { fail UnknownRevision { revision } }
 
   var findings = List<Finding>()
   for name, positions in positions_by_test(history) {
-    evidence = verdicts.gather(history, positions, revision)
-    findings.push(Finding { test: name, verdict: evidence.verdict(), evidence })
+    evidence = verdicts.gather(history, positions, revision, policy)
+    findings.push(Finding { test: name, verdict: evidence.verdict(policy), evidence })
   }
 
   findings.sort_by(finding => (Int(finding.verdict), finding.test[..]))

@@ -1,8 +1,11 @@
 // Weighs one test's results, and gives its verdict.
+import ./policy { Policy }
+import ./rates
 import ./results { Tally, TestResult, tally_by_revision }
 
 // What a test did on the revision that's being triaged. The most urgent case is first.
 pub type Verdict =
+  | broken     // It hasn't passed, and has failed too many times in a row for that to be luck.
   | undecided  // It hasn't passed, and there's too little to say why.
   | flaky      // It both passed and failed.
   | passing
@@ -12,21 +15,58 @@ pub type Verdict =
 pub data Evidence {
   // The test's results on the revision that's being triaged.
   on_revision: Tally,
+  // Its failures there and on the revisions next to it, as far as one where it passed. This is 0
+  // if it passed on the revision itself.
+  streak: Size,
+  // The chance that it's broken on the revision.
+  chance_broken: F64,
+  // Its recent results, apart from that streak and from earlier breakages.
+  background: Tally,
   // The revisions on which it both passed and failed, oldest first.
   flaky_revisions: List<Text>,
 }
 
+// The estimated chance that one run of the test fails when nothing is broken.
+pub fn Evidence.failure_rate(self) -> F64 { rates.failure_rate(@background) }
+
 // Gathers the evidence from one test's results, which are at these positions in the history.
-pub fn gather(history: [TestResult], positions: [Size], revision: Str) -> Evidence {
-  tallies = tally_by_revision(history, positions)
+pub fn gather(history: [TestResult], positions: [Size], revision: Str, policy: Policy) -> Evidence {
+  var tallies = tally_by_revision(history, positions)
+
+  // If the test has no result on the revision yet, its first one will come after all the others.
+  at = tallies.position_or_insert(revision, Tally {})
+  var timeline = tallies.values()
+  on_revision = timeline[at]
+  streak = if on_revision.passes == 0 { remove_streak(edit timeline, at) } else { 0 }
+  background = rates.background_of(timeline.last_items(policy.window), policy)
   Evidence {
-    on_revision: tallies.get(revision) else Tally {},
+    on_revision,
+    streak,
+    chance_broken: if on_revision.passes == 0 {
+      rates.chance_broken(background, streak, policy)
+    } else {
+      0.0
+    },
+    background,
     flaky_revisions: tallies.filter((_, tally) => tally.has_flipped()).keys(),
   }
 }
 
-pub fn Evidence.verdict(self) -> Verdict {
+// Removes the stretch of revisions without a pass that includes `at`, and counts its failures.
+fn remove_streak(edit timeline: List<Tally>, at: Size) -> Size {
+  require at < timeline.size
+
+  var start = at, end = at + 1
+  while start > 0 and timeline[start - 1].passes == 0 { start -= 1 }
+  while end < timeline.size and timeline[end].passes == 0 { end += 1 }
+  streak = timeline[start..end].sum(tally => tally.failures)
+  timeline.remove_range(start, end)
+  streak
+}
+
+pub fn Evidence.verdict(self, policy: Policy) -> Verdict {
   if @on_revision.has_flipped() { return :flaky }
   if @on_revision.passes > 0 { return :passing }
-  if @on_revision.failures > 0 { :undecided } else { :not_run }
+  if @on_revision.failures == 0 { return :not_run }
+  if rates.is_breakage(@background, @streak, policy) { :broken } else { :undecided }
 }

@@ -1,4 +1,4 @@
-import flaky { Finding, Tally, UnknownRevision, Verdict, triage }
+import flaky { Finding, Policy, Tally, UnknownRevision, Verdict, triage }
 import ./helpers { finding_of, timeline }
 
 fn judged(words: Str) -> Finding {
@@ -38,4 +38,61 @@ test "findings are in order of urgency, and then of name" {
 test "a revision with no results is refused" {
   expect triage(timeline("a", "P"), "haed") fails UnknownRevision { revision: "haed" }
   expect triage([], "head") fails UnknownRevision { .. }
+}
+
+test "a solid test is broken at its second failure, and never at its first" {
+  solid = "P ".repeat(100)
+  expect verdict_of(solid + "F") == :undecided
+  expect verdict_of("P".repeat(100_000) + " F") == :undecided
+  expect verdict_of(solid + "FF") == :broken
+}
+
+test "a new test needs six failures, and one that fails half the time needs eleven" {
+  expect verdict_of("FFFFF") == :undecided and verdict_of("FFFFFF") == :broken
+  shaky = "FP ".repeat(50)
+  expect verdict_of(shaky + "F".repeat(10)) == :undecided
+  expect verdict_of(shaky + "F".repeat(11)) == :broken
+}
+
+test "one pass outweighs any number of failures" {
+  finding = judged("P ".repeat(100) + "F".repeat(50) + "P")
+  expect finding.verdict == :flaky and finding.evidence.chance_broken == 0.0
+}
+
+test "a streak runs across revisions, until one has a pass" {
+  solid = "P ".repeat(100)
+  expect judged(solid + "F - F F").evidence.streak == 3 and verdict_of(solid + "F F") == :broken
+  expect judged(solid + "F PF F").evidence.streak == 1
+  expect verdict_of(solid + "F F F -") == :not_run
+}
+
+test "an older revision can be triaged" {
+  history = timeline("a", "P ".repeat(100) + "F F P")
+  expect triage(history, "r100").tests(:broken) == ["a"]
+  expect triage(history, "r99").tests(:passing) == ["a"]
+}
+
+test "the background rate counts flakes, whether or not they were retried" {
+  evidence = judged(each("P P FP ", "P P F P ").repeat(20) + "F").evidence
+  expect evidence.background == Tally { passes: 60, failures: 20 }
+  expect (evidence.failure_rate() - 20.25 / 85.0).abs() < 1e-9
+}
+
+test "past breakages aren't background" {
+  finding = judged(("F ".repeat(20) + "P ".repeat(15)).repeat(2) + "FFF")
+  expect finding.evidence.background == Tally { passes: 30 } and finding.verdict == :broken
+}
+
+test "an old clean record doesn't hide that a test has turned flaky" {
+  history = timeline("a", "P ".repeat(2_000) + "FP P ".repeat(10) + "FF")
+  expect triage(history, "head").tests(:undecided) == ["a"]
+  expect triage(history, "head", policy: Policy { window: 5_000 }).tests(:broken) == ["a"]
+}
+
+test "the policy sets how sure a verdict has to be" {
+  history = timeline("a", "FFF")
+  expect triage(history, "head").tests(:broken).is_empty()
+  for policy in [Policy { confidence: 0.9 }, Policy { breakage_rate: 0.5 }] {
+    expect triage(history, "head", policy: policy).tests(:broken) == ["a"]
+  }
 }

@@ -1,0 +1,14 @@
+// The thresholds that a team may want to change.
+
+// Certainty is ruled out, since no number of failures could reach it or overturn it.
+pub type Chance = F64 where 0.001 <= it <= 0.999
+pub type Positive = Int where it >= 1
+
+pub data Policy {
+  // How sure we have to be to call a test broken.
+  confidence: Chance = 0.99,
+  // The chance that a given test is broken on a given revision, before its results are seen.
+  breakage_rate: Chance = 0.05,
+  // How many of a test's latest revisions its background failure rate is taken from.
+  window: Positive = 100,
+}

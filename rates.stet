@@ -1,0 +1,61 @@
+// Estimates how often a test fails when nothing is broken, and so what a streak of failures means.
+//
+// A test is either broken, and always fails, or else it fails at its background rate. That rate is
+// never known exactly, so it's kept as a beta distribution. A test with a short history then needs
+// a longer streak to be called broken than a test with a long clean one.
+import ./policy { Policy }
+import ./results { Tally }
+
+// A test with no history is taken to fail 5% of the time. That guess weighs as much as five runs.
+const assumed_failures = 0.25
+const assumed_passes = 4.75
+
+// The estimated chance that one run fails, if the test isn't broken.
+pub fn failure_rate(background: Tally) -> F64 { chance_of_streak(background, 1) }
+
+// The chance that a test which isn't broken fails this many times in a row.
+pub fn chance_of_streak(background: Tally, streak: Size) -> F64 {
+  failures = F64(background.failures) + assumed_failures
+  runs = failures + F64(background.passes) + assumed_passes
+  (ln_rising_product(failures, streak) - ln_rising_product(runs, streak)).exp()
+}
+
+// The logarithm of x * (x + 1) * ..., with this many factors.
+fn ln_rising_product(x: F64, factors: Size) -> F64 { (x + F64(factors)).ln_gamma() - x.ln_gamma() }
+
+// The chance that a test is broken, given that it has failed this many times in a row.
+pub fn chance_broken(background: Tally, streak: Size, policy: Policy) -> F64 {
+  by_luck = (1.0 - policy.breakage_rate) * chance_of_streak(background, streak)
+  policy.breakage_rate / (policy.breakage_rate + by_luck)
+}
+
+// One failure is never enough, since every flaky test once had a clean record.
+pub fn is_breakage(background: Tally, streak: Size, policy: Policy) -> Bool {
+  streak >= 2 and chance_broken(background, streak, policy) >= policy.confidence
+}
+
+// Adds up a test's results on these consecutive revisions, apart from where it was really broken.
+// Otherwise a week of breakage would make a solid test look unreliable, and excuse its next one.
+pub fn background_of(revisions: [Tally], policy: Policy) -> Tally {
+  var background = Tally {}, streaks = List<Size>(), streak: Size = 0
+  for tally in revisions {
+    if tally.passes == 0 {
+      streak += tally.failures
+    } else {
+      background.passes += tally.passes
+      background.failures += tally.failures
+      streaks.push(streak)
+      streak = 0
+    }
+  }
+
+  streaks.push(streak)
+
+  // The shortest are judged first, so that two long breakages can't make each other look normal.
+  for length in streaks.sorted() {
+    if is_breakage(background, length, policy) { break }
+    background.failures += length
+  }
+
+  background
+}
