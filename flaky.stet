@@ -3,27 +3,41 @@
 
 pub module
 
+import ./machines
 import ./policy as policies
 import ./results
 import ./verdicts
-
-pub type Positive = policies.Positive
-
-pub type Chance = policies.Chance
 
 pub type Outcome = results.Outcome
 pub type TestResult = results.TestResult
 pub type Tally = results.Tally
 pub type Policy = policies.Policy
+pub type Chance = policies.Chance
+pub type Majority = policies.Majority
+pub type Positive = policies.Positive
 pub type Verdict = verdicts.Verdict
 pub type Evidence = verdicts.Evidence
+pub type Outage = machines.Outage
+pub type Blame = machines.Blame
+pub type Comparison = machines.Comparison
 
-pub data Finding { test: Text, verdict: Verdict, evidence: Evidence }
+pub data Finding {
+  test: Text,
+  verdict: Verdict,
+  // This comes only from the results that count, which are those in no outage.
+  evidence: Evidence,
+  // How many of the test's results on the revision are in an outage.
+  discounted: Size,
+}
 
 pub data Report {
   revision: Text,
   // One for each test in the history, by urgency and then by name.
   findings: List<Finding>,
+  // The runs that are attributed to bad machines, on any revision, oldest first.
+  outages: List<Outage>,
+  // The machines that haven't been seen to work since their last outage, by name.
+  machines_to_avoid: List<Text>,
 }
 
 // The history has no result for the revision. An empty report would look like a green build.
@@ -39,14 +53,23 @@ pub fn triage(history: [TestResult], revision: Str, policy: Policy = Policy {}) 
     fails UnknownRevision {
   if not history.any(run => run.revision == revision) { fail UnknownRevision { revision } }
 
+  diagnosis = machines.diagnose(history, policy)
+  is_discounted = mark_outages(history.size, diagnosis.outages)
   var findings = List<Finding>()
   for name, positions in positions_by_test(history) {
-    evidence = verdicts.gather(history, positions, revision, policy)
-    findings.push(Finding { test: name, verdict: evidence.verdict(policy), evidence })
+    counted = positions.filter(at => not is_discounted[at])
+    discounted = positions.count(at => is_discounted[at] and history[at].revision == revision)
+    evidence = verdicts.gather(history, counted, revision, policy)
+    findings.push(Finding {
+      test: name,
+      verdict: evidence.verdict(discounted, policy),
+      evidence,
+      discounted,
+    })
   }
 
   findings.sort_by(finding => (Int(finding.verdict), finding.test[..]))
-  Report { revision, findings }
+  Report { revision, findings, outages: diagnosis.outages, machines_to_avoid: diagnosis.still_down }
 }
 
 // Returns none if the history doesn't mention the test.
@@ -57,6 +80,16 @@ pub fn Report.finding(self, name: Str) -> read Finding? {
 // Returns the names of the tests that have this verdict.
 pub fn Report.tests(self, verdict: Verdict) -> List<Text> {
   @findings.filter(finding => finding.verdict == verdict).map(finding => finding.test)
+}
+
+// Says for each position in a history of this size whether it's in an outage.
+fn mark_outages(size: Size, outages: [Outage]) -> List<Bool> {
+  var is_discounted = List.filled(size, false)
+  for outage in outages {
+    for at in outage.positions { is_discounted[at] = true }
+  }
+
+  is_discounted
 }
 
 fn positions_by_test(history: [TestResult]) -> Map<Text, List<Size>> {

@@ -3,6 +3,7 @@
 // Certainty is ruled out, since no number of failures could reach it or overturn it.
 pub type Chance = F64 where 0.001 <= it <= 0.999
 pub type Positive = Int where it >= 1
+pub type Majority = Int where 50 < it <= 100
 
 pub data Policy {
   // How sure we have to be to call a test broken.
@@ -11,4 +12,8 @@ pub data Policy {
   breakage_rate: Chance = 0.05,
   // How many of a test's latest revisions its background failure rate is taken from.
   window: Positive = 100,
+
+  // A machine "failed nearly everything" if it failed this percentage of at least this many tests.
+  outage_percent: Majority = 90,
+  outage_tests: Positive = 5,
 }

@@ -64,9 +64,13 @@ fn remove_streak(edit timeline: List<Tally>, at: Size) -> Size {
   streak
 }
 
-pub fn Evidence.verdict(self, policy: Policy) -> Verdict {
+// `discounted` is how many of the test's results on the revision were left out of the evidence.
+pub fn Evidence.verdict(self, discounted: Size, policy: Policy) -> Verdict {
   if @on_revision.has_flipped() { return :flaky }
   if @on_revision.passes > 0 { return :passing }
-  if @on_revision.failures == 0 { return :not_run }
+  if @on_revision.failures == 0 {
+    return if discounted > 0 { :undecided } else { :not_run }
+  }
+
   if rates.is_breakage(@background, @streak, policy) { :broken } else { :undecided }
 }

@@ -17,6 +17,17 @@ pub fn timeline(name: Str, words: Str) -> List<TestResult> {
   history
 }
 
+// One machine's results for the tests t0, t1 and so on, with a letter for each. A "-" is a test
+// that it didn't run.
+pub fn job(machine: Str, revision: Str, letters: Str) -> List<TestResult> {
+  var history = List<TestResult>()
+  for i, letter in letters.bytes {
+    if letter != '-' { history.push(result_of("t{i}", revision, machine, letter)) }
+  }
+
+  history
+}
+
 fn result_of(name: Str, revision: Str, machine: Str, letter: u8) -> TestResult {
   require letter is 'P' | 'F'
 

@@ -1,0 +1,104 @@
+import flaky { Comparison, Policy, Report, Tally, triage }
+import ./helpers { finding_of, job }
+
+// Triages jobs such as "m1 head PPF", and returns the report.
+fn report_of(jobs: [Str], policy: Policy = Policy {}) -> Report {
+  history = jobs.flat_map(line => {
+    [machine, revision, letters] = line.words().list() else panic("a job has three words")
+    job(machine, revision, letters)
+  })
+
+  triage(history, "head", policy: policy)
+}
+
+fn blames(report: Report) -> List<Text> {
+  report.outages.map(outage => "{outage.machine} {outage.blame.name}")
+}
+
+test "failures on a bad machine don't make tests flaky" {
+  report = report_of(["bad head FFFFFFFFFP", "good head PPPPPPPP-F"])
+  expect blames(report) == ["bad confirmed"] and report.machines_to_avoid == ["bad"]
+  expect report.outages[0].positions == [0, 1, 2, 3, 4, 5, 6, 7, 8, 9]
+  expect report.outages[0].failures == 9
+  expect report.outages[0].elsewhere == Comparison { compared: 8, reproduced: 0 }
+  expect report.tests(:passing).size == 8 and report.tests(:undecided) == ["t8", "t9"]
+
+  // The bad machine's one pass doesn't make a test flaky either.
+  finding = finding_of(report, "t9")
+  expect finding.evidence.on_revision == Tally { failures: 1 } and finding.discounted == 1
+}
+
+test "an old outage isn't in a background rate or a streak" {
+  report = report_of(["good r1 PPPPP", "bad r2 FFFFF", "good head F"])
+  finding = finding_of(report, "t0")
+  expect finding.evidence.background == Tally { passes: 1 } and finding.evidence.streak == 1
+  expect finding.discounted == 0 and report.tests(:not_run).size == 4
+}
+
+test "nearly everything is nine in ten, of at least five tests" {
+  expect blames(report_of(["m head FFFFFFFFPP"])) == []
+  expect blames(report_of(["m head FFFF"])) == []
+  expect blames(report_of(["m head FFFFF"])) == ["m suspected"]
+  expect blames(report_of(["m head FFFFP"], Policy { outage_percent: 80 })) == ["m suspected"]
+  expect blames(report_of(["m head FF", "n head PP"], Policy { outage_tests: 2 }))
+    == ["m confirmed"]
+}
+
+test "three reruns elsewhere tell a bad machine from a bad revision" {
+  expect blames(report_of(["m head FFFFFF", each("n head PP", "n head FF")])) == ["m suspected"]
+  expect blames(report_of(["m head FFFFFF", "n head PPP"])) == ["m confirmed"]
+  expect blames(report_of(["m head FFFFFF", "n head FFF"])) == []
+}
+
+test "a revision that breaks everything isn't blamed on the machines" {
+  report = report_of(["m head FFFFFF", "n head FFFFFF"], Policy { confidence: 0.8 })
+  expect report.outages.is_empty() and report.tests(:broken).size == 6
+}
+
+test "a retry of just the broken tests isn't an outage" {
+  report = report_of(["m head FFFFFPPPPP", each("m head FFFFF", "n head FFFFF")])
+  expect report.outages.is_empty() and finding_of(report, "t0").evidence.streak == 2
+}
+
+test "a machine can't clear itself by failing again" {
+  report = report_of(["m head FFFFFF", "m head FFFFFF", "m head FFF"], Policy { confidence: 0.5 })
+  expect blames(report) == ["m suspected", "m suspected", "m not_recovered"]
+  expect report.tests(:undecided).size == 6
+}
+
+test "two bad machines can't vouch for each other against a working one" {
+  failures = "F".repeat(50)
+  report = report_of(["m head {failures}", "n head {failures}", "good head PPP"])
+  expect blames(report) == ["m confirmed", "n confirmed"]
+}
+
+test "a machine that's known to be bad can't clear another" {
+  report = report_of(["m r1 FFFFF", "good r1 PPPPP", "n head FFFFF", "m head FFFFF"])
+  expect blames(report) == ["m confirmed", "n suspected", "m not_recovered"]
+}
+
+test "a bad machine isn't cleared because some of the tests are broken too" {
+  expect blames(report_of(["bad head FFFFFFFFFF", "good head FFFFFFPPPP"])) == ["bad confirmed"]
+}
+
+test "a healthy job doesn't hide a bad one on the same machine and revision" {
+  broke = report_of(["m head PPPPP", "m head FFFFF"])
+  mended = report_of(["m head FFFFF", "m head PPPPP"])
+  for report in [broke, mended] {
+    expect blames(report) == ["m confirmed"] and report.tests(:passing).size == 5
+  }
+
+  expect broke.machines_to_avoid == ["m"] and mended.machines_to_avoid == []
+}
+
+test "retries on a bad machine don't count until it has been seen to work" {
+  before: List<Str> = ["bad r1 FFFFFFFFFF", "good r1 PPPPPPPPPP", "good head FFFFFPPPPP"]
+  retry: Str = each("bad head F", "bad head FFFFF")
+  down = report_of(before + ["bad r2 P", retry])
+  expect blames(down) == ["bad confirmed", "bad not_recovered"]
+  expect finding_of(down, "t0").evidence.on_revision == Tally { failures: 1 }
+
+  mended = report_of(before + ["bad r2 PPPPP", retry])
+  expect blames(mended) == ["bad confirmed"] and mended.machines_to_avoid == []
+  expect finding_of(mended, "t0").evidence.on_revision == Tally { failures: 2 }
+}
