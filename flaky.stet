@@ -3,8 +3,10 @@
 
 pub module
 
+import ./budget as budgets
 import ./machines
 import ./policy as policies
+import ./reruns as rerun_gains
 import ./results
 import ./verdicts
 
@@ -15,6 +17,7 @@ pub type Policy = policies.Policy
 pub type Chance = policies.Chance
 pub type Majority = policies.Majority
 pub type Positive = policies.Positive
+pub type Worth = policies.Worth
 pub type Verdict = verdicts.Verdict
 pub type Evidence = verdicts.Evidence
 pub type Outage = machines.Outage
@@ -30,10 +33,18 @@ pub data Finding {
   discounted: Size,
 }
 
+// How many reruns may be requested in all. One rerun is one run of one test.
+pub type Budget = Int where it >= 0
+
+// A request to run a test on the report's revision up to this many times. Stop if it passes.
+pub data Rerun { test: Text, times: Positive }
+
 pub data Report {
   revision: Text,
   // One for each test in the history, by urgency and then by name.
   findings: List<Finding>,
+  // The reruns that would settle the most undecided tests, by name.
+  reruns: List<Rerun>,
   // The runs that are attributed to bad machines, on any revision, oldest first.
   outages: List<Outage>,
   // The machines that haven't been seen to work since their last outage, by name.
@@ -49,8 +60,12 @@ UnknownRevision is Shown {
 
 // Judges each test on one revision. The history is oldest first, and includes that revision's
 // results.
-pub fn triage(history: [TestResult], revision: Str, policy: Policy = Policy {}) -> Report
-    fails UnknownRevision {
+pub fn triage(
+  history: [TestResult],
+  revision: Str,
+  budget: Budget,
+  policy: Policy = Policy {},
+) -> Report fails UnknownRevision {
   if not history.any(run => run.revision == revision) { fail UnknownRevision { revision } }
 
   diagnosis = machines.diagnose(history, policy)
@@ -69,7 +84,14 @@ pub fn triage(history: [TestResult], revision: Str, policy: Policy = Policy {}) 
   }
 
   findings.sort_by(finding => (Int(finding.verdict), finding.test[..]))
-  Report { revision, findings, outages: diagnosis.outages, machines_to_avoid: diagnosis.still_down }
+  reruns = plan_reruns(findings, budget, policy)
+  Report {
+    revision,
+    findings,
+    reruns,
+    outages: diagnosis.outages,
+    machines_to_avoid: diagnosis.still_down,
+  }
 }
 
 // Returns none if the history doesn't mention the test.
@@ -80,6 +102,17 @@ pub fn Report.finding(self, name: Str) -> read Finding? {
 // Returns the names of the tests that have this verdict.
 pub fn Report.tests(self, verdict: Verdict) -> List<Text> {
   @findings.filter(finding => finding.verdict == verdict).map(finding => finding.test)
+}
+
+fn plan_reruns(findings: [Finding], budget: Budget, policy: Policy) -> List<Rerun> {
+  undecided = findings.filter(finding => finding.verdict is :undecided)
+  gains = undecided.map(finding => rerun_gains.gains_of(finding.evidence, budget, policy))
+  var reruns = List<Rerun>()
+  for i, times in budgets.allocate(gains, budget) {
+    if times > 0 { reruns.push(Rerun { test: undecided[i].test, times }) }
+  }
+
+  reruns
 }
 
 // Says for each position in a history of this size whether it's in an outage.

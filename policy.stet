@@ -2,6 +2,7 @@
 
 // Certainty is ruled out, since no number of failures could reach it or overturn it.
 pub type Chance = F64 where 0.001 <= it <= 0.999
+pub type Worth = F64 where 0.0 < it <= 1.0
 pub type Positive = Int where it >= 1
 pub type Majority = Int where 50 < it <= 100
 
@@ -16,4 +17,8 @@ pub data Policy {
   // A machine "failed nearly everything" if it failed this percentage of at least this many tests.
   outage_percent: Majority = 90,
   outage_tests: Positive = 5,
+
+  // What it's worth to settle a test that only a bad machine ran, if a test with a failure that
+  // counts is worth 1. It's low so that a lost shard doesn't take the budget from real failures.
+  unrun_worth: Worth = 0.1,
 }

@@ -8,7 +8,7 @@ fn report_of(jobs: [Str], policy: Policy = Policy {}) -> Report {
     job(machine, revision, letters)
   })
 
-  triage(history, "head", policy: policy)
+  triage(history, "head", budget: 0, policy: policy)
 }
 
 fn blames(report: Report) -> List<Text> {

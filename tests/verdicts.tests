@@ -2,7 +2,7 @@ import flaky { Finding, Policy, Tally, UnknownRevision, Verdict, triage }
 import ./helpers { finding_of, timeline }
 
 fn judged(words: Str) -> Finding {
-  finding_of(triage(timeline("a", words) + timeline("other", "P"), "head"), "a")
+  finding_of(triage(timeline("a", words) + timeline("other", "P"), "head", budget: 0), "a")
 }
 
 fn verdict_of(words: Str) -> Verdict { judged(words).verdict }
@@ -30,14 +30,14 @@ test "an earlier flake doesn't excuse today's failure" {
 
 test "findings are in order of urgency, and then of name" {
   history = timeline("d", "P") + timeline("c", "FP") + timeline("b", "F") + timeline("a", "FP")
-  report = triage(history, "head")
+  report = triage(history, "head", budget: 0)
   expect report.findings.map(finding => finding.test) == ["b", "a", "c", "d"]
   expect report.tests(:flaky) == ["a", "c"] and report.finding("e") is none
 }
 
 test "a revision with no results is refused" {
-  expect triage(timeline("a", "P"), "haed") fails UnknownRevision { revision: "haed" }
-  expect triage([], "head") fails UnknownRevision { .. }
+  expect triage(timeline("a", "P"), "haed", budget: 0) fails UnknownRevision { revision: "haed" }
+  expect triage([], "head", budget: 0) fails UnknownRevision { .. }
 }
 
 test "a solid test is broken at its second failure, and never at its first" {
@@ -68,8 +68,8 @@ test "a streak runs across revisions, until one has a pass" {
 
 test "an older revision can be triaged" {
   history = timeline("a", "P ".repeat(100) + "F F P")
-  expect triage(history, "r100").tests(:broken) == ["a"]
-  expect triage(history, "r99").tests(:passing) == ["a"]
+  expect triage(history, "r100", budget: 0).tests(:broken) == ["a"]
+  expect triage(history, "r99", budget: 0).tests(:passing) == ["a"]
 }
 
 test "the background rate counts flakes, whether or not they were retried" {
@@ -85,14 +85,15 @@ test "past breakages aren't background" {
 
 test "an old clean record doesn't hide that a test has turned flaky" {
   history = timeline("a", "P ".repeat(2_000) + "FP P ".repeat(10) + "FF")
-  expect triage(history, "head").tests(:undecided) == ["a"]
-  expect triage(history, "head", policy: Policy { window: 5_000 }).tests(:broken) == ["a"]
+  expect triage(history, "head", budget: 0).tests(:undecided) == ["a"]
+  expect triage(history, "head", budget: 0, policy: Policy { window: 5_000 }).tests(:broken)
+    == ["a"]
 }
 
 test "the policy sets how sure a verdict has to be" {
   history = timeline("a", "FFF")
-  expect triage(history, "head").tests(:broken).is_empty()
+  expect triage(history, "head", budget: 0).tests(:broken).is_empty()
   for policy in [Policy { confidence: 0.9 }, Policy { breakage_rate: 0.5 }] {
-    expect triage(history, "head", policy: policy).tests(:broken) == ["a"]
+    expect triage(history, "head", budget: 0, policy: policy).tests(:broken) == ["a"]
   }
 }
