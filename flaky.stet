@@ -6,6 +6,7 @@ pub module
 import ./budget as budgets
 import ./machines
 import ./policy as policies
+import ./quarantine
 import ./reruns as rerun_gains
 import ./results
 import ./verdicts
@@ -23,12 +24,16 @@ pub type Evidence = verdicts.Evidence
 pub type Outage = machines.Outage
 pub type Blame = machines.Blame
 pub type Comparison = machines.Comparison
+pub type Advice = quarantine.Advice
+pub type Conduct = quarantine.Conduct
 
 pub data Finding {
   test: Text,
   verdict: Verdict,
-  // This comes only from the results that count, which are those in no outage.
+  advice: Advice,
+  // These two come only from the results that count, which are those in no outage.
   evidence: Evidence,
+  conduct: Conduct,
   // How many of the test's results on the revision are in an outage.
   discounted: Size,
 }
@@ -59,28 +64,28 @@ UnknownRevision is Shown {
 }
 
 // Judges each test on one revision. The history is oldest first, and includes that revision's
-// results.
+// results. `quarantined` names the tests that are in quarantine now.
 pub fn triage(
   history: [TestResult],
   revision: Str,
   budget: Budget,
+  quarantined: [Text] = [],
   policy: Policy = Policy {},
 ) -> Report fails UnknownRevision {
   if not history.any(run => run.revision == revision) { fail UnknownRevision { revision } }
 
   diagnosis = machines.diagnose(history, policy)
   is_discounted = mark_outages(history.size, diagnosis.outages)
+  in_quarantine = Set.of(quarantined)
   var findings = List<Finding>()
   for name, positions in positions_by_test(history) {
     counted = positions.filter(at => not is_discounted[at])
     discounted = positions.count(at => is_discounted[at] and history[at].revision == revision)
     evidence = verdicts.gather(history, counted, revision, policy)
-    findings.push(Finding {
-      test: name,
-      verdict: evidence.verdict(discounted, policy),
-      evidence,
-      discounted,
-    })
+    verdict = evidence.verdict(discounted, policy)
+    conduct = quarantine.conduct_of(history, counted, policy)
+    advice = quarantine.advise(in_quarantine.has(name), evidence.on_revision, conduct, policy)
+    findings.push(Finding { test: name, verdict, advice, evidence, conduct, discounted })
   }
 
   findings.sort_by(finding => (Int(finding.verdict), finding.test[..]))
@@ -102,6 +107,11 @@ pub fn Report.finding(self, name: Str) -> read Finding? {
 // Returns the names of the tests that have this verdict.
 pub fn Report.tests(self, verdict: Verdict) -> List<Text> {
   @findings.filter(finding => finding.verdict == verdict).map(finding => finding.test)
+}
+
+// Returns the names of the tests that have this advice, such as `:enter` or `:leave`.
+pub fn Report.advised_to(self, advice: Advice) -> List<Text> {
+  @findings.filter(finding => finding.advice == advice).map(finding => finding.test)
 }
 
 fn plan_reruns(findings: [Finding], budget: Budget, policy: Policy) -> List<Rerun> {

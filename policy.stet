@@ -21,4 +21,9 @@ pub data Policy {
   // What it's worth to settle a test that only a bad machine ran, if a test with a failure that
   // counts is worth 1. It's low so that a lost shard doesn't take the budget from real failures.
   unrun_worth: Worth = 0.1,
+
+  // A test should enter quarantine once it has both passed and failed on this many revisions.
+  flips_to_enter: Positive = 2,
+  // It should leave once it has passed this many times in a row.
+  passes_to_leave: Positive = 50,
 }

@@ -1,0 +1,46 @@
+// Decides which tests should enter or leave quarantine.
+import ./policy { Policy }
+import ./results { Tally, TestResult, tally_by_revision }
+
+pub type Advice = stay_out | enter | stay_in | leave
+
+// How a test has behaved lately.
+pub data Conduct {
+  // Its passes since its last failure.
+  clean_runs: Size,
+  // The revisions on which it has both passed and failed, since it last had enough clean runs to
+  // leave quarantine. If older ones counted, they'd send it straight back.
+  flips: Size,
+}
+
+// Takes one test's results, which are at these positions in the history.
+pub fn conduct_of(history: [TestResult], positions: [Size], policy: Policy) -> Conduct {
+  var clean_runs: Size = 0, recent_start: Size = 0
+  for i, at in positions {
+    clean_runs = if history[at].outcome is :passed { clean_runs + 1 } else { 0 }
+    if clean_runs >= policy.passes_to_leave { recent_start = i }
+  }
+
+  recent = tally_by_revision(history, positions[recent_start..])
+  Conduct { clean_runs, flips: recent.count((_, tally) => tally.has_flipped()) }
+}
+
+pub fn advise(
+  is_quarantined: Bool,
+  on_revision: Tally,
+  conduct: Conduct,
+  policy: Policy,
+) -> Advice {
+  // Without a pass on this revision the test may be really broken, and quarantine would hide that.
+  has_passed = on_revision.passes > 0
+  if not is_quarantined {
+    return if has_passed and conduct.flips >= policy.flips_to_enter { :enter } else { :stay_out }
+  }
+
+  has_only_failed = not has_passed and on_revision.failures > 0
+  if conduct.clean_runs >= policy.passes_to_leave and not has_only_failed {
+    :leave
+  } else {
+    :stay_in
+  }
+}
