@@ -16,6 +16,7 @@
 - Names of tests, revisions and machines are compared exactly, with no trimming or case folding.
 - A test's revisions are in the order of its first counted result on each. Branches aren't told apart, so a streak can run across them.
 - A test with no history is assumed to fail 5% of the time, and that guess weighs as much as five runs.
+- Failures on neighbouring revisions add to a streak, but one revision in five is assumed to fix a broken test. So a flaky test has to be shown broken again on each revision.
 - Results carry no job id, so a machine is judged by rounds: its first attempts at each test on a revision, its second attempts, and so on. Rounds are in the order of their first results.
 - A round that failed nearly everything is confirmed or cleared once three of its failed tests have run elsewhere on that revision. It's cleared if nearly all of those failed there too. Rounds that mostly worked are asked first, and then failing rounds on other machines.
 - After an outage, a machine is down until it has a round of at least `outage_tests` tests that counts. Until then its small failing rounds are discounted too, and so are its large ones if the outage was confirmed.

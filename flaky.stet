@@ -7,6 +7,7 @@ import ./budget as budgets
 import ./machines
 import ./policy as policies
 import ./quarantine
+import ./rates
 import ./reruns as rerun_gains
 import ./results
 import ./verdicts
@@ -21,6 +22,7 @@ pub type Positive = policies.Positive
 pub type Worth = policies.Worth
 pub type Verdict = verdicts.Verdict
 pub type Evidence = verdicts.Evidence
+pub type Streak = rates.Streak
 pub type Outage = machines.Outage
 pub type Blame = machines.Blame
 pub type Comparison = machines.Comparison

@@ -10,11 +10,19 @@ import ./results { Tally }
 const assumed_failures = 0.25
 const assumed_passes = 4.75
 
+// One revision in five is taken to fix a test that was broken on the one before.
+const odds_of_fix = 0.25
+
+// A test's failures on one revision, and on those around it as far as one where it passed.
+pub data Streak { here: Size = 0, nearby: Size = 0 }
+
+pub fn Streak.total(self) -> Size { @here + @nearby }
+
 // The estimated chance that one run fails, if the test isn't broken.
 pub fn failure_rate(background: Tally) -> F64 { chance_of_streak(background, 1) }
 
 // The chance that a test which isn't broken fails this many times in a row.
-pub fn chance_of_streak(background: Tally, streak: Size) -> F64 {
+fn chance_of_streak(background: Tally, streak: Size) -> F64 {
   failures = F64(background.failures) + assumed_failures
   runs = failures + F64(background.passes) + assumed_passes
   (ln_rising_product(failures, streak) - ln_rising_product(runs, streak)).exp()
@@ -23,15 +31,25 @@ pub fn chance_of_streak(background: Tally, streak: Size) -> F64 {
 // The logarithm of x * (x + 1) * ..., with this many factors.
 fn ln_rising_product(x: F64, factors: Size) -> F64 { (x + F64(factors)).ln_gamma() - x.ln_gamma() }
 
-// The chance that a test is broken, given that it has failed this many times in a row.
-pub fn chance_broken(background: Tally, streak: Size, policy: Policy) -> F64 {
-  by_luck = (1.0 - policy.breakage_rate) * chance_of_streak(background, streak)
-  policy.breakage_rate / (policy.breakage_rate + by_luck)
+// The chance that a test is broken on a revision where it has this streak and no pass.
+pub fn chance_broken(background: Tally, streak: Streak, policy: Policy) -> F64 {
+  broken = policy.breakage_rate
+  by_luck = (1.0 - broken) * chance_of_streak(background, streak.total())
+
+  // It may have been broken nearby, and be merely unlucky here. If that were left out, a flake
+  // straight after a fix would be called broken, and never be rerun.
+  fixed = if streak.nearby > 0 {
+    broken * odds_of_fix * chance_of_streak(background, streak.here)
+  } else {
+    0.0
+  }
+
+  broken / (broken + by_luck + fixed)
 }
 
 // One failure is never enough, since every flaky test once had a clean record.
-pub fn is_breakage(background: Tally, streak: Size, policy: Policy) -> Bool {
-  streak >= 2 and chance_broken(background, streak, policy) >= policy.confidence
+pub fn is_breakage(background: Tally, streak: Streak, policy: Policy) -> Bool {
+  streak.total() >= 2 and chance_broken(background, streak, policy) >= policy.confidence
 }
 
 // Adds up a test's results on these consecutive revisions, apart from where it was really broken.
@@ -53,7 +71,7 @@ pub fn background_of(revisions: [Tally], policy: Policy) -> Tally {
 
   // The shortest are judged first, so that two long breakages can't make each other look normal.
   for length in streaks.sorted() {
-    if is_breakage(background, length, policy) { break }
+    if is_breakage(background, Streak { here: length }, policy) { break }
     background.failures += length
   }
 

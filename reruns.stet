@@ -1,7 +1,7 @@
 // Works out what rerunning an undecided test is worth.
 import ./budget { Gains }
 import ./policy { Policy }
-import ./rates
+import ./rates { Streak }
 import ./verdicts { Evidence }
 
 // The chance that 0, 1, 2... reruns would settle an undecided test, times what that's worth. A pass
@@ -9,17 +9,17 @@ import ./verdicts { Evidence }
 pub fn gains_of(evidence: Evidence, budget: Int, policy: Policy) -> Gains {
   worth = if evidence.on_revision.failures > 0 { 1.0 } else { policy.unrun_worth }
   background = evidence.background
-  luck_so_far = rates.chance_of_streak(background, evidence.streak)
   var gains: Gains = [0.0]
   for reruns in 1..=budget {
-    streak = evidence.streak + reruns
+    streak = Streak { ..evidence.streak, here: evidence.streak.here + reruns }
     if rates.is_breakage(background, streak, policy) {
       gains.push(worth)
       break
     }
 
-    keeps_failing = rates.chance_of_streak(background, streak) / luck_so_far
-    gains.push(worth * (1.0 - evidence.chance_broken) * (1.0 - keeps_failing))
+    // This is Bayes' rule, given that a broken test is sure to fail them all.
+    chance_all_fail = evidence.chance_broken / rates.chance_broken(background, streak, policy)
+    gains.push(worth * (1.0 - chance_all_fail))
   }
 
   gains

@@ -1,6 +1,6 @@
 // Weighs one test's results, and gives its verdict.
 import ./policy { Policy }
-import ./rates
+import ./rates { Streak }
 import ./results { Tally, TestResult, tally_by_revision }
 
 // What a test did on the revision that's being triaged. The most urgent case is first.
@@ -15,9 +15,8 @@ pub type Verdict =
 pub data Evidence {
   // The test's results on the revision that's being triaged.
   on_revision: Tally,
-  // Its failures there and on the revisions next to it, as far as one where it passed. This is 0
-  // if it passed on the revision itself.
-  streak: Size,
+  // Its failures in a row. This is empty if it passed on the revision.
+  streak: Streak,
   // The chance that it's broken on the revision.
   chance_broken: F64,
   // Its recent results, apart from that streak and from earlier breakages.
@@ -37,7 +36,7 @@ pub fn gather(history: [TestResult], positions: [Size], revision: Str, policy: P
   at = tallies.position_or_insert(revision, Tally {})
   var timeline = tallies.values()
   on_revision = timeline[at]
-  streak = if on_revision.passes == 0 { remove_streak(edit timeline, at) } else { 0 }
+  streak = if on_revision.passes == 0 { remove_streak(edit timeline, at) } else { Streak {} }
   background = rates.background_of(timeline.last_items(policy.window), policy)
   Evidence {
     on_revision,
@@ -53,13 +52,14 @@ pub fn gather(history: [TestResult], positions: [Size], revision: Str, policy: P
 }
 
 // Removes the stretch of revisions without a pass that includes `at`, and counts its failures.
-fn remove_streak(edit timeline: List<Tally>, at: Size) -> Size {
+fn remove_streak(edit timeline: List<Tally>, at: Size) -> Streak {
   require at < timeline.size
 
   var start = at, end = at + 1
   while start > 0 and timeline[start - 1].passes == 0 { start -= 1 }
   while end < timeline.size and timeline[end].passes == 0 { end += 1 }
-  streak = timeline[start..end].sum(tally => tally.failures)
+  here = timeline[at].failures
+  streak = Streak { here, nearby: timeline[start..end].sum(tally => tally.failures) - here }
   timeline.remove_range(start, end)
   streak
 }

@@ -31,7 +31,7 @@ test "failures on a bad machine don't make tests flaky" {
 test "an old outage isn't in a background rate or a streak" {
   report = report_of(["good r1 PPPPP", "bad r2 FFFFF", "good head F"])
   finding = finding_of(report, "t0")
-  expect finding.evidence.background == Tally { passes: 1 } and finding.evidence.streak == 1
+  expect finding.evidence.background == Tally { passes: 1 } and finding.evidence.streak.total() == 1
   expect finding.discounted == 0 and report.tests(:not_run).size == 4
 }
 
@@ -57,7 +57,7 @@ test "a revision that breaks everything isn't blamed on the machines" {
 
 test "a retry of just the broken tests isn't an outage" {
   report = report_of(["m head FFFFFPPPPP", each("m head FFFFF", "n head FFFFF")])
-  expect report.outages.is_empty() and finding_of(report, "t0").evidence.streak == 2
+  expect report.outages.is_empty() and finding_of(report, "t0").evidence.streak.total() == 2
 }
 
 test "a machine can't clear itself by failing again" {

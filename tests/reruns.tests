@@ -45,7 +45,11 @@ test "a lost shard gets what real failures can't use" {
   expect plan(history, 2, Policy { unrun_worth: 1.0 }) == ["t0 1", "t1 1"]
 }
 
-test "a test that was already broken is settled by one rerun after an outage" {
-  history = timeline("t0", "F".repeat(5_000) + " -") + job("bad", "head", "FFFFF")
-  expect plan(history, 1) == ["t0 1"]
+test "a solid test that was already broken is settled by one rerun after an outage" {
+  outage = job("bad", "head", "FFFFF")
+  was_broken = "F".repeat(5_000) + " -"
+  expect plan(timeline("t0", "P ".repeat(50) + was_broken) + outage, 1) == ["t0 1"]
+
+  // With no record of passing, it might be a flaky test that has been fixed.
+  expect plan(timeline("t0", was_broken) + outage, 100).has("t0 2")
 }

@@ -1,4 +1,4 @@
-import flaky { Finding, Policy, Tally, UnknownRevision, Verdict, triage }
+import flaky { Finding, Policy, Streak, Tally, UnknownRevision, Verdict, triage }
 import ./helpers { finding_of, timeline }
 
 fn judged(words: Str) -> Finding {
@@ -61,9 +61,16 @@ test "one pass outweighs any number of failures" {
 
 test "a streak runs across revisions, until one has a pass" {
   solid = "P ".repeat(100)
-  expect judged(solid + "F - F F").evidence.streak == 3 and verdict_of(solid + "F F") == :broken
-  expect judged(solid + "F PF F").evidence.streak == 1
+  expect judged(solid + "F - F F").evidence.streak == Streak { here: 1, nearby: 2 }
+    and verdict_of(solid + "F F") == :broken
+  expect judged(solid + "F PF F").evidence.streak == Streak { here: 1 }
   expect verdict_of(solid + "F F F -") == :not_run
+}
+
+test "a flaky test that was just broken may have been fixed, so one more failure isn't enough" {
+  was_broken = "FP P P P P ".repeat(15) + "FFFFFFFF "
+  expect verdict_of(was_broken) == :broken
+  expect verdict_of(was_broken + "F") == :undecided and verdict_of(was_broken + "FF") == :broken
 }
 
 test "an older revision can be triaged" {
