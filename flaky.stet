@@ -11,6 +11,7 @@ import ./rates
 import ./reruns as rerun_gains
 import ./results
 import ./verdicts
+import ./wording
 
 pub type Outcome = results.Outcome
 pub type TestResult = results.TestResult
@@ -115,6 +116,12 @@ pub fn Report.tests(self, verdict: Verdict) -> List<Text> {
 pub fn Report.advised_to(self, advice: Advice) -> List<Text> {
   @findings.filter(finding => finding.advice == advice).map(finding => finding.test)
 }
+
+// Returns a table for people, with a line for each thing that needs attention.
+pub fn Report.summary(self) -> Text { wording.summarize(self) }
+
+// Returns the evidence as one line of text.
+pub fn Finding.explanation(self) -> Text { wording.explain_finding(self) }
 
 fn plan_reruns(findings: [Finding], budget: Budget, policy: Policy) -> List<Rerun> {
   undecided = findings.filter(finding => finding.verdict is :undecided)

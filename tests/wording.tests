@@ -1,0 +1,48 @@
+import flaky { Policy, triage }
+import ./helpers { finding_of, job, timeline }
+
+test "a summary has a line for each thing that needs attention" {
+  history = timeline("pay", "P ".repeat(50) + "F F F")
+    + timeline("sync", "FP FP")
+    + timeline("new", "F")
+    + timeline("old", "P".repeat(50))
+  expect triage(history, "head", 1, ["old"]).summary() == """
+    broken      pay   passed 0, failed 1; 3 failures in a row; 99.9% likely broken; background rate 0.5%
+    undecided   new   passed 0, failed 1; 51.3% likely broken; background rate 5.0%
+    flaky       sync  passed 1, failed 1; background rate 25.0%; flaky on 2 revisions
+    rerun       new   up to 1 time
+    quarantine  sync  lately flaky on 2 revisions
+    release     old   50 passes in a row
+
+    """
+}
+
+test "a summary says why a machine's runs were discounted" {
+  suspected = triage(job("m", "r0", "FFFFF") + job("m", "head", "FFFFF"), "head", 0)
+  expect suspected.summary().count("outage ") == 1
+  expect suspected.summary().contains("failed 5 of 5; too few have run elsewhere")
+  expect finding_of(suspected, "t0").explanation()
+    == "passed 0, failed 0; 1 discounted; background rate 5.0%"
+
+  history = job("m", "head", "FFFFF") + job("n", "head", "PPPPP") + job("m", "head", "F")
+  expect triage(history, "head", 0).summary() == """
+    outage  m  failed 5 of 5; 5 of 5 passed elsewhere
+    outage  m  failed 1 of 1; it hasn't recovered from an earlier outage
+    avoid   m  not seen to work since its outage
+
+    """
+}
+
+test "an estimate is never shown as certain" {
+  report = triage(timeline("a", "P".repeat(1_000) + " FFF"), "head", 0)
+  expect finding_of(report, "a").explanation()
+    == "passed 0, failed 3; >99.9% likely broken; background rate <0.1%"
+}
+
+test "a green build has nothing to say" {
+  expect triage(timeline("a", "F P"), "head", 9).summary() == "nothing needs attention\n"
+}
+
+test "a name can't forge a line of the summary" {
+  expect triage(timeline("a\nbroken b", "FP"), "head", 0).summary().count("\n") == 1
+}
