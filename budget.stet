@@ -14,6 +14,7 @@ pub type Gains = List<F64> where it.size >= 1
 // Returns how many reruns each case gets. Of two equal cases, the earlier one is served first.
 pub fn allocate(cases: [Gains], budget: Int, limit: u8 = exact_limit) -> List<Size> {
   require budget >= 0
+  claim result.size == cases.size and result.sum() <= budget
 
   var counts = List.filled(cases.size, Size(0))
   left = spend_greedily(cases, edit counts, budget, limit)
@@ -41,6 +42,9 @@ fn best_step(case: Size, gains: Gains, count: Size, left: Int) -> Step? {
 // Takes the steps with the best rates until no more than `reserve` is left, and returns what is.
 // That can cost at most one case's gain, when the best step is too large for what's left.
 fn spend_greedily(cases: [Gains], edit counts: [Size], budget: Int, reserve: Int) -> Int {
+  require budget >= 0
+  claim result >= 0 and counts.sum() + result == (old counts).sum() + budget
+
   var left = budget, steps = Heap<Step>()
   for case, gains in cases {
     if best_step(case, gains, counts[case], left) is some(step) { steps.push(step, is_better) }
@@ -63,10 +67,17 @@ fn spend_greedily(cases: [Gains], edit counts: [Size], budget: Int, reserve: Int
 
 // Adds to the counts in the best way that there is.
 fn spend_exactly(cases: [Gains], edit counts: [Size], budget: Int) {
+  require budget >= 0
+  claim counts.sum() <= (old counts).sum() + budget
+
   // best[room] is the most that the cases so far can gain from that many reruns, and
   // choices[case][room] is how many of them go to that case.
   var best = List.filled(budget + 1, 0.0), choices = List<List<u8>>()
   for case, gains in cases {
+    invariant every row in choices {
+      every room, reruns in row { reruns <= room }
+    }
+
     count = counts[case]
     var choice = List.filled(budget + 1, u8(0))
     for room in reverse 0..budget + 1 {
@@ -84,6 +95,8 @@ fn spend_exactly(cases: [Gains], edit counts: [Size], budget: Int) {
 
   var left = budget
   for case, choice in reverse choices {
+    invariant left >= 0 and counts.sum() + left == (old counts).sum() + budget
+
     reruns = Int(choice[left])
     counts[case] += reruns
     left -= reruns

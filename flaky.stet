@@ -75,6 +75,16 @@ pub fn triage(
   quarantined: [Text] = [],
   policy: Policy = Policy {},
 ) -> Report fails UnknownRevision {
+  claim fails == not history.any(run => run.revision == revision)
+  claim if succeeds { result.reruns.sum(rerun => rerun.times) <= budget }
+  claim if succeeds {
+    every rerun in result.reruns {
+      any finding in result.findings {
+        finding.test == rerun.test and finding.verdict is :undecided
+      }
+    }
+  }
+
   if not history.any(run => run.revision == revision) { fail UnknownRevision { revision } }
 
   diagnosis = machines.diagnose(history, policy)
@@ -124,6 +134,11 @@ pub fn Report.summary(self) -> Text { wording.summarize(self) }
 pub fn Finding.explanation(self) -> Text { wording.explain_finding(self) }
 
 fn plan_reruns(findings: [Finding], budget: Budget, policy: Policy) -> List<Rerun> {
+  claim result.sum(rerun => rerun.times) <= budget
+  claim every rerun in result {
+    any finding in findings { finding.test == rerun.test and finding.verdict is :undecided }
+  }
+
   undecided = findings.filter(finding => finding.verdict is :undecided)
   gains = undecided.map(finding => rerun_gains.gains_of(finding.evidence, budget, policy))
   var reruns = List<Rerun>()
