@@ -10,6 +10,7 @@ import ./quarantine
 import ./rates
 import ./reruns as rerun_gains
 import ./results
+import ./rules
 import ./verdicts
 import ./wording
 
@@ -76,6 +77,16 @@ pub fn triage(
   policy: Policy = Policy {},
 ) -> Report fails UnknownRevision {
   claim fails == not history.any(run => run.revision == revision)
+  claim if succeeds {
+    every finding in result.findings { rules.is_fair(finding, history, result.outages, revision) }
+  }
+
+  claim if succeeds {
+    every run in history {
+      any finding in result.findings { finding.test == run.test }
+    }
+  }
+
   claim if succeeds { result.reruns.sum(rerun => rerun.times) <= budget }
   claim if succeeds {
     every rerun in result.reruns {
@@ -88,20 +99,7 @@ pub fn triage(
   if not history.any(run => run.revision == revision) { fail UnknownRevision { revision } }
 
   diagnosis = machines.diagnose(history, policy)
-  is_discounted = mark_outages(history.size, diagnosis.outages)
-  in_quarantine = Set.of(quarantined)
-  var findings = List<Finding>()
-  for name, positions in positions_by_test(history) {
-    counted = positions.filter(at => not is_discounted[at])
-    discounted = positions.count(at => is_discounted[at] and history[at].revision == revision)
-    evidence = verdicts.gather(history, counted, revision, policy)
-    verdict = evidence.verdict(discounted, policy)
-    conduct = quarantine.conduct_of(history, counted, policy)
-    advice = quarantine.advise(in_quarantine.has(name), evidence.on_revision, conduct, policy)
-    findings.push(Finding { test: name, verdict, advice, evidence, conduct, discounted })
-  }
-
-  findings.sort_by(finding => (Int(finding.verdict), finding.test[..]))
+  findings = judge_all(history, diagnosis.outages, revision, Set.of(quarantined), policy)
   reruns = plan_reruns(findings, budget, policy)
   Report {
     revision,
@@ -133,6 +131,48 @@ pub fn Report.summary(self) -> Text { wording.summarize(self) }
 // Returns the evidence as one line of text.
 pub fn Finding.explanation(self) -> Text { wording.explain_finding(self) }
 
+fn judge_all(
+  history: [TestResult],
+  outages: [Outage],
+  revision: Str,
+  quarantined: Set<Text>,
+  policy: Policy,
+) -> List<Finding> {
+  claim every finding in result { rules.is_fair(finding, history, outages, revision) }
+  claim every run in history {
+    any finding in result { finding.test == run.test }
+  }
+
+  is_discounted = mark_outages(history.size, outages)
+  var findings = List<Finding>()
+  for name, positions in positions_by_test(history) {
+    invariant every finding in findings { rules.is_fair(finding, history, outages, revision) }
+
+    counted = positions.filter(at => not is_discounted[at])
+    discounted = positions.count(at => is_discounted[at] and history[at].revision == revision)
+    evidence = verdicts.gather(history, counted, revision, policy)
+    prove rules.are_counted(history, outages, name, counted)
+    proof rules.tally_matches(history, outages, name, counted, revision, evidence.on_revision)
+    prove every other in evidence.flaky_revisions {
+      rules.flipped(history, outages, name, other)
+    } by {
+      rules.flip_matches(history, outages, name, counted, other)
+    }
+
+    prove (discounted > 0 or evidence.on_revision.passes > 0 or evidence.on_revision.failures > 0)
+      == rules.ran(history, name, revision)
+    verdict = evidence.verdict(discounted, policy)
+    conduct = quarantine.conduct_of(history, counted, policy)
+    advice = quarantine.advise(quarantined.has(name), evidence.on_revision, conduct, policy)
+    finding = Finding { test: name, verdict, advice, evidence, conduct, discounted }
+    prove rules.is_fair(finding, history, outages, revision)
+    findings.push(finding)
+  }
+
+  findings.sort_by(finding => (Int(finding.verdict), finding.test[..]))
+  findings
+}
+
 fn plan_reruns(findings: [Finding], budget: Budget, policy: Policy) -> List<Rerun> {
   claim result.sum(rerun => rerun.times) <= budget
   claim every rerun in result {
@@ -151,6 +191,9 @@ fn plan_reruns(findings: [Finding], budget: Budget, policy: Policy) -> List<Reru
 
 // Says for each position in a history of this size whether it's in an outage.
 fn mark_outages(size: Size, outages: [Outage]) -> List<Bool> {
+  claim result.size == size
+  claim every at in 0..size { result[at] == rules.is_in_outage(outages, at) }
+
   var is_discounted = List.filled(size, false)
   for outage in outages {
     for at in outage.positions { is_discounted[at] = true }
@@ -160,6 +203,14 @@ fn mark_outages(size: Size, outages: [Outage]) -> List<Bool> {
 }
 
 fn positions_by_test(history: [TestResult]) -> Map<Text, List<Size>> {
+  claim every name, positions in result {
+    every at in positions { at < history.size and history[at].test == name }
+  }
+
+  claim every at, run in history {
+    result.get(run.test) is some(positions) and positions.has(at)
+  }
+
   var groups = Map<Text, List<Size>>()
   for at, run in history { groups.get_or_insert(run.test, []).push(at) }
   groups
