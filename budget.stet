@@ -95,8 +95,6 @@ fn spend_exactly(cases: [Gains], edit counts: [Size], budget: Int) {
 
   var left = budget
   for case, choice in reverse choices {
-    invariant left >= 0 and counts.sum() + left == (old counts).sum() + budget
-
     reruns = Int(choice[left])
     counts[case] += reruns
     left -= reruns

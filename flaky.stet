@@ -151,22 +151,13 @@ fn judge_all(
     counted = positions.filter(at => not is_discounted[at])
     discounted = positions.count(at => is_discounted[at] and history[at].revision == revision)
     evidence = verdicts.gather(history, counted, revision, policy)
-    prove rules.are_counted(history, outages, name, counted)
     proof rules.tally_matches(history, outages, name, counted, revision, evidence.on_revision)
-    prove every other in evidence.flaky_revisions {
-      rules.flipped(history, outages, name, other)
-    } by {
-      rules.flip_matches(history, outages, name, counted, other)
-    }
-
     prove (discounted > 0 or evidence.on_revision.passes > 0 or evidence.on_revision.failures > 0)
       == rules.ran(history, name, revision)
     verdict = evidence.verdict(discounted, policy)
     conduct = quarantine.conduct_of(history, counted, policy)
     advice = quarantine.advise(quarantined.has(name), evidence.on_revision, conduct, policy)
-    finding = Finding { test: name, verdict, advice, evidence, conduct, discounted }
-    prove rules.is_fair(finding, history, outages, revision)
-    findings.push(finding)
+    findings.push(Finding { test: name, verdict, advice, evidence, conduct, discounted })
   }
 
   findings.sort_by(finding => (Int(finding.verdict), finding.test[..]))

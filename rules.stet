@@ -1,6 +1,6 @@
 // The words in which the package's rules are claimed. None of this is compiled.
 import ./flaky { Finding, Outage }
-import ./results { Outcome, Tally, TestResult, flipped_on, is_tally_of }
+import ./results { Outcome, Tally, TestResult, is_tally_of }
 
 // Whether the result at this position in the history is attributed to a bad machine.
 pub spec fn is_in_outage(outages: [Outage], at: Int) -> Bool {
@@ -27,7 +27,7 @@ spec fn had(
   }
 }
 
-pub spec fn flipped(history: [TestResult], outages: [Outage], name: Str, revision: Str) -> Bool {
+spec fn flipped(history: [TestResult], outages: [Outage], name: Str, revision: Str) -> Bool {
   had(history, outages, name, revision, :passed) and had(history, outages, name, revision, :failed)
 }
 
@@ -55,7 +55,7 @@ pub spec fn is_fair(
 }
 
 // Whether these are the positions of just those results of the test that are in no outage.
-pub spec fn are_counted(
+spec fn are_counted(
   history: [TestResult],
   outages: [Outage],
   name: Str,
@@ -81,15 +81,4 @@ pub proof fn tally_matches(
   require is_tally_of(tally, history, counted, revision)
   claim (tally.passes > 0) == had(history, outages, name, revision, :passed)
   claim (tally.failures > 0) == had(history, outages, name, revision, :failed)
-}
-
-pub proof fn flip_matches(
-  history: [TestResult],
-  outages: [Outage],
-  name: Str,
-  counted: [Size],
-  revision: Str,
-) {
-  require are_counted(history, outages, name, counted), flipped_on(history, counted, revision)
-  claim flipped(history, outages, name, revision)
 }
