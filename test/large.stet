@@ -1,0 +1,48 @@
+// Triages large histories of several awkward shapes, and prints how long each took.
+import flaky { Report, TestResult }
+
+fn run_of(name: Int, revision: Int, machine: Int, has_passed: Bool) -> TestResult {
+  TestResult {
+    test: "suite/module/test_{name}",
+    revision: "r{revision}",
+    machine: "m{machine}",
+    outcome: if has_passed { :passed } else { :failed },
+  }
+}
+
+fn timed(title: Str, history: [TestResult], budget: Size) -> Report {
+  start = Clock.monotonic()
+  report = flaky.triage(history, history[history.size - 1].revision, budget)
+  Console.print("{title}: {history.size.with_commas()} results in {Clock.monotonic() - start}")
+  report
+}
+
+fn verify(holds: Bool, what: Str) {
+  if not holds { panic("expected {what}") }
+}
+
+fn main() {
+  // 10,000 tests on 100 revisions and 20 machines, of which m0 is bad on every tenth revision.
+  var history = List.filled_by(1_000_000, i => {
+    name = i % 10_000
+    revision = i / 10_000
+    is_unlucky = name % 20 == 1 and (name / 20 + revision) % 10 == 0
+    is_on_bad_machine = name % 20 == 0 and revision % 10 == 9
+    run_of(name, revision, name % 20, not is_unlucky and not is_on_bad_machine)
+  })
+
+  var report = timed("a large project", history, 200)
+  verify(report.outages.size == 10 and report.tests(:undecided).size == 550, "ten outages")
+
+  history = List.filled_by(100_000, name => run_of(name, 0, name % 10, name % 100 >= 80))
+  report = timed("most tests in doubt", history, 100_000)
+  verify(report.reruns.sum(rerun => rerun.times) == 100_000, "the whole budget to be spent")
+
+  history = List.filled_by(250_000, i => run_of(i % 250, 0, i / 250, false))
+  report = timed("a revision that fails on 1,000 machines", history, 200)
+  verify(report.outages.is_empty() and report.tests(:broken).size == 250, "250 broken tests")
+
+  history = List.filled_by(200_000, i => run_of(0, i / 199_999, 0, i == 0))
+  report = timed("one test that almost never passes", history, 10_000_000)
+  verify(report.reruns.size == 1, "one test to be rerun")
+}

@@ -1,0 +1,73 @@
+// Checks on generated histories that an outage leaves no trace on any test's record.
+import flaky { Policy, TestResult, triage }
+import ./helpers { job }
+
+type Machine = m | n | o
+type Revision = r0 | r1 | r2
+type Letter = pass | failure | skip
+
+// Random letters would seldom all be failures.
+type Results = all_fail | all_pass | mixed([Letter; 5])
+type Jobs = List<(Machine, Revision, Results)> where it.size <= 12
+
+fn history_of(jobs: Jobs) -> List<TestResult> {
+  jobs.flat_map(((machine, revision, results)) => {
+    letters = match results {
+      :all_fail => "FFFFF"
+      :all_pass => "PPPPP"
+      :mixed(letters) => letters.map(letter => ["P", "F", "-"][Int(letter)]).join("")
+    }
+
+    job(machine.name, revision.name, letters)
+  })
+}
+
+test "each test is judged as if the runs in outages had never happened" (
+  jobs: Jobs,
+  revision: Revision,
+) {
+  // This result makes sure that the revision is known in both histories.
+  anchor = TestResult {
+    test: "anchor",
+    revision: revision.name,
+    machine: "spare",
+    outcome: :passed,
+  }
+
+  history = history_of(jobs) + [anchor]
+  policy = Policy { confidence: 0.9, flips_to_enter: 1, passes_to_leave: 2 }
+  report = triage(history, revision.name, 5, ["t0", "t1"], policy)
+
+  var without = List<TestResult>()
+  for at, run in history {
+    if not report.outages.any(outage => outage.positions.has(at)) { without.push(run) }
+  }
+
+  plain = triage(without, revision.name, 5, ["t0", "t1"], Policy { ..policy, outage_tests: 999 })
+  for finding in report.findings {
+    if plain.finding(finding.test) is some(expected) {
+      expect finding.evidence == expected.evidence and finding.conduct == expected.conduct
+      expect finding.advice == expected.advice
+      was_lost = expected.verdict is :not_run and finding.discounted > 0
+      expect finding.verdict == if was_lost { :undecided } else { expected.verdict }
+    } else {
+      expect finding.verdict is :undecided | :not_run and finding.advice is :stay_in | :stay_out
+      expect finding.evidence.background.failures == 0 and finding.evidence.streak.total() == 0
+    }
+  }
+}
+
+test "one machine that fails everything gets no healthy test blamed" (
+  jobs: List<(Machine, Revision)>,
+) {
+  healthy = ["r0", "r1", "r2"].flat_map(revision => job("spare", revision, "P"))
+  history = healthy + jobs.flat_map(((machine, revision)) => {
+    job(machine.name, revision.name, if machine is :m { "FFFFF" } else { "PPPPP" })
+  })
+
+  report = triage(history, each("r0", "r1", "r2"), 5, policy: Policy { flips_to_enter: 1 })
+  expect report.outages.all(outage => outage.machine == "m")
+  expect report.outages.size == jobs.count(((machine, _)) => machine is :m)
+  expect report.tests(:broken) == [] and report.tests(:flaky) == []
+  expect report.advised_to(:enter) == []
+}
