@@ -38,6 +38,7 @@ test "findings are in order of urgency, and then of name" {
 test "a revision with no results is refused" {
   expect triage(timeline("a", "P"), "haed", budget: 0) fails UnknownRevision { revision: "haed" }
   expect triage([], "head", budget: 0) fails UnknownRevision { .. }
+  expect UnknownRevision { revision: "b2" }.text() == "the history has no results for revision b2"
 }
 
 test "a solid test is broken at its second failure, and never at its first" {
