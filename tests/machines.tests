@@ -102,3 +102,29 @@ test "retries on a bad machine don't count until it has been seen to work" {
   expect blames(mended) == ["bad confirmed"] and mended.machines_to_avoid == []
   expect finding_of(mended, "t0").evidence.on_revision == Tally { failures: 2 }
 }
+
+test "a round is cleared if nearly all of its failures are reproduced, and not only if all are" {
+  expect blames(report_of(["m head FFFFFFFFFF", "n head FFFFFFFFFPPPPP"])) == []
+  expect blames(report_of(["m head FFFFFFFFFF", "n head FFFFFFFFPPPPPP"])) == ["m confirmed"]
+}
+
+test "a round with under three failures is settled once all of them have run elsewhere" {
+  policy = Policy { outage_percent: 60, outage_tests: 3 }
+  expect blames(report_of(["m head FFP", "n head P-P"], policy)) == ["m suspected"]
+  expect blames(report_of(["m head FFP", "n head PP"], policy)) == ["m confirmed"]
+  expect blames(report_of(["m head FFP", "n head FF"], policy)) == []
+}
+
+test "a confirmed machine stays down however often it fails tests that are broken" {
+  before: List<Str> = ["bad r1 FFFFF", "good r1 PPPPP", "good head FFFFFPPPPP"]
+  report = report_of(before + ["bad head FFFFF", "bad head FFFFF"])
+  expect blames(report) == ["bad confirmed", "bad not_recovered", "bad not_recovered"]
+  expect report.machines_to_avoid == ["bad"]
+  expect finding_of(report, "t0").evidence.on_revision == Tally { failures: 1 }
+}
+
+test "the machines to avoid are in order of name, and outages in order of time" {
+  report = report_of(["c r1 FFFFF", "a r2 FFFFF", "b head FFFFF"])
+  expect report.machines_to_avoid == ["a", "b", "c"]
+  expect blames(report) == ["c suspected", "a suspected", "b suspected"]
+}
