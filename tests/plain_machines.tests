@@ -1,0 +1,123 @@
+// Compares the outages with a slow, plain reading of NOTES.md, which shares no code with the
+// package.
+import flaky { Blame, Comparison, Outage, Policy, TestResult }
+import ./worlds { worlds }
+
+data Round {
+  machine: Text,
+  revision: Text,
+  positions: List<Size>,
+  ran: List<Text>,
+  failed: List<Text>,
+  is_large: Bool,
+  is_failing: Bool,
+  elsewhere: Comparison = Comparison {},
+  // None until enough of its failed tests have run elsewhere.
+  is_reproduced: Bool? = none,
+}
+
+fn rounds_of(history: [TestResult], policy: Policy) -> List<Round> {
+  groups = List.filled_by(history.size, at => Size(at)).group_by(at => {
+    run = history[at]
+    attempt = history[..at].count(earlier => TestResult { ..earlier, outcome: run.outcome } == run)
+    (copy run.machine, copy run.revision, attempt)
+  })
+
+  groups.values().map(positions => {
+    runs = positions.map(at => history[at])
+    failed = runs.filter(run => run.outcome is :failed).map(run => run.test)
+    Round {
+      machine: runs[0].machine,
+      revision: runs[0].revision,
+      positions,
+      ran: runs.map(run => run.test),
+      failed,
+      is_large: runs.size >= policy.outage_tests,
+      is_failing: failed.size * 100 >= runs.size * policy.outage_percent,
+    }
+  })
+}
+
+// Compares each large failing round that's still in doubt with these rounds.
+fn ask(witnesses: [Round], edit rounds: [Round], policy: Policy) {
+  for edit round in rounds {
+    if not round.is_failing or not round.is_large or round.is_reproduced is not none { continue }
+    others = witnesses.filter(other => {
+      other.revision == round.revision and (not other.is_failing or other.machine != round.machine)
+    })
+
+    compared = round.failed.count(name => others.any(other => other.ran.has(name)))
+    reproduced = round.failed.count(name => others.any(other => other.failed.has(name)))
+    round.elsewhere = Comparison { compared, reproduced }
+    if compared >= 3 or compared == round.failed.size {
+      round.is_reproduced = reproduced * 100 >= compared * policy.outage_percent
+    }
+  }
+}
+
+// The blames of a machine's large rounds since the last one that counted, which are why it's down.
+fn record_of(machine: Str, rounds: [Round], blames: [Blame?]) -> List<Blame> {
+  var record = List<Blame>()
+  for i, blame in blames {
+    if rounds[i].machine != machine or not rounds[i].is_large { continue }
+    if blame is some(reason) { record.push(reason) } else { record.clear() }
+  }
+
+  record
+}
+
+fn blame_of(round: Round, record: [Blame]) -> Blame? {
+  if not round.is_failing { return none }
+  if not round.is_large {
+    return if record.is_empty() { none } else { :not_recovered }
+  }
+
+  if round.is_reproduced == false { return :confirmed }
+  if record.has(:confirmed) { return :not_recovered }
+  if round.is_reproduced == true { none } else { :suspected }
+}
+
+fn blames_of(rounds: [Round]) -> List<Blame?> {
+  var blames = List<Blame?>()
+  for round in rounds {
+    blames.push(blame_of(round, record_of(round.machine, rounds, blames)))
+  }
+
+  blames
+}
+
+// Returns the outages, and the machines to avoid.
+fn diagnose(history: [TestResult], policy: Policy) -> (List<Outage>, List<Text>) {
+  var rounds = rounds_of(history, policy)
+  ask(rounds.filter(round => not round.is_failing), edit rounds, policy)
+
+  var not_known_bad = List<Round>()
+  for i, blame in blames_of(rounds) {
+    if blame is none | some(:suspected) { not_known_bad.push(rounds[i]) }
+  }
+
+  ask(not_known_bad, edit rounds, policy)
+
+  blames = blames_of(rounds)
+  var outages = List<Outage>()
+  for i, round in rounds {
+    outages.push(Outage {
+      machine: round.machine,
+      revision: round.revision,
+      blame: blames[i] else continue,
+      positions: round.positions,
+      failures: round.failed.size,
+      elsewhere: round.elsewhere,
+    })
+  }
+
+  machines = Set.of(history.map(run => run.machine)).keys().sorted()
+  (outages, machines.filter(machine => not record_of(machine, rounds, blames).is_empty()))
+}
+
+test "the outages and the machines to avoid match a plain model" (seed: Int) {
+  for world in worlds(seed, 10) {
+    report = world.report()
+    expect (report.outages, report.machines_to_avoid) == diagnose(world.history, world.policy)
+  }
+}

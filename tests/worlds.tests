@@ -1,0 +1,60 @@
+// Makes up inputs to `triage`. They use few names, so that jobs often overlap and rules meet.
+import flaky { Policy, Report, TestResult, triage }
+import random { Rng }
+
+pub data World {
+  history: List<TestResult>,
+  revision: Text,
+  quarantined: List<Text>,
+  policy: Policy,
+}
+
+pub fn World.report(self, budget: Size = 0) -> Report {
+  triage(@history, @revision, budget, @quarantined, @policy)
+}
+
+// A test gets only so many seeds, and the rarer rules need more worlds than that.
+pub fn worlds(seed: Int, count: Size) -> List<World> {
+  var rng = random.new(seed)
+  List.filled_by(count, _ => world(edit rng))
+}
+
+fn world(edit rng: Rng) -> World {
+  names = List.filled_by(pick(edit rng, [1, 3, 6, 12]), i => "t{i}")
+  revision_count = pick(edit rng, [1, 2, 4, 12])
+  var history = List<TestResult>()
+  for _ in 0..rng.between(1, 24) {
+    // Jobs aren't in order of revision, as happens with branches and late reruns.
+    revision = "r{rng.below(revision_count)}"
+    machine = "m{rng.below(3)}"
+    failure_rate = pick(edit rng, [0.0, 0.2, 0.5, 0.9, 1.0, 1.0])
+    for name in rng.sample(names, pick(edit rng, [names.size, rng.between(1, names.size)])) {
+      outcome: flaky.Outcome = if rng.chance(failure_rate) { :failed } else { :passed }
+      history.push(TestResult { test: name, revision, machine, outcome })
+    }
+  }
+
+  // Jobs that run at the same time have their results mixed up.
+  if rng.chance(0.2) { rng.shuffle(edit history) }
+  World {
+    revision: history[rng.below(history.size)].revision,
+    history,
+    quarantined: names.filter(_ => rng.chance(0.5)),
+    policy: policy(edit rng),
+  }
+}
+
+fn policy(edit rng: Rng) -> Policy {
+  Policy {
+    confidence: pick(edit rng, [0.001, 0.7, 0.9, 0.99, 0.999]),
+    breakage_rate: pick(edit rng, [0.001, 0.05, 0.05, 0.3, 0.999]),
+    window: pick(edit rng, [1, 3, 100]),
+    outage_percent: pick(edit rng, [51, 60, 75, 90, 100]),
+    outage_tests: pick(edit rng, [1, 2, 3, 5, 100]),
+    unrun_worth: pick(edit rng, [0.1, 0.6, 1.0]),
+    flips_to_enter: rng.between(1, 3),
+    passes_to_leave: pick(edit rng, [1, 2, 4, 50]),
+  }
+}
+
+fn pick<T: Copy>(edit rng: Rng, choices: [T]) -> T { choices[rng.below(choices.size)] }
