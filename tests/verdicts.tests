@@ -91,6 +91,12 @@ test "past breakages aren't background" {
   expect finding.evidence.background == Tally { passes: 30 } and finding.verdict == :broken
 }
 
+test "a flake is background whether it came before or after a breakage" {
+  breakage = "F ".repeat(20)
+  words = "P ".repeat(15) + each(breakage + "P F ", "F P " + breakage) + "P F"
+  expect judged(words).evidence.background == Tally { passes: 17, failures: 1 }
+}
+
 test "an old clean record doesn't hide that a test has turned flaky" {
   history = timeline("a", "P ".repeat(2_000) + "FP P ".repeat(10) + "FF")
   expect triage(history, "head", budget: 0).tests(:undecided) == ["a"]
