@@ -47,6 +47,12 @@ test "a case that's sure to be settled beats a better first rerun" {
   expect allocate(cases, 3, limit: each(0, 250)) == [0, 3]
 }
 
+// The first case has by far the best rate, so even one greedy step would lose the second.
+test "the plan is the best for a budget of 250" {
+  cases: List<Gains> = [[0.0, 0.5], List.filled(250, 0.0) + [1.0]]
+  expect allocate(cases, 250) == [0, 250]
+}
+
 test "the earlier of two equal cases is served first" {
   expect allocate([[0.0, 1.0], [0.0, 1.0]], 1, limit: each(0, 250)) == [1, 0]
 }
