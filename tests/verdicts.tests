@@ -111,3 +111,16 @@ test "the policy sets how sure a verdict has to be" {
     expect triage(history, "head", budget: 0, policy: policy).tests(:broken) == ["a"]
   }
 }
+
+test "the default policy is the one in README.md" {
+  expect Policy {} == Policy {
+    confidence: 0.99,
+    breakage_rate: 0.05,
+    window: 100,
+    outage_percent: 90,
+    outage_tests: 5,
+    unrun_worth: 0.1,
+    flips_to_enter: 2,
+    passes_to_leave: 50,
+  }
+}

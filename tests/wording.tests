@@ -46,3 +46,14 @@ test "a green build has nothing to say" {
 test "a name can't forge a line of the summary" {
   expect triage(timeline("a\nbroken b", "FP"), "head", 0).summary().count("\n") == 1
 }
+
+test "a summary tells an outage's failures from its size, and from those that were reproduced" {
+  history = job("m", "head", "FFFFFFFFFP") + job("n", "head", "FPPP")
+  expect triage(history, "head", 0).summary().contains("failed 9 of 10; 3 of 4 passed elsewhere")
+}
+
+test "a summary leaves out tests that didn't run, and flips that have been forgotten" {
+  history = timeline("a", "FP PPP PF FP") + timeline("gone", "F -")
+  summary = triage(history, "head", 0, policy: Policy { passes_to_leave: 4 }).summary()
+  expect summary.contains("lately flaky on 2 revisions") and not summary.contains("gone")
+}
