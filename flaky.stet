@@ -9,7 +9,7 @@ import ./policy as policies
 import ./quarantine
 import ./rates
 import ./reruns as rerun_gains
-import ./results
+import ./results { Run }
 import ./rules
 import ./verdicts
 import ./wording
@@ -143,25 +143,35 @@ fn judge_all(
     any finding in result { finding.test == run.test }
   }
 
-  is_discounted = mark_outages(history.size, outages)
   var findings = List<Finding>()
-  for name, positions in positions_by_test(history) {
+  for name, record in records_by_test(history, outages, revision) {
     invariant every finding in findings { rules.is_fair(finding, history, outages, revision) }
 
-    counted = positions.filter(at => not is_discounted[at])
-    discounted = positions.count(at => is_discounted[at] and history[at].revision == revision)
-    evidence = verdicts.gather(history, counted, revision, policy)
-    proof rules.tally_matches(history, outages, name, counted, revision, evidence.on_revision)
-    prove (discounted > 0 or evidence.on_revision.passes > 0 or evidence.on_revision.failures > 0)
-      == rules.ran(history, name, revision)
-    verdict = evidence.verdict(discounted, policy)
-    conduct = quarantine.conduct_of(history, counted, policy)
-    advice = quarantine.advise(quarantined.has(name), evidence.on_revision, conduct, policy)
-    findings.push(Finding { test: name, verdict, advice, evidence, conduct, discounted })
+    finding = judge(name, record, revision, quarantined.has(name), policy)
+    proof rules.fair_to_history(finding, history, outages, revision)
+    findings.push(finding)
   }
 
   findings.sort_by(finding => (Int(finding.verdict), finding.test[..]))
   findings
+}
+
+fn judge(
+  name: Str,
+  record: Record,
+  revision: Str,
+  is_quarantined: Bool,
+  policy: Policy,
+) -> Finding {
+  claim result.test == name and result.discounted == record.discounted
+  claim rules.fits_runs(result, record.runs, revision)
+
+  Record { runs, discounted } = record
+  evidence = verdicts.gather(runs, revision, policy)
+  verdict = evidence.verdict(discounted, policy)
+  conduct = quarantine.conduct_of(runs, policy)
+  advice = quarantine.advise(is_quarantined, evidence.on_revision, conduct, policy)
+  Finding { test: name, verdict, advice, evidence, conduct, discounted }
 }
 
 fn plan_reruns(findings: [Finding], budget: Budget, policy: Policy) -> List<Rerun> {
@@ -193,16 +203,36 @@ fn mark_outages(size: Size, outages: [Outage]) -> List<Bool> {
   is_discounted
 }
 
-fn positions_by_test(history: [TestResult]) -> Map<Text, List<Size>> {
-  claim every name, positions in result {
-    every at in positions { at < history.size and history[at].test == name }
+// One test's results that count, and how many of its results on the revision don't.
+data Record { runs: List<Run> = [], discounted: Size = 0 }
+
+fn records_by_test(history: [TestResult], outages: [Outage], revision: Str) -> Map<Text, Record> {
+  claim every name, record in result {
+    record.runs == rules.counted_runs(history, outages, name)
+      and record.discounted == rules.discounted_count(history, outages, name, revision)
   }
 
-  claim every at, run in history {
-    result.get(run.test) is some(positions) and positions.has(at)
+  claim every run in history { result.has(run.test) }
+
+  is_discounted = mark_outages(history.size, outages)
+  var records = Map<Text, Record>()
+  for at, run in history {
+    invariant every name: Text {
+      (records.get(name) else Record {}).runs == rules.counted_runs(history[..at], outages, name)
+    }
+
+    invariant every name: Text {
+      (records.get(name) else Record {}).discounted
+        == rules.discounted_count(history[..at], outages, name, revision)
+    }
+
+    edit record = records.get_or_insert(run.test, Record {})
+    if not is_discounted[at] {
+      record.runs.push(Run { revision: run.revision, outcome: run.outcome })
+    } else if run.revision == revision {
+      record.discounted += 1
+    }
   }
 
-  var groups = Map<Text, List<Size>>()
-  for at, run in history { groups.get_or_insert(run.test, []).push(at) }
-  groups
+  records
 }

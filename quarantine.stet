@@ -1,6 +1,6 @@
 // Decides which tests should enter or leave quarantine.
 import ./policy { Policy }
-import ./results { Tally, TestResult, tally_by_revision }
+import ./results { Run, Tally, tally_by_revision }
 
 pub type Advice = stay_out | enter | stay_in | leave
 
@@ -13,15 +13,15 @@ pub data Conduct {
   flips: Size,
 }
 
-// Takes one test's results, which are at these positions in the history.
-pub fn conduct_of(history: [TestResult], positions: [Size], policy: Policy) -> Conduct {
+// Takes one test's runs, oldest first.
+pub fn conduct_of(runs: [Run], policy: Policy) -> Conduct {
   var clean_runs: Size = 0, recent_start: Size = 0
-  for i, at in positions {
-    clean_runs = if history[at].outcome is :passed { clean_runs + 1 } else { 0 }
+  for i, run in runs {
+    clean_runs = if run.outcome is :passed { clean_runs + 1 } else { 0 }
     if clean_runs >= policy.passes_to_leave { recent_start = i }
   }
 
-  recent = tally_by_revision(history, positions[recent_start..])
+  recent = tally_by_revision(runs[recent_start..])
   Conduct { clean_runs, flips: recent.count((_, tally) => tally.has_flipped()) }
 }
 

@@ -5,6 +5,10 @@ pub type Outcome = passed | failed
 // One run of one test. A retry is a result of its own. Names are compared exactly.
 pub data TestResult { test: Text, revision: Text, machine: Text, outcome: Outcome }
 
+// A result that counts. A test is judged from a list of these, and never sees the history, so a
+// result that was left out can't reach its finding.
+pub data Run { revision: Str, outcome: Outcome }
+
 pub data Tally { passes: Size = 0, failures: Size = 0 }
 
 pub fn Tally.add(edit self, outcome: Outcome) {
@@ -17,36 +21,29 @@ pub fn Tally.add(edit self, outcome: Outcome) {
 // Whether the same code gave both outcomes, if this is the tally of one test on one revision.
 pub fn Tally.has_flipped(self) -> Bool { @passes > 0 and @failures > 0 }
 
-// Tallies the results at these positions in the history. Revisions are in order of first
-// appearance.
-pub fn tally_by_revision(history: [TestResult], positions: [Size]) -> Map<Text, Tally> {
+// Tallies one test's runs. Revisions are in order of first appearance.
+pub fn tally_by_revision(runs: [Run]) -> Map<Text, Tally> {
   claim every revision: Text {
-    is_tally_of(result.get(revision) else Tally {}, history, positions, revision)
+    is_tally_of(result.get(revision) else Tally {}, runs, revision)
   }
 
   var tallies = Map<Text, Tally>()
-  for at in positions {
-    tallies.get_or_insert(history[at].revision, Tally {}).add(history[at].outcome)
+  for run in runs {
+    tallies.get_or_insert(run.revision, Tally {}).add(run.outcome)
   }
 
   tallies
 }
 
-pub spec fn is_tally_of(
-  tally: Tally,
-  history: [TestResult],
-  positions: [Size],
-  revision: Str,
-) -> Bool {
-  tally.passes == positions.count(at => is_result(history, at, revision, :passed))
-    and tally.failures == positions.count(at => is_result(history, at, revision, :failed))
+pub spec fn is_tally_of(tally: Tally, runs: [Run], revision: Str) -> Bool {
+  tally.passes == runs.count(run => run.revision == revision and run.outcome is :passed)
+    and tally.failures == runs.count(run => run.revision == revision and run.outcome is :failed)
 }
 
-spec fn is_result(history: [TestResult], at: Int, revision: Str, outcome: Outcome) -> Bool {
-  history.get(at) is some(run) and run.revision == revision and run.outcome == outcome
+pub spec fn has_run(runs: [Run], revision: Str, outcome: Outcome) -> Bool {
+  any run in runs { run.revision == revision and run.outcome == outcome }
 }
 
-pub spec fn flipped_on(history: [TestResult], positions: [Size], revision: Str) -> Bool {
-  (any at in positions { is_result(history, at, revision, :passed) })
-    and any at in positions { is_result(history, at, revision, :failed) }
+pub spec fn flipped_on(runs: [Run], revision: Str) -> Bool {
+  has_run(runs, revision, :passed) and has_run(runs, revision, :failed)
 }

@@ -1,6 +1,6 @@
 // The words in which the package's rules are claimed. None of this is compiled.
 import ./flaky { Finding, Outage }
-import ./results { Outcome, Tally, TestResult, is_tally_of }
+import ./results { Outcome, Run, TestResult, flipped_on, has_run }
 
 // Whether the result at this position in the history is attributed to a bad machine.
 pub spec fn is_in_outage(outages: [Outage], at: Int) -> Bool {
@@ -38,6 +38,8 @@ pub spec fn is_fair(
   outages: [Outage],
   revision: Str,
 ) -> Bool {
+  opaque
+
   name = finding.test
   passed = had(history, outages, name, revision, :passed)
   failed = had(history, outages, name, revision, :failed)
@@ -54,31 +56,98 @@ pub spec fn is_fair(
     and every other in finding.evidence.flaky_revisions { flipped(history, outages, name, other) }
 }
 
-// Whether these are the positions of just those results of the test that are in no outage.
-spec fn are_counted(
-  history: [TestResult],
-  outages: [Outage],
-  name: Str,
-  positions: [Size],
-) -> Bool {
-  (every at in positions {
-    at < history.size and history[at].test == name and not is_in_outage(outages, at)
-  })
-    and every at, run in history {
-      run.test != name or is_in_outage(outages, at) or positions.has(at)
-    }
+// The test's results that are in no outage, oldest first.
+pub spec fn counted_runs(history: [TestResult], outages: [Outage], name: Str) -> [Run] {
+  claim result.size <= history.size
+
+  last = history.last() else return []
+  at = history.size - 1
+  earlier = counted_runs(history[..at], outages, name)
+  if last.test != name or is_in_outage(outages, at) { return earlier }
+  earlier + [Run { revision: last.revision, outcome: last.outcome }]
 }
 
-pub proof fn tally_matches(
+// How many of the test's results on the revision are in an outage.
+pub spec fn discounted_count(
   history: [TestResult],
   outages: [Outage],
   name: Str,
-  counted: [Size],
   revision: Str,
-  tally: Tally,
+) -> Int {
+  claim 0 <= result <= history.size
+
+  last = history.last() else return 0
+  at = history.size - 1
+  discounted_count(history[..at], outages, name, revision)
+    + Int(last.test == name and last.revision == revision and is_in_outage(outages, at))
+}
+
+// What `is_fair` says, in terms of the test's own runs.
+pub spec fn fits_runs(finding: Finding, runs: [Run], revision: Str) -> Bool {
+  passed = has_run(runs, revision, :passed)
+  failed = has_run(runs, revision, :failed)
+  verdict_fits = match finding.verdict {
+    :flaky => passed and failed
+    :passing => passed and not failed
+    :broken => failed and not passed
+    :undecided => (failed or finding.discounted > 0) and not passed
+    :not_run => not passed and not failed and finding.discounted == 0
+  }
+
+  verdict_fits
+    and (finding.advice is not :enter or passed)
+    and every other in finding.evidence.flaky_revisions { flipped_on(runs, other) }
+}
+
+proof fn counted_runs_match(
+  history: [TestResult],
+  outages: [Outage],
+  name: Str,
+  revision: Str,
+  outcome: Outcome,
 ) {
-  require are_counted(history, outages, name, counted)
-  require is_tally_of(tally, history, counted, revision)
-  claim (tally.passes > 0) == had(history, outages, name, revision, :passed)
-  claim (tally.failures > 0) == had(history, outages, name, revision, :failed)
+  claim has_run(counted_runs(history, outages, name), revision, outcome)
+    == had(history, outages, name, revision, outcome)
+
+  if history.size > 0 {
+    counted_runs_match(history[..history.size - 1], outages, name, revision, outcome)
+  }
+}
+
+proof fn each_run_is_counted_or_discounted(
+  history: [TestResult],
+  outages: [Outage],
+  name: Str,
+  revision: Str,
+) {
+  claim ran(history, name, revision)
+    == (had(history, outages, name, revision, :passed)
+      or had(history, outages, name, revision, :failed)
+      or discounted_count(history, outages, name, revision) > 0)
+
+  if history.size > 0 {
+    each_run_is_counted_or_discounted(history[..history.size - 1], outages, name, revision)
+  }
+}
+
+pub proof fn fair_to_history(
+  finding: Finding,
+  history: [TestResult],
+  outages: [Outage],
+  revision: Str,
+) {
+  require fits_runs(finding, counted_runs(history, outages, finding.test), revision)
+  require finding.discounted == discounted_count(history, outages, finding.test, revision)
+  claim is_fair(finding, history, outages, revision)
+
+  name = finding.test
+  counted_runs_match(history, outages, name, revision, :passed)
+  counted_runs_match(history, outages, name, revision, :failed)
+  each_run_is_counted_or_discounted(history, outages, name, revision)
+  prove every other in finding.evidence.flaky_revisions {
+    flipped(history, outages, name, other)
+  } by {
+    counted_runs_match(history, outages, name, other, :passed)
+    counted_runs_match(history, outages, name, other, :failed)
+  }
 }

@@ -1,7 +1,7 @@
 // Weighs one test's results, and gives its verdict.
 import ./policy { Policy }
 import ./rates { Streak }
-import ./results { Tally, TestResult, flipped_on, is_tally_of, tally_by_revision }
+import ./results { Run, Tally, flipped_on, is_tally_of, tally_by_revision }
 
 // What a test did on the revision that's being triaged. The most urgent case is first.
 pub type Verdict =
@@ -28,12 +28,12 @@ pub data Evidence {
 // The estimated chance that one run of the test fails when nothing is broken.
 pub fn Evidence.failure_rate(self) -> F64 { rates.failure_rate(@background) }
 
-// Gathers the evidence from one test's results, which are at these positions in the history.
-pub fn gather(history: [TestResult], positions: [Size], revision: Str, policy: Policy) -> Evidence {
-  claim is_tally_of(result.on_revision, history, positions, revision)
-  claim every other in result.flaky_revisions { flipped_on(history, positions, other) }
+// Gathers the evidence from one test's runs, oldest first.
+pub fn gather(runs: [Run], revision: Str, policy: Policy) -> Evidence {
+  claim is_tally_of(result.on_revision, runs, revision)
+  claim every other in result.flaky_revisions { flipped_on(runs, other) }
 
-  var tallies = tally_by_revision(history, positions)
+  var tallies = tally_by_revision(runs)
 
   // If the test has no result on the revision yet, its first one will come after all the others.
   at = tallies.position_or_insert(revision, Tally {})
