@@ -81,6 +81,15 @@ pub fn triage(
     every finding in result.findings { rules.is_fair(finding, history, result.outages, revision) }
   }
 
+  // A run in an outage leaves no trace in a test's evidence or conduct.
+  claim if succeeds {
+    every finding in result.findings {
+      runs = rules.counted_runs(history, result.outages, finding.test)
+      identical(finding.evidence, verdicts.gather(runs, revision, policy))
+        and finding.conduct == quarantine.conduct_of(runs, policy)
+    }
+  }
+
   claim if succeeds {
     every run in history {
       any finding in result.findings { finding.test == run.test }
@@ -139,6 +148,12 @@ fn judge_all(
   policy: Policy,
 ) -> List<Finding> {
   claim every finding in result { rules.is_fair(finding, history, outages, revision) }
+  claim every finding in result {
+    runs = rules.counted_runs(history, outages, finding.test)
+    identical(finding.evidence, verdicts.gather(runs, revision, policy))
+      and finding.conduct == quarantine.conduct_of(runs, policy)
+  }
+
   claim every run in history {
     any finding in result { finding.test == run.test }
   }
@@ -165,6 +180,8 @@ fn judge(
 ) -> Finding {
   claim result.test == name and result.discounted == record.discounted
   claim rules.fits_runs(result, record.runs, revision)
+  claim identical(result.evidence, verdicts.gather(record.runs, revision, policy))
+  claim result.conduct == quarantine.conduct_of(record.runs, policy)
 
   Record { runs, discounted } = record
   evidence = verdicts.gather(runs, revision, policy)
