@@ -91,6 +91,13 @@ pub fn triage(
   }
 
   claim if succeeds {
+    every finding in result.findings {
+      runs = rules.counted_runs(history, result.outages, finding.test)
+      rules.is_broken_only_when_sure(finding, runs, revision, policy)
+    }
+  }
+
+  claim if succeeds {
     every run in history {
       any finding in result.findings { finding.test == run.test }
     }
@@ -154,6 +161,11 @@ fn judge_all(
       and finding.conduct == quarantine.conduct_of(runs, policy)
   }
 
+  claim every finding in result {
+    runs = rules.counted_runs(history, outages, finding.test)
+    rules.is_broken_only_when_sure(finding, runs, revision, policy)
+  }
+
   claim every run in history {
     any finding in result { finding.test == run.test }
   }
@@ -180,6 +192,7 @@ fn judge(
 ) -> Finding {
   claim result.test == name and result.discounted == record.discounted
   claim rules.fits_runs(result, record.runs, revision)
+  claim rules.is_broken_only_when_sure(result, record.runs, revision, policy)
   claim identical(result.evidence, verdicts.gather(record.runs, revision, policy))
   claim result.conduct == quarantine.conduct_of(record.runs, policy)
 

@@ -27,12 +27,25 @@ pub fn tally_by_revision(runs: [Run]) -> Map<Text, Tally> {
     is_tally_of(result.get(revision) else Tally {}, runs, revision)
   }
 
+  claim every revision, tally in result { is_tally_of(tally, runs, revision) }
+  claim result.values().sum(tally => tally.failures) == runs.count(run => run.outcome is :failed)
+
   var tallies = Map<Text, Tally>()
   for run in runs {
     tallies.get_or_insert(run.revision, Tally {}).add(run.outcome)
   }
 
   tallies
+}
+
+// The revisions that have both a pass and a failure, in the order of their tallies.
+pub fn flipped_revisions(tallies: Map<Text, Tally>) -> List<Text> {
+  claim result.all_distinct(revision => revision)
+  claim every revision in result {
+    tallies.get(revision) is some(tally) and tally.passes > 0 and tally.failures > 0
+  }
+
+  tallies.filter((_, tally) => tally.has_flipped()).keys()
 }
 
 pub spec fn is_tally_of(tally: Tally, runs: [Run], revision: Str) -> Bool {
@@ -46,4 +59,17 @@ pub spec fn has_run(runs: [Run], revision: Str, outcome: Outcome) -> Bool {
 
 pub spec fn flipped_on(runs: [Run], revision: Str) -> Bool {
   has_run(runs, revision, :passed) and has_run(runs, revision, :failed)
+}
+
+// Whether there's another revision on which the test failed and never passed.
+pub spec fn only_failed_elsewhere(runs: [Run], revision: Str) -> Bool {
+  any run in runs {
+    run.revision != revision and not has_run(runs, run.revision, :passed)
+  }
+}
+
+pub proof fn tally_shows_runs(tally: Tally, runs: [Run], revision: Str) {
+  require is_tally_of(tally, runs, revision)
+  claim (tally.passes > 0) == has_run(runs, revision, :passed)
+  claim (tally.failures > 0) == has_run(runs, revision, :failed)
 }

@@ -1,6 +1,8 @@
 // The words in which the package's rules are claimed. None of this is compiled.
-import ./flaky { Finding, Outage }
-import ./results { Outcome, Run, TestResult, flipped_on, has_run }
+import ./flaky { Finding, Outage, Policy }
+import ./results {
+  Outcome, Run, TestResult, flipped_on, has_run, is_tally_of, only_failed_elsewhere,
+}
 
 // Whether the result at this position in the history is attributed to a bad machine.
 pub spec fn is_in_outage(outages: [Outage], at: Int) -> Bool {
@@ -80,6 +82,30 @@ pub spec fn discounted_count(
   at = history.size - 1
   discounted_count(history[..at], outages, name, revision)
     + Int(last.test == name and last.revision == revision and is_in_outage(outages, at))
+}
+
+// Whether the line between broken and undecided is where the policy puts it, for a test with these
+// runs.
+pub spec fn is_broken_only_when_sure(
+  finding: Finding,
+  runs: [Run],
+  revision: Str,
+  policy: Policy,
+) -> Bool {
+  opaque
+
+  evidence = finding.evidence
+  tally = evidence.on_revision
+  is_sure = evidence.streak.here + evidence.streak.nearby >= 2
+    and evidence.chance_broken >= policy.confidence
+  is_tally_of(tally, runs, revision)
+    and evidence.streak.here == (if tally.passes == 0 { tally.failures } else { 0 })
+    and evidence.streak.here + evidence.streak.nearby <= runs.count(run => run.outcome is :failed)
+    and (finding.verdict is :broken) == (tally.passes == 0 and tally.failures > 0 and is_sure)
+    // A failure on a revision where the test also passed is a flake, and can't be the second one.
+    and (finding.verdict is not :broken
+      or tally.failures >= 2
+      or only_failed_elsewhere(runs, revision))
 }
 
 // What `is_fair` says, in terms of the test's own runs.

@@ -1,7 +1,7 @@
 // Weighs one test's results, and gives its verdict.
 import ./policy { Policy }
 import ./rates { Streak }
-import ./results { Run, Tally, flipped_on, is_tally_of, tally_by_revision }
+import ./results { Run, Tally, flipped_on, is_tally_of, only_failed_elsewhere, tally_by_revision }
 
 // What a test did on the revision that's being triaged. The most urgent case is first.
 pub type Verdict =
@@ -32,13 +32,34 @@ pub fn Evidence.failure_rate(self) -> F64 { rates.failure_rate(@background) }
 pub fn gather(runs: [Run], revision: Str, policy: Policy) -> Evidence {
   claim is_tally_of(result.on_revision, runs, revision)
   claim every other in result.flaky_revisions { flipped_on(runs, other) }
+  claim result.streak.here
+    == if result.on_revision.passes == 0 { result.on_revision.failures } else { 0 }
+  claim result.streak.here + result.streak.nearby <= runs.count(run => run.outcome is :failed)
+  claim if result.streak.nearby > 0 { only_failed_elsewhere(runs, revision) }
+  claim if result.on_revision.passes == 0 {
+    identical(result.chance_broken, rates.chance_broken(result.background, result.streak, policy))
+  }
 
   var tallies = tally_by_revision(runs)
+  flaky_revisions = results.flipped_revisions(tallies)
+  prove every other in flaky_revisions { flipped_on(runs, other) } by {
+    results.tally_shows_runs(tallies[other], runs, other)
+  }
 
   // If the test has no result on the revision yet, its first one will come after all the others.
   at = tallies.position_or_insert(revision, Tally {})
   var timeline = tallies.values()
   on_revision = timeline[at]
+  prove timeline.sum(tally => tally.failures) == runs.count(run => run.outcome is :failed)
+  prove every i, tally in timeline {
+    if i != at and tally.passes == 0 and tally.failures > 0 {
+      only_failed_elsewhere(runs, revision)
+    }
+  } by {
+    prove tallies.keys()[i] != revision
+    results.tally_shows_runs(tally, runs, tallies.keys()[i])
+  }
+
   streak = if on_revision.passes == 0 { remove_streak(edit timeline, at) } else { Streak {} }
   background = rates.background_of(timeline.last_items(policy.window), policy)
   Evidence {
@@ -50,13 +71,18 @@ pub fn gather(runs: [Run], revision: Str, policy: Policy) -> Evidence {
       0.0
     },
     background,
-    flaky_revisions: tallies.filter((_, tally) => tally.has_flipped()).keys(),
+    flaky_revisions,
   }
 }
 
 // Removes the stretch of revisions without a pass that includes `at`, and counts its failures.
 fn remove_streak(edit timeline: List<Tally>, at: Size) -> Streak {
   require at < timeline.size
+  claim result.here == (old timeline)[at].failures
+  claim result.here + result.nearby <= (old timeline).sum(tally => tally.failures)
+  claim if result.nearby > 0 {
+    any i, tally in old timeline { i != at and tally.passes == 0 and tally.failures > 0 }
+  }
 
   var start = at, end = at + 1
   while start > 0 and timeline[start - 1].passes == 0 { start -= 1 }
