@@ -94,6 +94,7 @@ pub fn triage(
     every finding in result.findings {
       runs = rules.counted_runs(history, result.outages, finding.test)
       rules.is_broken_only_when_sure(finding, runs, revision, policy)
+        and rules.is_well_advised(finding, runs, revision, quarantined.has(finding.test), policy)
     }
   }
 
@@ -164,6 +165,7 @@ fn judge_all(
   claim every finding in result {
     runs = rules.counted_runs(history, outages, finding.test)
     rules.is_broken_only_when_sure(finding, runs, revision, policy)
+      and rules.is_well_advised(finding, runs, revision, quarantined.has(finding.test), policy)
   }
 
   claim every run in history {
@@ -193,6 +195,7 @@ fn judge(
   claim result.test == name and result.discounted == record.discounted
   claim rules.fits_runs(result, record.runs, revision)
   claim rules.is_broken_only_when_sure(result, record.runs, revision, policy)
+  claim rules.is_well_advised(result, record.runs, revision, is_quarantined, policy)
   claim identical(result.evidence, verdicts.gather(record.runs, revision, policy))
   claim result.conduct == quarantine.conduct_of(record.runs, policy)
 

@@ -15,14 +15,32 @@ pub data Conduct {
 
 // Takes one test's runs, oldest first.
 pub fn conduct_of(runs: [Run], policy: Policy) -> Conduct {
+  claim results.ends_with_passes(runs, result.clean_runs)
+  claim every all: List<Text> {
+    if results.lists_each_flip(all, runs) { result.flips <= all.size }
+  }
+
   var clean_runs: Size = 0, recent_start: Size = 0
   for i, run in runs {
+    invariant results.ends_with_passes(runs[..i], clean_runs)
+
     clean_runs = if run.outcome is :passed { clean_runs + 1 } else { 0 }
     if clean_runs >= policy.passes_to_leave { recent_start = i }
   }
 
   recent = tally_by_revision(runs[recent_start..])
-  Conduct { clean_runs, flips: recent.count((_, tally) => tally.has_flipped()) }
+  flipped = results.flipped_revisions(recent)
+  prove every revision in flipped { results.flipped_on(runs, revision) } by {
+    results.tally_shows_runs(recent[revision], runs[recent_start..], revision)
+  }
+
+  prove every all: List<Text> {
+    if results.lists_each_flip(all, runs) { flipped.size <= all.size }
+  } by {
+    pigeonhole(flipped, revision => revision, all)
+  }
+
+  Conduct { clean_runs, flips: flipped.size }
 }
 
 pub fn advise(

@@ -41,8 +41,9 @@ pub fn tally_by_revision(runs: [Run]) -> Map<Text, Tally> {
 // The revisions that have both a pass and a failure, in the order of their tallies.
 pub fn flipped_revisions(tallies: Map<Text, Tally>) -> List<Text> {
   claim result.all_distinct(revision => revision)
-  claim every revision in result {
-    tallies.get(revision) is some(tally) and tally.passes > 0 and tally.failures > 0
+  claim every revision: Text {
+    result.has(revision)
+      == (tallies.get(revision) is some(tally) and tally.passes > 0 and tally.failures > 0)
   }
 
   tallies.filter((_, tally) => tally.has_flipped()).keys()
@@ -66,6 +67,19 @@ pub spec fn only_failed_elsewhere(runs: [Run], revision: Str) -> Bool {
   any run in runs {
     run.revision != revision and not has_run(runs, run.revision, :passed)
   }
+}
+
+// Whether these are just the revisions on which the test both passed and failed, each once.
+pub spec fn lists_each_flip(revisions: [Text], runs: [Run]) -> Bool {
+  revisions.all_distinct(revision => revision)
+    and every revision: Text { revisions.has(revision) == flipped_on(runs, revision) }
+}
+
+// Whether the test has passed exactly this many times since it last failed.
+pub spec fn ends_with_passes(runs: [Run], count: Int) -> Bool {
+  0 <= count <= runs.size
+    and (every at in runs.size - count..runs.size { runs[at].outcome is :passed })
+    and (count == runs.size or runs[runs.size - count - 1].outcome is :failed)
 }
 
 pub proof fn tally_shows_runs(tally: Tally, runs: [Run], revision: Str) {

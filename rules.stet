@@ -54,7 +54,8 @@ pub spec fn is_fair(
   }
 
   verdict_fits
-    and (finding.advice is not :enter or passed)
+    and (finding.advice is not :enter or (passed and finding.evidence.flaky_revisions.size > 0))
+    and (finding.advice is not :leave or passed or not failed)
     and every other in finding.evidence.flaky_revisions { flipped(history, outages, name, other) }
 }
 
@@ -108,6 +109,35 @@ pub spec fn is_broken_only_when_sure(
       or only_failed_elsewhere(runs, revision))
 }
 
+// Whether the advice is what the policy asks for, and rests on what a test with these runs did.
+pub spec fn is_well_advised(
+  finding: Finding,
+  runs: [Run],
+  revision: Str,
+  is_quarantined: Bool,
+  policy: Policy,
+) -> Bool {
+  opaque
+
+  conduct = finding.conduct
+  flaky_revisions = finding.evidence.flaky_revisions
+  passed = has_run(runs, revision, :passed)
+  only_failed = has_run(runs, revision, :failed) and not passed
+  should_enter = passed and conduct.flips >= policy.flips_to_enter
+  should_leave = conduct.clean_runs >= policy.passes_to_leave and not only_failed
+  advice_fits = match finding.advice {
+    :enter => not is_quarantined and should_enter
+    :stay_out => not is_quarantined and not should_enter
+    :leave => is_quarantined and should_leave
+    :stay_in => is_quarantined and not should_leave
+  }
+
+  advice_fits
+    and results.ends_with_passes(runs, conduct.clean_runs)
+    and results.lists_each_flip(flaky_revisions, runs)
+    and conduct.flips <= flaky_revisions.size
+}
+
 // What `is_fair` says, in terms of the test's own runs.
 pub spec fn fits_runs(finding: Finding, runs: [Run], revision: Str) -> Bool {
   passed = has_run(runs, revision, :passed)
@@ -121,7 +151,8 @@ pub spec fn fits_runs(finding: Finding, runs: [Run], revision: Str) -> Bool {
   }
 
   verdict_fits
-    and (finding.advice is not :enter or passed)
+    and (finding.advice is not :enter or (passed and finding.evidence.flaky_revisions.size > 0))
+    and (finding.advice is not :leave or passed or not failed)
     and every other in finding.evidence.flaky_revisions { flipped_on(runs, other) }
 }
 

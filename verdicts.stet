@@ -31,7 +31,7 @@ pub fn Evidence.failure_rate(self) -> F64 { rates.failure_rate(@background) }
 // Gathers the evidence from one test's runs, oldest first.
 pub fn gather(runs: [Run], revision: Str, policy: Policy) -> Evidence {
   claim is_tally_of(result.on_revision, runs, revision)
-  claim every other in result.flaky_revisions { flipped_on(runs, other) }
+  claim results.lists_each_flip(result.flaky_revisions, runs)
   claim result.streak.here
     == if result.on_revision.passes == 0 { result.on_revision.failures } else { 0 }
   claim result.streak.here + result.streak.nearby <= runs.count(run => run.outcome is :failed)
@@ -42,8 +42,8 @@ pub fn gather(runs: [Run], revision: Str, policy: Policy) -> Evidence {
 
   var tallies = tally_by_revision(runs)
   flaky_revisions = results.flipped_revisions(tallies)
-  prove every other in flaky_revisions { flipped_on(runs, other) } by {
-    results.tally_shows_runs(tallies[other], runs, other)
+  prove every other: Text { flaky_revisions.has(other) == flipped_on(runs, other) } by {
+    results.tally_shows_runs(tallies.get(other) else Tally {}, runs, other)
   }
 
   // If the test has no result on the revision yet, its first one will come after all the others.
