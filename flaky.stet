@@ -104,6 +104,13 @@ pub fn triage(
     }
   }
 
+  claim if succeeds { result.findings.all_distinct(finding => finding.test) }
+  claim if succeeds {
+    every finding in result.findings {
+      any run in history { run.test == finding.test }
+    }
+  }
+
   claim if succeeds { result.reruns.sum(rerun => rerun.times) <= budget }
   claim if succeeds {
     every rerun in result.reruns {
@@ -129,16 +136,31 @@ pub fn triage(
 
 // Returns none if the history doesn't mention the test.
 pub fn Report.finding(self, name: Str) -> read Finding? {
+  claim (result is none) == every finding in @findings { finding.test != name }
+  claim if result is some(found) {
+    found.test == name and any finding in @findings { identical(finding, found) }
+  }
+
   @findings.first_where(finding => finding.test == name)
 }
 
 // Returns the names of the tests that have this verdict.
 pub fn Report.tests(self, verdict: Verdict) -> List<Text> {
+  claim every name: Text {
+    result.has(name)
+      == any finding in @findings { finding.test == name and finding.verdict == verdict }
+  }
+
   @findings.filter(finding => finding.verdict == verdict).map(finding => finding.test)
 }
 
 // Returns the names of the tests that have this advice, such as `:enter` or `:leave`.
 pub fn Report.advised_to(self, advice: Advice) -> List<Text> {
+  claim every name: Text {
+    result.has(name)
+      == any finding in @findings { finding.test == name and finding.advice == advice }
+  }
+
   @findings.filter(finding => finding.advice == advice).map(finding => finding.test)
 }
 
@@ -170,6 +192,11 @@ fn judge_all(
 
   claim every run in history {
     any finding in result { finding.test == run.test }
+  }
+
+  claim result.all_distinct(finding => finding.test)
+  claim every finding in result {
+    any run in history { run.test == finding.test }
   }
 
   var findings = List<Finding>()
@@ -246,6 +273,9 @@ fn records_by_test(history: [TestResult], outages: [Outage], revision: Str) -> M
   }
 
   claim every run in history { result.has(run.test) }
+  claim every name, _ in result {
+    any run in history { run.test == name }
+  }
 
   is_discounted = mark_outages(history.size, outages)
   var records = Map<Text, Record>()
