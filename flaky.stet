@@ -5,6 +5,7 @@ pub module
 
 import ./budget as budgets
 import ./machines
+import ./outage_rules
 import ./policy as policies
 import ./quarantine
 import ./rates
@@ -118,6 +119,16 @@ pub fn triage(
         finding.test == rerun.test and finding.verdict is :undecided
       }
     }
+  }
+
+  // Only a round that failed nearly everything is attributed to its machine.
+  claim if succeeds {
+    every outage in result.outages { outage_rules.is_real(outage, history, policy) }
+  }
+
+  claim if succeeds { outage_rules.relapses_have_causes(result.outages) }
+  claim if succeeds {
+    every machine in result.machines_to_avoid { outage_rules.went_down(machine, result.outages) }
   }
 
   if not history.any(run => run.revision == revision) { fail UnknownRevision { revision } }

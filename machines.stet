@@ -4,6 +4,7 @@
 // broken everything, or the round may be a retry of just the tests that are broken. So it's
 // compared with other runs of the same tests on the same revision, and only counts if they fail
 // too.
+import ./outage_rules
 import ./policy { Policy }
 import ./results { TestResult }
 import ./rounds as attempts { Round }
@@ -48,6 +49,18 @@ type Standing =
 data Case { round: Round, standing: Standing, elsewhere: Comparison = Comparison {} }
 
 pub fn diagnose(history: [TestResult], policy: Policy) -> Diagnosis {
+  claim every outage in result.outages { outage_rules.is_real(outage, history, policy) }
+  claim outage_rules.relapses_have_causes(result.outages)
+  claim every machine in result.still_down { outage_rules.went_down(machine, result.outages) }
+
+  cases = examine_rounds(history, policy)
+  (blames, still_down) = follow_machines(cases, policy)
+  Diagnosis { outages: outages_of(cases, blames), still_down }
+}
+
+fn examine_rounds(history: [TestResult], policy: Policy) -> List<Case> {
+  claim every case in result { case.round.is_of(history) and case.fits_its_round(policy) }
+
   var cases =
     attempts.split(history).map(round => Case { round, standing: first_look(round, policy) })
 
@@ -62,9 +75,29 @@ pub fn diagnose(history: [TestResult], policy: Policy) -> Diagnosis {
     policy,
   )
 
-  (blames, still_down) = follow_machines(cases, policy)
+  cases
+}
+
+fn outages_of(cases: [Case], blames: [Blame?]) -> List<Outage> {
+  require blames.size == cases.size
+  claim every outage in result {
+    any i, case in cases { blames[i] == outage.blame and case.is_reported_as(outage) }
+  }
+
+  claim every machine: Text {
+    if took_down(machine, cases, blames, cases.size) { outage_rules.went_down(machine, result) }
+  }
+
+  claim if follow_outages(cases, blames) { outage_rules.relapses_have_causes(result) }
+
   var outages = List<Outage>()
   for i, case in cases {
+    invariant every machine: Text {
+      if took_down(machine, cases, blames, i) { outage_rules.went_down(machine, outages) }
+    }
+
+    invariant if follow_outages(cases, blames) { outage_rules.relapses_have_causes(outages) }
+
     blame = blames[i] else continue
     Round { machine, revision, positions, failures } = case.round
     outages.push(Outage {
@@ -77,7 +110,7 @@ pub fn diagnose(history: [TestResult], policy: Policy) -> Diagnosis {
     })
   }
 
-  Diagnosis { outages, still_down }
+  outages
 }
 
 fn is_nearly_all(part: Size, whole: Size, policy: Policy) -> Bool {
@@ -113,6 +146,16 @@ data Testimony { ran: Reach = :nobody, failed: Reach = :nobody }
 
 // Confirms or clears each suspected round that the witnesses have seen enough of.
 fn cross_check(history: [TestResult], edit cases: [Case], is_witness: [Bool], policy: Policy) {
+  claim every i, case in cases {
+    before = (old cases)[i]
+    case.round == before.round
+      and if before.standing is :suspected {
+        case.standing is :suspected | :cleared | :confirmed
+      } else {
+        case == before
+      }
+  }
+
   testimonies = hear_witnesses(history, cases, is_witness)
   for edit case in cases {
     if case.standing is not :suspected { continue }
@@ -163,8 +206,16 @@ fn hear_witnesses(
 // Goes through the rounds in order, and returns each one's blame and the machines left down. Only
 // a large round takes a machine down or brings it back.
 fn follow_machines(cases: [Case], policy: Policy) -> (List<Blame?>, List<Text>) {
+  claim result.0.size == cases.size
+  claim every i, case in cases { may_get(case.standing, result.0[i]) }
+  claim follow_outages(cases, result.0)
+  claim every machine in result.1 { took_down(machine, cases, result.0, cases.size) }
+
   var blames = List<Blame?>(), down = Map<Text, Blame>()
-  for case in cases {
+  for i, case in cases {
+    invariant blames.size == i and follow_outages(cases, blames)
+    invariant every machine, _ in down { took_down(machine, cases, blames, i) }
+
     blame = blame_for(case.standing, down.get(case.round.machine))
     blames.push(blame)
     if not is_large(case.round, policy) { continue }
@@ -187,4 +238,43 @@ table blame_for(standing: Standing, down_as: Blame?) -> Blame? {
   :suspected | _                => :suspected
   :too_small | some(_)          => :not_recovered
   _          | _                => none
+}
+
+spec fn Case.fits_its_round(self, policy: Policy) -> Bool {
+  is_failing = outage_rules.is_nearly_all(@round.failures, @round.positions.size, policy)
+  match @standing {
+    :working => not is_failing
+    :too_small => is_failing and @round.positions.size < policy.outage_tests
+    :suspected | :confirmed | :cleared =>
+      is_failing and @round.positions.size >= policy.outage_tests
+  }
+}
+
+spec fn Case.is_reported_as(self, outage: Outage) -> Bool {
+  outage.machine == @round.machine
+    and outage.revision == @round.revision
+    and outage.positions == @round.positions
+    and outage.failures == @round.failures
+}
+
+spec fn may_get(standing: Standing, blame: Blame?) -> Bool {
+  match blame {
+    none => standing is :working | :too_small | :cleared
+    some(:confirmed) => standing is :confirmed
+    some(:suspected) => standing is :suspected
+    some(:not_recovered) => standing is not :working
+  }
+}
+
+// Whether one of the rounds before `end` is the machine's, and was blamed on its own evidence.
+spec fn took_down(machine: Str, cases: [Case], blames: [Blame?], end: Int) -> Bool {
+  any i in 0..min(end, min(cases.size, blames.size)) {
+    cases[i].round.machine == machine and blames[i] is some(:confirmed | :suspected)
+  }
+}
+
+spec fn follow_outages(cases: [Case], blames: [Blame?]) -> Bool {
+  every i in 0..min(cases.size, blames.size) {
+    blames[i] is not some(:not_recovered) or took_down(cases[i].round.machine, cases, blames, i)
+  }
 }

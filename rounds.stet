@@ -13,7 +13,7 @@ pub data Round {
 
 // Puts each result in one round. The rounds are in order of their first results.
 pub fn split(history: [TestResult]) -> List<Round> {
-  claim every round in result { is_round(round, history) }
+  claim every round in result { round.is_of(history) }
   claim every at in 0..history.size {
     any round in result { round.positions.has(at) }
   }
@@ -21,7 +21,7 @@ pub fn split(history: [TestResult]) -> List<Round> {
   var all = List<Round>()
   batches = batches_of(history)
   for key, batch in batches {
-    invariant every round in all { is_round(round, history) }
+    invariant every round in all { round.is_of(history) }
     invariant every at, run in history {
       _rest.has((run.machine[..], run.revision[..])) or any round in all { round.positions.has(at) }
     }
@@ -52,7 +52,7 @@ fn batches_of(history: [TestResult]) -> Map<(Str, Str), List<Size>> {
 
 fn split_batch(history: [TestResult], machine: Str, revision: Str, batch: [Size]) -> List<Round> {
   proved require batch == batch_of(history, machine, revision)
-  claim every round in result { is_round(round, history) }
+  claim every round in result { round.is_of(history) }
   claim every at in batch {
     any round in result { round.positions.has(at) }
   }
@@ -126,16 +126,26 @@ pub spec fn failures_in(history: [TestResult], positions: [Size]) -> Int {
   positions.count(at => history.get(at) is some(run) and run.outcome is :failed)
 }
 
-// Whether this is the whole of one round, and is described truly.
-pub spec fn is_round(round: Round, history: [TestResult]) -> Bool {
-  round.positions.size > 0
-    and round.failures == failures_in(history, round.positions)
-    and every at in round.positions {
-      at < history.size
-        and history[at].machine == round.machine
-        and history[at].revision == round.revision
-        and round_of(history, at) == round.positions
-    }
+// Whether these positions are the whole of one round, with this machine, revision and failures.
+pub spec fn is_round(
+  history: [TestResult],
+  machine: Str,
+  revision: Str,
+  positions: [Size],
+  failures: Int,
+) -> Bool {
+  opaque
+
+  positions.size > 0 and failures == failures_in(history, positions) and every at in positions {
+    at < history.size
+      and history[at].machine == machine
+      and history[at].revision == revision
+      and round_of(history, at) == positions
+  }
+}
+
+pub spec fn Round.is_of(self, history: [TestResult]) -> Bool {
+  is_round(history, @machine, @revision, @positions, @failures)
 }
 
 spec fn runs_of(history: [TestResult], positions: [Size], name: Str) -> Int {
