@@ -11,6 +11,7 @@ import ./quarantine
 import ./rates
 import ./reruns as rerun_gains
 import ./results { Run }
+import ./rounds
 import ./rules
 import ./verdicts
 import ./wording
@@ -124,6 +125,23 @@ pub fn triage(
   // Only a round that failed nearly everything is attributed to its machine.
   claim if succeeds {
     every outage in result.outages { outage_rules.is_real(outage, history, policy) }
+  }
+
+  // Each large one is, unless its failures were reproduced.
+  claim if succeeds {
+    every at in 0..history.size {
+      if outage_rules.is_bad(history, rounds.round_of(history, at), policy) {
+        rules.is_in_outage(result.outages, at)
+      }
+    }
+  }
+
+  // A real breakage isn't hidden by blaming a machine that was in good standing.
+  claim if succeeds {
+    every outage in result.outages {
+      outage.blame is :not_recovered
+        or not outage_rules.is_vouched_for(history, outage.positions, policy)
+    }
   }
 
   claim if succeeds { outage_rules.relapses_have_causes(result.outages) }

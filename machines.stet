@@ -4,7 +4,9 @@
 // broken everything, or the round may be a retry of just the tests that are broken. So it's
 // compared with other runs of the same tests on the same revision, and only counts if they fail
 // too.
-import ./outage_rules
+part proofs/machines
+
+import ./outage_rules { Seen }
 import ./policy { Policy }
 import ./results { TestResult }
 import ./rounds as attempts { Round }
@@ -50,6 +52,17 @@ data Case { round: Round, standing: Standing, elsewhere: Comparison = Comparison
 
 pub fn diagnose(history: [TestResult], policy: Policy) -> Diagnosis {
   claim every outage in result.outages { outage_rules.is_real(outage, history, policy) }
+  claim every at in 0..history.size {
+    if outage_rules.is_bad(history, attempts.round_of(history, at), policy) {
+      any outage in result.outages { outage.positions.has(at) }
+    }
+  }
+
+  claim every outage in result.outages {
+    outage.blame is :not_recovered
+      or not outage_rules.is_vouched_for(history, outage.positions, policy)
+  }
+
   claim outage_rules.relapses_have_causes(result.outages)
   claim every machine in result.still_down { outage_rules.went_down(machine, result.outages) }
 
@@ -58,30 +71,65 @@ pub fn diagnose(history: [TestResult], policy: Policy) -> Diagnosis {
   Diagnosis { outages: outages_of(cases, blames), still_down }
 }
 
+// Gives each round its standing.
 fn examine_rounds(history: [TestResult], policy: Policy) -> List<Case> {
-  claim every case in result { case.round.is_of(history) and case.fits_its_round(policy) }
+  claim are_the_rounds(result, history, policy)
+  claim every case in result { case.is_judged_fairly(history, policy) }
 
   var cases =
     attempts.split(history).map(round => Case { round, standing: first_look(round, policy) })
 
   // Working rounds are heard first, so that two bad machines can't vouch for each other. But if a
   // revision broke everything, the only witnesses will be rounds that failed everything too.
-  cross_check(history, edit cases, cases.map(case => case.standing is :working), policy)
-  (early_blames, _) = follow_machines(cases, policy)
-  cross_check(
-    history,
-    edit cases,
-    early_blames.map(blame => blame is none or blame == :suspected),
-    policy,
-  )
-
+  hear_working_rounds(history, edit cases, policy)
+  hear_failing_rounds(history, edit cases, policy)
   cases
+}
+
+fn hear_working_rounds(history: [TestResult], edit cases: [Case], policy: Policy) {
+  proved require are_the_rounds(cases, history, policy)
+  proved require every case in cases { case.standing is :working | :too_small | :suspected }
+  claim are_the_rounds(cases, history, policy)
+  claim every case in cases {
+    case.is_judged_fairly(history, policy) and case.is_settled_if_compared(history, policy)
+  }
+
+  is_witness = cases.map(case => case.standing is :working)
+  cross_check(history, edit cases, is_witness, policy)
+  prove every case in cases {
+    case.is_judged_fairly(history, policy) and case.is_settled_if_compared(history, policy)
+  } by {
+    working_witnesses(history, old cases, is_witness, case.round.positions, :any_run, policy)
+    working_witnesses(history, old cases, is_witness, case.round.positions, :failure, policy)
+  }
+}
+
+// Asks every round that isn't known to be bad about the ones that are still suspected.
+fn hear_failing_rounds(history: [TestResult], edit cases: [Case], policy: Policy) {
+  proved require are_the_rounds(cases, history, policy)
+  proved require every case in cases {
+    case.is_judged_fairly(history, policy) and case.is_settled_if_compared(history, policy)
+  }
+
+  claim are_the_rounds(cases, history, policy)
+  claim every case in cases { case.is_judged_fairly(history, policy) }
+
+  (blames, _) = follow_machines(cases, policy)
+  is_witness = blames.map(blame => blame is none or blame == :suspected)
+  cross_check(history, edit cases, is_witness, policy)
+  prove every case in cases { case.is_judged_fairly(history, policy) } by {
+    any_witnesses(history, old cases, is_witness, case.round.positions, policy)
+  }
 }
 
 fn outages_of(cases: [Case], blames: [Blame?]) -> List<Outage> {
   require blames.size == cases.size
   claim every outage in result {
     any i, case in cases { blames[i] == outage.blame and case.is_reported_as(outage) }
+  }
+
+  claim every i, case in cases {
+    blames[i] is none or any outage in result { case.is_reported_as(outage) }
   }
 
   claim every machine: Text {
@@ -137,6 +185,10 @@ fn Reach.covers(self, machine: Str) -> Bool {
 }
 
 fn Reach.with_witness(self, case: Case) -> Reach {
+  claim every other: Str {
+    result.covers(other) == (@covers(other) or case.speaks_about(other))
+  }
+
   machine = case.round.machine
   if case.standing is :working or @covers(machine) { :everybody } else { :all_but(machine) }
 }
@@ -156,19 +208,17 @@ fn cross_check(history: [TestResult], edit cases: [Case], is_witness: [Bool], po
       }
   }
 
+  claim every i, case in cases {
+    (old cases)[i].standing is not :suspected
+      or case.was_ruled_on(history, old cases, is_witness, policy)
+  }
+
   testimonies = hear_witnesses(history, cases, is_witness)
   for edit case in cases {
     if case.standing is not :suspected { continue }
 
-    var elsewhere = Comparison {}
-    for at in case.round.positions {
-      run = history[at]
-      if run.outcome is :passed { continue }
-      testimony = testimonies[(run.revision[..], run.test[..])]
-      if testimony.ran.covers(run.machine) { elsewhere.compared += 1 }
-      if testimony.failed.covers(run.machine) { elsewhere.reproduced += 1 }
-    }
-
+    elsewhere = compare(history, case.round.positions, testimonies)
+    proof told_is_witnessed(testimonies, history, old cases, is_witness, case.round.positions)
     case.elsewhere = elsewhere
     if elsewhere.compared >= min(tests_to_compare, case.round.failures) {
       is_reproduced = is_nearly_all(elsewhere.reproduced, elsewhere.compared, policy)
@@ -177,12 +227,36 @@ fn cross_check(history: [TestResult], edit cases: [Case], is_witness: [Bool], po
   }
 }
 
+// Looks up what the witnesses saw of each test that failed at these positions.
+fn compare(
+  history: [TestResult],
+  positions: [Size],
+  testimonies: Map<(Str, Str), Testimony>,
+) -> Comparison {
+  claim result.compared == positions.count(at => is_told(testimonies, history, at, :any_run))
+  claim result.reproduced == positions.count(at => is_told(testimonies, history, at, :failure))
+  claim every at in positions { is_asked(testimonies, history, at) }
+
+  var elsewhere = Comparison {}
+  for at in positions {
+    run = history[at]
+    if run.outcome is :passed { continue }
+    testimony = testimonies[(run.revision[..], run.test[..])]
+    if testimony.ran.covers(run.machine) { elsewhere.compared += 1 }
+    if testimony.failed.covers(run.machine) { elsewhere.reproduced += 1 }
+  }
+
+  elsewhere
+}
+
 // Returns a testimony for each revision and test in the suspected rounds.
 fn hear_witnesses(
   history: [TestResult],
   cases: [Case],
   is_witness: [Bool],
 ) -> Map<(Str, Str), Testimony> {
+  claim is_faithful(result, history, cases, is_witness)
+
   var testimonies = Map<(Str, Str), Testimony>()
   for case in cases {
     if case.standing is not :suspected { continue }
@@ -192,15 +266,26 @@ fn hear_witnesses(
   }
 
   for i, case in cases {
-    if not is_witness[i] { continue }
-    for at in case.round.positions {
-      edit testimony = testimonies.get((case.round.revision, history[at].test[..])) else continue
-      testimony.ran = testimony.ran.with_witness(case)
-      if history[at].outcome is :failed { testimony.failed = testimony.failed.with_witness(case) }
-    }
+    invariant is_faithful(testimonies, history, cases[..i], is_witness)
+
+    if is_witness[i] { hear(history, case, edit testimonies) }
   }
 
   testimonies
+}
+
+// Adds what one round saw of the tests that have testimonies.
+fn hear(history: [TestResult], case: Case, edit testimonies: Map<(Str, Str), Testimony>) {
+  from case
+  claim has_heard(testimonies, old testimonies, history, case, case.round.positions)
+
+  for i, at in case.round.positions {
+    invariant has_heard(testimonies, old testimonies, history, case, case.round.positions[..i])
+
+    edit testimony = testimonies.get((case.round.revision, history[at].test[..])) else continue
+    testimony.ran = testimony.ran.with_witness(case)
+    if history[at].outcome is :failed { testimony.failed = testimony.failed.with_witness(case) }
+  }
 }
 
 // Goes through the rounds in order, and returns each one's blame and the machines left down. Only
@@ -238,43 +323,4 @@ table blame_for(standing: Standing, down_as: Blame?) -> Blame? {
   :suspected | _                => :suspected
   :too_small | some(_)          => :not_recovered
   _          | _                => none
-}
-
-spec fn Case.fits_its_round(self, policy: Policy) -> Bool {
-  is_failing = outage_rules.is_nearly_all(@round.failures, @round.positions.size, policy)
-  match @standing {
-    :working => not is_failing
-    :too_small => is_failing and @round.positions.size < policy.outage_tests
-    :suspected | :confirmed | :cleared =>
-      is_failing and @round.positions.size >= policy.outage_tests
-  }
-}
-
-spec fn Case.is_reported_as(self, outage: Outage) -> Bool {
-  outage.machine == @round.machine
-    and outage.revision == @round.revision
-    and outage.positions == @round.positions
-    and outage.failures == @round.failures
-}
-
-spec fn may_get(standing: Standing, blame: Blame?) -> Bool {
-  match blame {
-    none => standing is :working | :too_small | :cleared
-    some(:confirmed) => standing is :confirmed
-    some(:suspected) => standing is :suspected
-    some(:not_recovered) => standing is not :working
-  }
-}
-
-// Whether one of the rounds before `end` is the machine's, and was blamed on its own evidence.
-spec fn took_down(machine: Str, cases: [Case], blames: [Blame?], end: Int) -> Bool {
-  any i in 0..min(end, min(cases.size, blames.size)) {
-    cases[i].round.machine == machine and blames[i] is some(:confirmed | :suspected)
-  }
-}
-
-spec fn follow_outages(cases: [Case], blames: [Blame?]) -> Bool {
-  every i in 0..min(cases.size, blames.size) {
-    blames[i] is not some(:not_recovered) or took_down(cases[i].round.machine, cases, blames, i)
-  }
 }

@@ -2,7 +2,7 @@
 import ./machines { Outage }
 import ./policy { Policy }
 import ./results { TestResult }
-import ./rounds { is_round }
+import ./rounds { failures_in, is_round, round_of }
 
 pub spec fn is_nearly_all(part: Int, whole: Int, policy: Policy) -> Bool {
   100 * part >= policy.outage_percent * whole
@@ -23,8 +23,91 @@ pub spec fn went_down(machine: Str, outages: [Outage]) -> Bool {
   }
 }
 
+// Whether each outage that's blamed on an earlier one has an earlier one.
 pub spec fn relapses_have_causes(outages: [Outage]) -> Bool {
   every i, outage in outages {
     outage.blame is not :not_recovered or went_down(outage.machine, outages[..i])
   }
+}
+
+// What one run may have seen of a test.
+pub spec type Seen = any_run | failure
+
+pub spec fn shows(run: TestResult, seen: Seen) -> Bool {
+  seen is :any_run or run.outcome is :failed
+}
+
+// Whether the round that this result is in didn't fail nearly everything.
+pub spec fn is_working(history: [TestResult], at: Int, policy: Policy) -> Bool {
+  opaque
+
+  round = round_of(history, at)
+  not is_nearly_all(failures_in(history, round), round.size, policy)
+}
+
+// Which other runs are asked about a failure.
+pub spec type Witnesses = working_rounds | those_and_other_machines
+
+// Whether this result is a failure, and a witness saw its test run, or fail, on the same revision.
+pub spec fn is_seen_elsewhere(
+  history: [TestResult],
+  at: Int,
+  seen: Seen,
+  witnesses: Witnesses,
+  policy: Policy,
+) -> Bool {
+  history.get(at) is some(run) and run.outcome is :failed and any other_at, other in history {
+    other.test == run.test
+      and other.revision == run.revision
+      and shows(other, seen)
+      and (is_working(history, other_at, policy)
+        or (witnesses is :those_and_other_machines and other.machine != run.machine))
+  }
+}
+
+// How many of a round's failed tests the witnesses saw run, or fail.
+pub spec fn count_seen(
+  history: [TestResult],
+  round: [Size],
+  seen: Seen,
+  witnesses: Witnesses,
+  policy: Policy,
+) -> Int {
+  opaque
+
+  round.count(at => is_seen_elsewhere(history, at, seen, witnesses, policy))
+}
+
+// Whether working rounds ran enough of this round's failed tests to say whose fault they are.
+pub spec fn is_well_compared(history: [TestResult], round: [Size], policy: Policy) -> Bool {
+  count_seen(history, round, :any_run, :working_rounds, policy)
+    >= min(3, failures_in(history, round))
+}
+
+// Whether a round's failures were reproduced. Working rounds decide that if they can. Otherwise
+// this only says the least that it takes, since some failing rounds may not be heard.
+pub spec fn is_reproduced(history: [TestResult], round: [Size], policy: Policy) -> Bool {
+  if is_well_compared(history, round, policy) {
+    compared = count_seen(history, round, :any_run, :working_rounds, policy)
+    is_nearly_all(count_seen(history, round, :failure, :working_rounds, policy), compared, policy)
+  } else {
+    repeated = count_seen(history, round, :failure, :those_and_other_machines, policy)
+    is_nearly_all(repeated, min(3, failures_in(history, round)), policy)
+  }
+}
+
+// Whether a round has to be an outage.
+pub spec fn is_bad(history: [TestResult], round: [Size], policy: Policy) -> Bool {
+  opaque
+
+  round.size >= policy.outage_tests
+    and is_nearly_all(failures_in(history, round), round.size, policy)
+    and not is_reproduced(history, round, policy)
+}
+
+// Whether working rounds have shown that a round's failures are the tests' own.
+pub spec fn is_vouched_for(history: [TestResult], round: [Size], policy: Policy) -> Bool {
+  opaque
+
+  is_well_compared(history, round, policy) and is_reproduced(history, round, policy)
 }
