@@ -83,12 +83,15 @@ pub fn triage(
     every finding in result.findings { rules.is_fair(finding, history, result.outages, revision) }
   }
 
-  // A run in an outage leaves no trace in a test's evidence or conduct.
+  // A run in an outage leaves no trace in a test's evidence or conduct. It's only counted as
+  // discounted.
   claim if succeeds {
     every finding in result.findings {
       runs = rules.counted_runs(history, result.outages, finding.test)
       identical(finding.evidence, verdicts.gather(runs, revision, policy))
         and finding.conduct == quarantine.conduct_of(runs, policy)
+        and finding.discounted
+          == rules.discounted_count(history, result.outages, finding.test, revision)
     }
   }
 
@@ -211,6 +214,7 @@ fn judge_all(
     runs = rules.counted_runs(history, outages, finding.test)
     identical(finding.evidence, verdicts.gather(runs, revision, policy))
       and finding.conduct == quarantine.conduct_of(runs, policy)
+      and finding.discounted == rules.discounted_count(history, outages, finding.test, revision)
   }
 
   claim every finding in result {
