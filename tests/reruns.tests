@@ -1,5 +1,6 @@
-import flaky { Policy, Rerun, TestResult, triage }
+import flaky { Budget, Policy, Rerun, TestResult, triage }
 import ./helpers { job, timeline }
+import ./worlds { worlds }
 
 fn plan(history: [TestResult], budget: Size, policy: Policy = Policy {}) -> List<Text> {
   triage(history, "head", budget, policy: policy).reruns.map(rerun => "{rerun.test} {rerun.times}")
@@ -52,4 +53,12 @@ test "a solid test that was already broken is settled by one rerun after an outa
 
   // With no record of passing, it might be a flaky test that has been fixed.
   expect plan(timeline("t0", was_broken) + outage, 100).has("t0 2")
+}
+
+// Panics aren't ruled out by proof, and the other tests keep to ordinary thresholds.
+test "any policy and any budget get a report" (seed: Int, policy: Policy, budget: Budget) {
+  world = worlds(seed, 1)[0]
+  report = triage(world.history, world.revision, budget, world.quarantined, policy)
+  expect report.reruns.sum(rerun => rerun.times) <= budget and not report.summary().is_empty()
+  expect report.findings.all(finding => 0.0 <= finding.evidence.chance_broken <= 1.0)
 }
