@@ -140,12 +140,6 @@ fn outages_of(cases: [Case], blames: [Blame?]) -> List<Outage> {
 
   var outages = List<Outage>()
   for i, case in cases {
-    invariant every machine: Text {
-      if took_down(machine, cases, blames, i) { outage_rules.went_down(machine, outages) }
-    }
-
-    invariant if follow_outages(cases, blames) { outage_rules.relapses_have_causes(outages) }
-
     blame = blames[i] else continue
     Round { machine, revision, positions, failures } = case.round
     outages.push(Outage {

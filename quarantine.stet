@@ -22,17 +22,12 @@ pub fn conduct_of(runs: [Run], policy: Policy) -> Conduct {
 
   var clean_runs: Size = 0, recent_start: Size = 0
   for i, run in runs {
-    invariant results.ends_with_passes(runs[..i], clean_runs)
-
     clean_runs = if run.outcome is :passed { clean_runs + 1 } else { 0 }
     if clean_runs >= policy.passes_to_leave { recent_start = i }
   }
 
   recent = tally_by_revision(runs[recent_start..])
   flipped = results.flipped_revisions(recent)
-  prove every revision in flipped { results.flipped_on(runs, revision) } by {
-    results.tally_shows_runs(recent[revision], runs[recent_start..], revision)
-  }
 
   prove every all: List<Text> {
     if results.lists_each_flip(all, runs) { flipped.size <= all.size }

@@ -81,9 +81,3 @@ pub spec fn ends_with_passes(runs: [Run], count: Int) -> Bool {
     and (every at in runs.size - count..runs.size { runs[at].outcome is :passed })
     and (count == runs.size or runs[runs.size - count - 1].outcome is :failed)
 }
-
-pub proof fn tally_shows_runs(tally: Tally, runs: [Run], revision: Str) {
-  require is_tally_of(tally, runs, revision)
-  claim (tally.passes > 0) == has_run(runs, revision, :passed)
-  claim (tally.failures > 0) == has_run(runs, revision, :failed)
-}

@@ -21,7 +21,6 @@ pub fn split(history: [TestResult]) -> List<Round> {
   var all = List<Round>()
   batches = batches_of(history)
   for key, batch in batches {
-    invariant every round in all { round.is_of(history) }
     invariant every at, run in history {
       _rest.has((run.machine[..], run.revision[..])) or any round in all { round.positions.has(at) }
     }

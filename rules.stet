@@ -198,9 +198,15 @@ pub proof fn fair_to_history(
   claim is_fair(finding, history, outages, revision)
 
   name = finding.test
+
+  // The runs have a pass, or a failure, just when the history has one that's in no outage.
   counted_runs_match(history, outages, name, revision, :passed)
   counted_runs_match(history, outages, name, revision, :failed)
+
+  // A test that ran and has neither must have had its results discounted.
   each_run_is_counted_or_discounted(history, outages, name, revision)
+
+  // The first step holds on other revisions too.
   prove every other in finding.evidence.flaky_revisions {
     flipped(history, outages, name, other)
   } by {

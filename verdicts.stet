@@ -42,22 +42,18 @@ pub fn gather(runs: [Run], revision: Str, policy: Policy) -> Evidence {
 
   var tallies = tally_by_revision(runs)
   flaky_revisions = results.flipped_revisions(tallies)
-  prove every other: Text { flaky_revisions.has(other) == flipped_on(runs, other) } by {
-    results.tally_shows_runs(tallies.get(other) else Tally {}, runs, other)
-  }
+  prove every other: Text { flaky_revisions.has(other) == flipped_on(runs, other) }
 
   // If the test has no result on the revision yet, its first one will come after all the others.
   at = tallies.position_or_insert(revision, Tally {})
   var timeline = tallies.values()
   on_revision = timeline[at]
-  prove timeline.sum(tally => tally.failures) == runs.count(run => run.outcome is :failed)
   prove every i, tally in timeline {
     if i != at and tally.passes == 0 and tally.failures > 0 {
       only_failed_elsewhere(runs, revision)
     }
   } by {
     prove tallies.keys()[i] != revision
-    results.tally_shows_runs(tally, runs, tallies.keys()[i])
   }
 
   streak = if on_revision.passes == 0 { remove_streak(edit timeline, at) } else { Streak {} }

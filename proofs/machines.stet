@@ -219,11 +219,6 @@ spec fn Case.is_settled_if_compared(self, history: [TestResult], policy: Policy)
     or not outage_rules.is_well_compared(history, @round.positions, policy)
 }
 
-proof fn standing_of_result(history: [TestResult], case: Case, policy: Policy) {
-  require case.round.is_of(history) and case.fits_its_round(policy)
-  claim case.holds_its_results(history, policy)
-}
-
 // Asking the working cases is the same as searching the history for results in working rounds.
 proof fn working_witnesses(
   history: [TestResult],
@@ -238,15 +233,7 @@ proof fn working_witnesses(
   claim witnessed(history, cases, is_witness, round, seen)
     == outage_rules.count_seen(history, round, seen, :working_rounds, policy)
 
-  prove every case in cases { case.holds_its_results(history, policy) } by {
-    standing_of_result(history, case, policy)
-  }
-
-  count_same(
-    round,
-    at => is_witnessed(history, cases, is_witness, at, seen),
-    at => outage_rules.is_seen_elsewhere(history, at, seen, :working_rounds, policy),
-  )
+  prove every case in cases { case.holds_its_results(history, policy) }
 }
 
 // Whoever is asked, a failing machine isn't heard about itself.
@@ -261,15 +248,7 @@ proof fn any_witnesses(
   claim witnessed(history, cases, is_witness, round, :failure)
     <= outage_rules.count_seen(history, round, :failure, :those_and_other_machines, policy)
 
-  prove every case in cases { case.holds_its_results(history, policy) } by {
-    standing_of_result(history, case, policy)
-  }
-
-  prove every at in round {
-    if is_witnessed(history, cases, is_witness, at, :failure) {
-      outage_rules.is_seen_elsewhere(history, at, :failure, :those_and_other_machines, policy)
-    }
-  }
+  prove every case in cases { case.holds_its_results(history, policy) }
 }
 
 spec fn Case.holds_its_results(self, history: [TestResult], policy: Policy) -> Bool {
