@@ -21,4 +21,4 @@
 - A round that failed nearly everything is confirmed or cleared once three of its failed tests, or all of them if it has fewer, have run elsewhere on that revision. It's cleared if nearly all of those failed there too. Rounds that mostly worked are asked first, and then failing rounds on other machines.
 - After an outage, a machine is down until it has a round of at least `outage_tests` tests that counts. Until then its small failing rounds are discounted too, and so are its large ones if the outage was confirmed.
 - Flips from before a test's last run of `passes_to_leave` passes are forgotten, so that it isn't sent straight back to quarantine.
-- A quarantined test gets verdicts and reruns like any other, and stays in quarantine if it's broken. A quarantined name with no results gets no finding.
+- A quarantined test gets verdicts and reruns like any other, and stays in quarantine if it has only failed on this revision, whether it's broken or undecided. A quarantined name with no results gets no finding.

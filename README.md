@@ -55,17 +55,36 @@ To change a threshold, pass something like `policy: flaky.Policy { confidence: 0
 The chances assume that a test's runs fail independently. A machine that goes bad halfway through a job hasn't failed nearly everything, so its failures count. So do those of two bad machines, if no working one ran their tests on that revision.
 
 ## What's proved
-Here a run "counts" if it's in none of the report's outages.
-- A test is called flaky on the revision exactly when it has both a pass and a failure there that count. It had both on each earlier or later revision that its evidence lists as flaky, too.
-- A test is called broken only if it has a failure that counts on the revision, and no pass that does.
-- Every test in the history gets a finding. One that ran on the revision and has no pass that counts is broken or undecided.
-- A test is advised to enter quarantine only if it has a pass that counts on the revision.
-- The requested reruns add up to no more than the budget, and are all for undecided tests.
-- `triage` fails exactly when the revision has no results. The proofs cover calls that return, and don't rule out a panic.
+These are claims of `triage`, for every history, budget and policy. Here a run "counts" if it's in none of the report's outages. The proofs cover calls that return, so they don't rule out a panic or an endless loop.
+
+**Verdicts**
+- Every test in the history gets exactly one finding, and no other name gets one. Its passes and failures on the revision are those that count, and the rest are its `discounted`.
+- A test is called flaky exactly when it has both a pass and a failure that count on the revision. Its evidence lists just the revisions on which it had both, each once.
+- A test is called broken exactly when it has a failure that counts on the revision and no pass that does, its streak is at least two, and its `chance_broken` reaches the policy's confidence. Any other test that ran there and has no pass that counts is undecided.
+- One failure never makes a test broken. It has a second that counts, on this revision or on one where it has no pass that does. A streak is never longer than the test's failures that count. Its exact length, and the chance, are only tested.
+
+**Bad machines.** A round is one machine's first attempt at each test on one revision, or its second, and so on.
+- A run in an outage leaves no trace in a test's counts, streak, background, chance, clean runs or flips. They're worked out from its runs that count, and from no others. Its verdict and advice follow from those, except that a test whose only runs on the revision were discounted is undecided, and not `:not_run`.
+- Each outage is one whole round of the machine and revision that it names, its count of failures is right, and it failed at least `outage_percent` of its tests. It has at least `outage_tests` of them, unless it's `:not_recovered`.
+- Every round of that size which failed that much is an outage, unless its failures were reproduced. If rounds that mostly worked ran three of its failed tests (or all, if it has fewer), it's reproduced when nearly all that they ran failed there too. If they didn't, the proof only says that at least `outage_percent` of that number failed in such a round or on another machine.
+- A round whose failures were reproduced by rounds that mostly worked, in that way, is never an outage, unless it's `:not_recovered`.
+- An outage is `:not_recovered`, or a machine is to be avoided, only if that machine had a confirmed or suspected outage before. When a machine is down, and when it has recovered, is only tested.
+
+**Quarantine**
+- A test is advised to enter exactly when it isn't in quarantine, has a pass that counts on the revision, and has `flips_to_enter` flips. It has then both passed and failed on at least that many revisions. That no recent flip is missed, and that old ones are forgotten, is only tested.
+- A test is advised to leave exactly when it's in quarantine, its last `passes_to_leave` runs that count all passed, and it hasn't only failed on the revision.
+
+**The rest**
+- The requested reruns add up to no more than the budget, and are all for undecided tests. That any are requested is only tested.
+- `triage` fails exactly when the revision has no results.
+- `report.tests`, `report.advised_to` and `report.finding` give just what's in `report.findings`.
 
 ## What's only tested
-- Which runs are attributed to a bad machine, and that they leave no trace in rates, streaks or the rest of the quarantine advice.
-- The estimates, the line between broken and undecided, and the thresholds for quarantine.
-- That the plan for reruns is the best, by comparing small cases with every possible plan.
-- Accuracy, on a simulated CI (tests/season.tests). It found all 92 outages and blamed no other machine, called 97% of the breakages broken after one round of reruns, and was wrong in 1.3% of its broken verdicts.
-- Size: a million results take under a second (test/large.stet).
+The tests/plain_*.tests files hold slow, plain models that share no code with the package. It's compared with them on generated histories and policies.
+- Which failing rounds may clear another, whether an outage is confirmed or suspected, its `elsewhere`, and when a machine is down (tests/plain_machines.tests).
+- Streaks, background rates, chances, flips, and the order of the findings (tests/plain_findings.tests).
+- That the plan for reruns is the best for budgets up to 250, and within one test of the best above that (tests/plain_reruns.tests and budget.tests).
+- The wording of `summary()` and `explanation()`, by examples.
+- That generated policies and budgets cause no panic. Indexes and sums that the compiler can't show to be safe are checked at run time.
+- Accuracy, on a simulated CI (tests/season.tests). It found all 92 outages and blamed no other machine, called 97% of the breakages broken after one round of reruns, and was wrong in 1.3% of its broken verdicts. The test fails below 90% or above 2%.
+- Size: test/large.stet triages a million results. That takes under a second, though the script doesn't fail if it's slower.
