@@ -128,3 +128,19 @@ test "the machines to avoid are in order of name, and outages in order of time" 
   expect report.machines_to_avoid == ["a", "b", "c"]
   expect blames(report) == ["c suspected", "a suspected", "b suspected"]
 }
+
+test "a bad machine isn't cleared by reruns of tests that were already broken" {
+  solid = List.filled(50, job("good", "r0", "PPPPPPPPPP")).flat_map(results => results)
+  bad_job = job("bad", "head", "FFFFFFFFFF")
+  history = solid + job("good", "r1", "PPPPPPPFFF") + bad_job + bad_job
+  expect triage(history, "head", budget: 3).reruns.map(rerun => rerun.test) == ["t7", "t8", "t9"]
+
+  report = triage(history + job("good", "head", "-------FFF"), "head", budget: 0)
+  expect report.tests(:broken) == ["t7", "t8", "t9"] and report.tests(:undecided).size == 7
+  expect blames(report) == ["bad suspected", "bad suspected"]
+}
+
+test "a bad machine isn't cleared because it was also given the retries of another shard" {
+  report = report_of(["good head FFFPPP", "bad head FFF---FFFFFF"])
+  expect blames(report) == ["bad suspected"]
+}
