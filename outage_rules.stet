@@ -96,18 +96,48 @@ pub spec fn is_reproduced(history: [TestResult], round: [Size], policy: Policy) 
   }
 }
 
+// Whether the test failed the last time that it ran in a working round, before position `end`.
+pub spec fn was_failing(history: [TestResult], name: Str, end: Int, policy: Policy) -> Bool {
+  run = history.get(end - 1) else return false
+  if run.test == name and is_working(history, end - 1, policy) { return run.outcome is :failed }
+  was_failing(history, name, end - 1, policy)
+}
+
+pub spec fn is_new_failure(history: [TestResult], at: Int, policy: Policy) -> Bool {
+  history.get(at) is some(run)
+    and run.outcome is :failed
+    and not was_failing(history, run.test, at, policy)
+}
+
+// Whether what these witnesses saw fail can speak for the whole round. A test that was already
+// failing would fail anywhere, so it only speaks for itself.
+pub spec fn is_fair_sample(
+  history: [TestResult],
+  round: [Size],
+  witnesses: Witnesses,
+  policy: Policy,
+) -> Bool {
+  new_failures = round.filter(at => is_new_failure(history, at, policy))
+  repeated = count_seen(history, round, :failure, witnesses, policy)
+  is_nearly_all(repeated, failures_in(history, round), policy)
+    or count_seen(history, new_failures, :failure, witnesses, policy) >= min(3, new_failures.size)
+}
+
 // Whether a round has to be an outage.
 pub spec fn is_bad(history: [TestResult], round: [Size], policy: Policy) -> Bool {
   opaque
 
   round.size >= policy.outage_tests
     and is_nearly_all(failures_in(history, round), round.size, policy)
-    and not is_reproduced(history, round, policy)
+    and not (is_reproduced(history, round, policy)
+      and is_fair_sample(history, round, :those_and_other_machines, policy))
 }
 
 // Whether working rounds have shown that a round's failures are the tests' own.
 pub spec fn is_vouched_for(history: [TestResult], round: [Size], policy: Policy) -> Bool {
   opaque
 
-  is_well_compared(history, round, policy) and is_reproduced(history, round, policy)
+  is_well_compared(history, round, policy)
+    and is_reproduced(history, round, policy)
+    and is_fair_sample(history, round, :working_rounds, policy)
 }
