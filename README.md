@@ -36,7 +36,7 @@ Make the reruns in `report.reruns`, on machines that aren't in `report.machines_
 | `:not_run` | has no results |
 
 - **Findings.** `report.findings` has one for each test, most urgent first. `report.tests(:broken)` lists names, and `report.finding(name)` looks one up. A finding's `evidence` has its counts, its streak, its `chance_broken`, the revisions on which it was flaky and its background `failure_rate()`, which leaves out past breakages. `explanation()` puts that in a line. By default, a solid test is broken after 2 failures, a new one after 6, and one that fails half the time after 11.
-- **Bad machines.** `report.outages` lists the runs in which a machine failed nearly everything. Their results don't count. If other runs of those tests on that revision fail too, the machine is cleared and they do count. Until there's such a comparison it's only `:suspected`, so a revision that breaks everything stays undecided until a second machine tries it.
+- **Bad machines.** `report.outages` lists the runs in which a machine failed nearly everything. Their results don't count. If other runs of those tests on that revision fail too, the machine is cleared and they do count. A few tests that were already failing aren't enough for that. Until there's such a comparison it's only `:suspected`, so a revision that breaks everything stays undecided until a second machine tries it.
 - **Reruns** are chosen to settle the most undecided tests, on average, with less weight on those that only a bad machine ran. The plan is the best there is for a budget of up to 250, and within one test of the best above that.
 - **Quarantine.** `report.advised_to(:enter)` and `report.advised_to(:leave)` list the changes to make.
 
@@ -66,8 +66,10 @@ These are claims of `triage`, for every history, budget and policy. Here a run "
 **Bad machines.** A round is one machine's first attempt at each test on one revision, or its second, and so on.
 - A run in an outage leaves no trace in a test's counts, streak, background, chance, clean runs or flips. They're worked out from its runs that count, and from no others. Its verdict and advice follow from those, except that a test whose only runs on the revision were discounted is undecided, and not `:not_run`.
 - Each outage is one whole round of the machine and revision that it names, its count of failures is right, and it failed at least `outage_percent` of its tests. It has at least `outage_tests` of them, unless it's `:not_recovered`.
-- Every round of that size which failed that much is an outage, unless its failures were reproduced. If rounds that mostly worked ran three of its failed tests (or all, if it has fewer), it's reproduced when nearly all that they ran failed there too. If they didn't, the proof only says that at least `outage_percent` of that number failed in such a round or on another machine.
-- A round whose failures were reproduced by rounds that mostly worked, in that way, is never an outage, unless it's `:not_recovered`.
+- Every round of that size which failed that much is an outage, unless both of these are so. "Three" means all, if it has fewer.
+  - Nearly all of its failures, or three of its new ones, also failed in a round that mostly worked or on another machine. A failure is new unless the test also failed the last time that it ran in a round that mostly worked.
+  - If rounds that mostly worked ran three of its failed tests, nearly all that they ran failed there too.
+- A round is never an outage if rounds that mostly worked ran three of its failed tests, and showed both of those things by themselves, unless it's `:not_recovered`.
 - An outage is `:not_recovered`, or a machine is to be avoided, only if that machine had a confirmed or suspected outage before. When a machine is down, and when it has recovered, is only tested.
 
 **Quarantine**

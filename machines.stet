@@ -16,8 +16,8 @@ const tests_to_compare = 3
 
 // Why a round is discounted.
 pub type Blame =
-  | confirmed  // Tests that it failed passed elsewhere.
-  | suspected  // Too few of those tests have run elsewhere, so it may yet be the revision's fault.
+  | confirmed      // Tests that it failed passed elsewhere.
+  | suspected      // Too little has run elsewhere to tell, so it may yet be the revision's fault.
   | not_recovered  // The machine hasn't been seen to work since an earlier outage.
 
 // How many of a round's failed tests also ran elsewhere, and how many of those failed there too.
@@ -48,7 +48,13 @@ type Standing =
   | confirmed
   | cleared  // Other runs reproduced its failures.
 
-data Case { round: Round, standing: Standing, elsewhere: Comparison = Comparison {} }
+data Case {
+  round: Round,
+  standing: Standing,
+  // The positions of its failures, apart from those of tests that were already failing.
+  new_failures: List<Size>,
+  elsewhere: Comparison = Comparison {},
+}
 
 pub fn diagnose(history: [TestResult], policy: Policy) -> Diagnosis {
   claim every outage in result.outages { outage_rules.is_real(outage, history, policy) }
@@ -76,8 +82,7 @@ fn examine_rounds(history: [TestResult], policy: Policy) -> List<Case> {
   claim are_the_rounds(result, history, policy)
   claim every case in result { case.is_judged_fairly(history, policy) }
 
-  var cases =
-    attempts.split(history).map(round => Case { round, standing: first_look(round, policy) })
+  var cases = open_cases(history, policy)
 
   // Working rounds are heard first, so that two bad machines can't vouch for each other. But if a
   // revision broke everything, the only witnesses will be rounds that failed everything too.
@@ -86,21 +91,88 @@ fn examine_rounds(history: [TestResult], policy: Policy) -> List<Case> {
   cases
 }
 
+fn open_cases(history: [TestResult], policy: Policy) -> List<Case> {
+  claim are_the_rounds(result, history, policy)
+  claim every case in result { case.standing is :working | :too_small | :suspected }
+
+  rounds = attempts.split(history)
+  prove every round in rounds {
+    every at in round.positions {
+      outage_rules.is_working(history, at, policy) == (first_look(round, policy) is :working)
+    }
+  }
+
+  is_new = mark_new_failures(history, mark_working(history.size, rounds, policy), policy)
+  rounds.map(round => Case {
+    round,
+    standing: first_look(round, policy),
+    new_failures: round.positions.filter(at => is_new[at]),
+  })
+}
+
+// Says for each position in a history of this size whether it's in a working round.
+fn mark_working(size: Size, rounds: [Round], policy: Policy) -> List<Bool> {
+  claim result.size == size
+  claim every at in 0..size {
+    result[at] == any round in rounds {
+      first_look(round, policy) is :working and round.positions.has(at)
+    }
+  }
+
+  var is_working = List.filled(size, false)
+  for round in rounds {
+    if first_look(round, policy) is not :working { continue }
+    for at in round.positions { is_working[at] = true }
+  }
+
+  is_working
+}
+
+// Says for each result whether it's a failure of a test that wasn't already failing. Only working
+// rounds are believed, or one outage would make every failure in the next look old.
+fn mark_new_failures(history: [TestResult], is_working: [Bool], policy: Policy) -> List<Bool> {
+  proved require is_working.size == history.size
+  proved require every at in 0..history.size {
+    is_working[at] == outage_rules.is_working(history, at, policy)
+  }
+
+  claim result.size == history.size
+  claim every at in 0..history.size {
+    result[at] == outage_rules.is_new_failure(history, at, policy)
+  }
+
+  var is_new = List<Bool>(), failing = Set<Str>()
+  for at, run in history {
+    invariant every name: Str {
+      failing.has(name) == outage_rules.was_failing(history, name, at, policy)
+    }
+
+    is_new.push(run.outcome is :failed and not failing.has(run.test))
+    if not is_working[at] { continue }
+    if run.outcome is :failed { failing.add(run.test) } else { failing.swap_remove(run.test) }
+  }
+
+  is_new
+}
+
 fn hear_working_rounds(history: [TestResult], edit cases: [Case], policy: Policy) {
   proved require are_the_rounds(cases, history, policy)
   proved require every case in cases { case.standing is :working | :too_small | :suspected }
   claim are_the_rounds(cases, history, policy)
   claim every case in cases {
-    case.is_judged_fairly(history, policy) and case.is_settled_if_compared(history, policy)
+    case.is_judged_fairly(history, policy) and case.is_confirmed_if_refuted(history, policy)
   }
 
   is_witness = cases.map(case => case.standing is :working)
   cross_check(history, edit cases, is_witness, policy)
   prove every case in cases {
-    case.is_judged_fairly(history, policy) and case.is_settled_if_compared(history, policy)
+    case.is_judged_fairly(history, policy) and case.is_confirmed_if_refuted(history, policy)
   } by {
     working_witnesses(history, old cases, is_witness, case.round.positions, :any_run, policy)
     working_witnesses(history, old cases, is_witness, case.round.positions, :failure, policy)
+    working_witnesses(history, old cases, is_witness, case.new_failures, :failure, policy)
+    any_witnesses(history, old cases, is_witness, case.round.positions, policy)
+    any_witnesses(history, old cases, is_witness, case.new_failures, policy)
   }
 }
 
@@ -108,7 +180,7 @@ fn hear_working_rounds(history: [TestResult], edit cases: [Case], policy: Policy
 fn hear_failing_rounds(history: [TestResult], edit cases: [Case], policy: Policy) {
   proved require are_the_rounds(cases, history, policy)
   proved require every case in cases {
-    case.is_judged_fairly(history, policy) and case.is_settled_if_compared(history, policy)
+    case.is_judged_fairly(history, policy) and case.is_confirmed_if_refuted(history, policy)
   }
 
   claim are_the_rounds(cases, history, policy)
@@ -119,6 +191,7 @@ fn hear_failing_rounds(history: [TestResult], edit cases: [Case], policy: Policy
   cross_check(history, edit cases, is_witness, policy)
   prove every case in cases { case.is_judged_fairly(history, policy) } by {
     any_witnesses(history, old cases, is_witness, case.round.positions, policy)
+    any_witnesses(history, old cases, is_witness, case.new_failures, policy)
   }
 }
 
@@ -195,6 +268,7 @@ fn cross_check(history: [TestResult], edit cases: [Case], is_witness: [Bool], po
   claim every i, case in cases {
     before = (old cases)[i]
     case.round == before.round
+      and case.new_failures == before.new_failures
       and if before.standing is :suspected {
         case.standing is :suspected | :cleared | :confirmed
       } else {
@@ -211,14 +285,25 @@ fn cross_check(history: [TestResult], edit cases: [Case], is_witness: [Bool], po
   for edit case in cases {
     if case.standing is not :suspected { continue }
 
-    elsewhere = compare(history, case.round.positions, testimonies)
+    case.elsewhere = compare(history, case.round.positions, testimonies)
+    of_new = compare(history, case.new_failures, testimonies)
     proof told_is_witnessed(testimonies, history, old cases, is_witness, case.round.positions)
-    case.elsewhere = elsewhere
-    if elsewhere.compared >= min(tests_to_compare, case.round.failures) {
-      is_reproduced = is_nearly_all(elsewhere.reproduced, elsewhere.compared, policy)
-      case.standing = if is_reproduced { :cleared } else { :confirmed }
-    }
+    proof told_is_witnessed(testimonies, history, old cases, is_witness, case.new_failures)
+    case.standing = rule_on(case, of_new.reproduced, policy)
   }
+}
+
+// The standing of a suspected round that has been compared.
+fn rule_on(case: Case, new_reproduced: Size, policy: Policy) -> Standing {
+  Comparison { compared, reproduced } = case.elsewhere
+  if compared < min(tests_to_compare, case.round.failures) { return :suspected }
+  if not is_nearly_all(reproduced, compared, policy) { return :confirmed }
+
+  // A test that was already failing would fail anywhere, and is often rerun first. So it can't
+  // speak for the failures that haven't been compared.
+  is_fair_sample = is_nearly_all(reproduced, case.round.failures, policy)
+    or new_reproduced >= min(tests_to_compare, case.new_failures.size)
+  if is_fair_sample { :cleared } else { :suspected }
 }
 
 // Looks up what the witnesses saw of each test that failed at these positions.

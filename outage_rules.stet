@@ -104,9 +104,15 @@ pub spec fn was_failing(history: [TestResult], name: Str, end: Int, policy: Poli
 }
 
 pub spec fn is_new_failure(history: [TestResult], at: Int, policy: Policy) -> Bool {
+  opaque
+
   history.get(at) is some(run)
     and run.outcome is :failed
     and not was_failing(history, run.test, at, policy)
+}
+
+pub spec fn new_failures_in(history: [TestResult], round: [Size], policy: Policy) -> [Size] {
+  round.filter(at => is_new_failure(history, at, policy))
 }
 
 // Whether what these witnesses saw fail can speak for the whole round. A test that was already
@@ -117,7 +123,7 @@ pub spec fn is_fair_sample(
   witnesses: Witnesses,
   policy: Policy,
 ) -> Bool {
-  new_failures = round.filter(at => is_new_failure(history, at, policy))
+  new_failures = new_failures_in(history, round, policy)
   repeated = count_seen(history, round, :failure, witnesses, policy)
   is_nearly_all(repeated, failures_in(history, round), policy)
     or count_seen(history, new_failures, :failure, witnesses, policy) >= min(3, new_failures.size)

@@ -170,11 +170,11 @@ spec fn Case.was_ruled_on(
   compared = witnessed(history, cases, is_witness, @round.positions, :any_run)
   reproduced = witnessed(history, cases, is_witness, @round.positions, :failure)
   if compared < min(3, @round.failures) { return @standing is :suspected }
-  if outage_rules.is_nearly_all(reproduced, compared, policy) {
-    @standing is :cleared
-  } else {
-    @standing is :confirmed
-  }
+  if not outage_rules.is_nearly_all(reproduced, compared, policy) { return @standing is :confirmed }
+
+  is_fair_sample = outage_rules.is_nearly_all(reproduced, @round.failures, policy)
+    or witnessed(history, cases, is_witness, @new_failures, :failure) >= min(3, @new_failures.size)
+  @standing == if is_fair_sample { :cleared } else { :suspected }
 }
 
 proof fn told_is_witnessed(
@@ -200,7 +200,11 @@ proof fn told_is_witnessed(
 
 // Whether the cases are the history's rounds, with no result left out.
 spec fn are_the_rounds(cases: [Case], history: [TestResult], policy: Policy) -> Bool {
-  (every case in cases { case.round.is_of(history) and case.fits_its_round(policy) })
+  (every case in cases {
+    case.round.is_of(history)
+      and case.fits_its_round(policy)
+      and case.new_failures == outage_rules.new_failures_in(history, case.round.positions, policy)
+  })
     and every at in 0..history.size {
       any case in cases { case.round.positions.has(at) }
     }
@@ -210,13 +214,15 @@ spec fn Case.is_judged_fairly(self, history: [TestResult], policy: Policy) -> Bo
   match @standing {
     :working | :too_small => true
     :cleared => outage_rules.is_reproduced(history, @round.positions, policy)
+      and outage_rules.is_fair_sample(history, @round.positions, :those_and_other_machines, policy)
     :suspected | :confirmed => not outage_rules.is_vouched_for(history, @round.positions, policy)
   }
 }
 
-spec fn Case.is_settled_if_compared(self, history: [TestResult], policy: Policy) -> Bool {
+spec fn Case.is_confirmed_if_refuted(self, history: [TestResult], policy: Policy) -> Bool {
   @standing is not :suspected
     or not outage_rules.is_well_compared(history, @round.positions, policy)
+    or outage_rules.is_reproduced(history, @round.positions, policy)
 }
 
 // Asking the working cases is the same as searching the history for results in working rounds.

@@ -144,3 +144,13 @@ test "a bad machine isn't cleared because it was also given the retries of anoth
   report = report_of(["good head FFFPPP", "bad head FFF---FFFFFF"])
   expect blames(report) == ["bad suspected"]
 }
+
+test "three new failures elsewhere clear a round in which other tests were already failing" {
+  before: List<Str> = ["n r1 FFFPPPPPPP", "m head FFFFFFFFFF"]
+  expect blames(report_of(before + ["n head FFFFF"])) == ["m suspected"]
+  expect blames(report_of(before + [each("n head FFFFFF", "n head ---FFF")])) == []
+}
+
+test "a shard of broken tests isn't suspected for good because of one flake" {
+  expect blames(report_of(["n r1 FFFFFFFFFPPP", "m head FFFFFFFFFF", "n head FFFFFFFFFPPP"])) == []
+}

@@ -9,6 +9,7 @@ data Round {
   positions: List<Size>,
   ran: List<Text>,
   failed: List<Text>,
+  newly_failed: List<Text> = [],
   is_large: Bool,
   is_failing: Bool,
   elsewhere: Comparison = Comparison {},
@@ -38,6 +39,19 @@ fn rounds_of(history: [TestResult], policy: Policy) -> List<Round> {
   })
 }
 
+// The round's failed tests, apart from those whose last result in a working round was a failure.
+fn newly_failed(round: Round, rounds: [Round], history: [TestResult]) -> List<Text> {
+  believed =
+    rounds.filter(other => not other.is_failing).flat_map(other => other.positions).sorted()
+  round.positions
+    .filter(at => {
+      last =
+        believed.last_where(earlier => earlier < at and history[earlier].test == history[at].test)
+      history[at].outcome is :failed and last.map(earlier => history[earlier].outcome) != :failed
+    })
+    .map(at => history[at].test)
+}
+
 // Compares each large failing round that's still in doubt with these rounds.
 fn ask(witnesses: [Round], edit rounds: [Round], policy: Policy) {
   for edit round in rounds {
@@ -49,8 +63,15 @@ fn ask(witnesses: [Round], edit rounds: [Round], policy: Policy) {
     compared = round.failed.count(name => others.any(other => other.ran.has(name)))
     reproduced = round.failed.count(name => others.any(other => other.failed.has(name)))
     round.elsewhere = Comparison { compared, reproduced }
-    if compared >= 3 or compared == round.failed.size {
-      round.is_reproduced = reproduced * 100 >= compared * policy.outage_percent
+    if compared < 3 and compared != round.failed.size { continue }
+
+    repeated = round.newly_failed.count(name => others.any(other => other.failed.has(name)))
+    if reproduced * 100 < compared * policy.outage_percent {
+      round.is_reproduced = false
+    } else if repeated >= 3
+        or repeated == round.newly_failed.size
+        or reproduced * 100 >= round.failed.size * policy.outage_percent {
+      round.is_reproduced = true
     }
   }
 }
@@ -88,7 +109,8 @@ fn blames_of(rounds: [Round]) -> List<Blame?> {
 
 // Returns the outages, and the machines to avoid.
 fn diagnose(history: [TestResult], policy: Policy) -> (List<Outage>, List<Text>) {
-  var rounds = rounds_of(history, policy)
+  all = rounds_of(history, policy)
+  var rounds = all.map(round => Round { ..round, newly_failed: newly_failed(round, all, history) })
   ask(rounds.filter(round => not round.is_failing), edit rounds, policy)
 
   var not_known_bad = List<Round>()
