@@ -154,3 +154,11 @@ test "three new failures elsewhere clear a round in which other tests were alrea
 test "a shard of broken tests isn't suspected for good because of one flake" {
   expect blames(report_of(["n r1 FFFFFFFFFPPP", "m head FFFFFFFFFF", "n head FFFFFFFFFPPP"])) == []
 }
+
+// Its one early retry makes the bad job's round start before the good job on r2.
+test "a machine isn't brought back by work that it did before it went bad" {
+  jobs: List<Str> = ["m head FPPPPPPPPP", "m head P", "m r2 PPPPPPPPPP", "m head FFFFFFFFFF"]
+  expect report_of(jobs).machines_to_avoid == ["m"]
+  expect blames(report_of(jobs + ["m r3 F"])) == ["m confirmed", "m not_recovered"]
+  expect report_of(jobs + ["m r3 PPPPP"]).machines_to_avoid == []
+}
