@@ -1,6 +1,7 @@
 // Checks on generated histories that an outage leaves no trace on any test's record.
 import flaky { Policy, TestResult, triage }
 import ./helpers { job }
+import ./worlds { worlds }
 
 type Machine = m | n | o
 type Revision = r0 | r1 | r2
@@ -70,4 +71,24 @@ test "one machine that fails everything gets no healthy test blamed" (
   expect report.outages.size == jobs.count(((machine, _)) => machine is :m)
   expect report.tests(:broken) == [] and report.tests(:flaky) == []
   expect report.advised_to(:enter) == []
+}
+
+test "a machine is avoided unless it has done enough that counts since its outage" (seed: Int) {
+  for world in worlds(seed, 10) {
+    report = world.report()
+    history = world.history
+    for outage in report.outages {
+      if outage.positions.size < world.policy.outage_tests { continue }
+      last_failure = outage.positions.last_where(at => history[at].outcome is :failed)
+        else panic("an outage has a failure")
+      var counted_since = 0
+      for at in last_failure..history.size {
+        is_counted = not report.outages.any(other => other.positions.has(at))
+        if is_counted and history[at].machine == outage.machine { counted_since += 1 }
+      }
+
+      expect report.machines_to_avoid.has(outage.machine)
+        or counted_since >= world.policy.outage_tests
+    }
+  }
 }
