@@ -73,7 +73,7 @@ pub fn diagnose(history: [TestResult], policy: Policy) -> Diagnosis {
   claim every machine in result.still_down { outage_rules.went_down(machine, result.outages) }
 
   cases = examine_rounds(history, policy)
-  (blames, still_down) = follow_machines(cases, policy)
+  (blames, still_down) = follow_machines(history, cases, policy)
   Diagnosis { outages: outages_of(cases, blames), still_down }
 }
 
@@ -186,7 +186,7 @@ fn hear_failing_rounds(history: [TestResult], edit cases: [Case], policy: Policy
   claim are_the_rounds(cases, history, policy)
   claim every case in cases { case.is_judged_fairly(history, policy) }
 
-  (blames, _) = follow_machines(cases, policy)
+  (blames, _) = follow_machines(history, cases, policy)
   is_witness = blames.map(blame => blame is none or blame == :suspected)
   cross_check(history, edit cases, is_witness, policy)
   prove every case in cases { case.is_judged_fairly(history, policy) } by {
@@ -369,28 +369,52 @@ fn hear(history: [TestResult], case: Case, edit testimonies: Map<(Str, Str), Tes
 
 // Goes through the rounds in order, and returns each one's blame and the machines left down. Only
 // a large round takes a machine down or brings it back.
-fn follow_machines(cases: [Case], policy: Policy) -> (List<Blame?>, List<Text>) {
+fn follow_machines(
+  history: [TestResult],
+  cases: [Case],
+  policy: Policy,
+) -> (List<Blame?>, List<Text>) {
   claim result.0.size == cases.size
   claim every i, case in cases { may_get(case.standing, result.0[i]) }
   claim follow_outages(cases, result.0)
   claim every machine in result.1 { took_down(machine, cases, result.0, cases.size) }
 
   var blames = List<Blame?>(), down = Map<Text, Blame>()
+
+  // A round can span other jobs, since an old retry may share it with a new job. So each failure in
+  // an outage takes its machine down again. This has the index of each such failure's round.
+  var outage_at = List<Size?>.filled(history.size, none)
   for i, case in cases {
     invariant blames.size == i and follow_outages(cases, blames)
     invariant every machine, _ in down { took_down(machine, cases, blames, i) }
 
     blame = blame_for(case.standing, down.get(case.round.machine))
     blames.push(blame)
-    if not is_large(case.round, policy) { continue }
-    match blame {
-      none => down.swap_remove(case.round.machine)
-      some(:not_recovered) => {}
-      some(reason) => down[case.round.machine] = reason
+    Round { machine, positions, .. } = case.round
+    if is_large(case.round, policy) {
+      take_note(edit down, machine, blame)
+      for at in positions {
+        if blame is not none and history[at].outcome is :failed { outage_at[at] = i }
+      }
+    }
+
+    next_start = if i + 1 < cases.size { cases[i + 1].round.positions[0] } else { history.size }
+    for at in positions[0]..next_start {
+      if outage_at[at] is some(j) { take_note(edit down, cases[j].round.machine, blames[j]) }
     }
   }
 
   (blames, down.keys().sorted())
+}
+
+// Takes a machine down for a large round that has this blame, or brings it back if there's none.
+fn take_note(edit down: Map<Text, Blame>, machine: Str, blame: Blame?) {
+  match blame {
+    none => down.swap_remove(machine)
+    some(:suspected) => _ = down.get_or_insert(machine, :suspected)
+    // Only a machine that was confirmed bad has a large round that's :not_recovered.
+    some(:confirmed | :not_recovered) => down[machine] = :confirmed
+  }
 }
 
 // A machine that's known to be bad isn't cleared by failing tests that had already failed

@@ -9,6 +9,7 @@ data Round {
   positions: List<Size>,
   ran: List<Text>,
   failed: List<Text>,
+  failed_at: List<Size>,
   newly_failed: List<Text> = [],
   is_large: Bool,
   is_failing: Bool,
@@ -33,6 +34,7 @@ fn rounds_of(history: [TestResult], policy: Policy) -> List<Round> {
       positions,
       ran: runs.map(run => run.test),
       failed,
+      failed_at: positions.filter(at => history[at].outcome is :failed),
       is_large: runs.size >= policy.outage_tests,
       is_failing: failed.size * 100 >= runs.size * policy.outage_percent,
     }
@@ -76,15 +78,17 @@ fn ask(witnesses: [Round], edit rounds: [Round], policy: Policy) {
   }
 }
 
-// The blames of a machine's large rounds since the last one that counted, which are why it's down.
-fn record_of(machine: Str, rounds: [Round], blames: [Blame?]) -> List<Blame> {
-  var record = List<Blame>()
-  for i, blame in blames {
-    if rounds[i].machine != machine or not rounds[i].is_large { continue }
-    if blame is some(reason) { record.push(reason) } else { record.clear() }
-  }
-
-  record
+// Why a machine is down at position `now`: the blames of its large rounds that have begun, or had a
+// failure, since it last began one that counted.
+fn record_of(machine: Str, now: Int, rounds: [Round], blames: [Blame?]) -> List<Blame> {
+  large = List
+    .filled_by(blames.size, i => i)
+    .filter(i => rounds[i].machine == machine and rounds[i].is_large)
+  worked_at =
+    large.filter(i => blames[i] is none).map(i => Int(rounds[i].positions[0])).max() else -1
+  large
+    .filter(i => (rounds[i].failed_at + [rounds[i].positions[0]]).any(at => worked_at < at < now))
+    .filter_map(i => blames[i])
 }
 
 fn blame_of(round: Round, record: [Blame]) -> Blame? {
@@ -94,14 +98,14 @@ fn blame_of(round: Round, record: [Blame]) -> Blame? {
   }
 
   if round.is_reproduced == false { return :confirmed }
-  if record.has(:confirmed) { return :not_recovered }
+  if record.any(blame => blame is not :suspected) { return :not_recovered }
   if round.is_reproduced == true { none } else { :suspected }
 }
 
 fn blames_of(rounds: [Round]) -> List<Blame?> {
   var blames = List<Blame?>()
   for round in rounds {
-    blames.push(blame_of(round, record_of(round.machine, rounds, blames)))
+    blames.push(blame_of(round, record_of(round.machine, round.positions[0], rounds, blames)))
   }
 
   blames
@@ -134,7 +138,10 @@ fn diagnose(history: [TestResult], policy: Policy) -> (List<Outage>, List<Text>)
   }
 
   machines = Set.of(history.map(run => run.machine)).keys().sorted()
-  (outages, machines.filter(machine => not record_of(machine, rounds, blames).is_empty()))
+  (
+    outages,
+    machines.filter(machine => not record_of(machine, history.size, rounds, blames).is_empty()),
+  )
 }
 
 test "the outages and the machines to avoid match a plain model" (seed: Int) {
