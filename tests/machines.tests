@@ -162,3 +162,11 @@ test "a machine isn't brought back by work that it did before it went bad" {
   expect blames(report_of(jobs + ["m r3 F"])) == ["m confirmed", "m not_recovered"]
   expect report_of(jobs + ["m r3 PPPPP"]).machines_to_avoid == []
 }
+
+test "a bad machine can't clear another even if it took a failing round to confirm it" {
+  confirmed: List<Str> = ["m r1 FFFFF", "good r1 PP", "other r1 --F"]
+  report = report_of(confirmed + ["n head FFFFF", "m head FFFFF"])
+  expect blames(report) == ["m confirmed", "n suspected", "m not_recovered"]
+  expect blames(report_of(["m head FFFFF", "n head PP{"F".repeat(18)}"]))
+    == ["m confirmed", "n suspected"]
+}
