@@ -1,5 +1,6 @@
 // Checks on generated histories that an outage leaves no trace on any test's record.
 import flaky { Policy, TestResult, triage }
+import random { Rng }
 import ./helpers { job }
 import ./worlds { worlds }
 
@@ -89,6 +90,45 @@ test "a machine is avoided unless it has done enough that counts since its outag
 
       expect report.machines_to_avoid.has(outage.machine)
         or counted_since >= world.policy.outage_tests
+    }
+  }
+}
+
+// Each machine fails most of what it runs, so the rounds have little but each other to go by.
+fn failing_jobs(edit rng: Rng) -> List<TestResult> {
+  List.filled_by(rng.between(2, 6), n => n).flat_map(_ => {
+    letters = List.filled_by(8, _ => ["F", "F", "F", "F", "-", "-", "P"][rng.below(7)])
+    job("m{rng.below(4)}", "r{rng.below(2)}", letters.join(""))
+  })
+}
+
+test "a round is only cleared by failures that aren't blamed on a known bad machine" (seed: Int) {
+  var rng = random.new(seed)
+  for _ in 0..10 {
+    history = job("spare", "head", "P") + failing_jobs(edit rng)
+    report = triage(history, "head", 0, policy: Policy { outage_percent: 75, outage_tests: 4 })
+    known_bad = report.outages
+      .filter(outage => outage.blame is not :suspected)
+      .flat_map(outage => outage.positions)
+    all = List.filled_by(history.size, at => Size(at))
+
+    // A machine's first attempts on a revision are one round.
+    firsts = all.filter(at => not history[..at].any(run => {
+      TestResult { ..run, outcome: history[at].outcome } == history[at]
+    }))
+
+    for _, round in firsts.group_by(at => (copy history[at].machine, copy history[at].revision)) {
+      failed = round.filter(at => history[at].outcome is :failed)
+      is_outage = report.outages.any(outage => outage.positions == round)
+      if is_outage or round.size < 4 or failed.size * 4 < round.size * 3 { continue }
+
+      repeated = failed.count(at => all.any(other => {
+        other != at
+          and not known_bad.has(other)
+          and TestResult { ..history[other], machine: history[at].machine } == history[at]
+      }))
+
+      expect repeated >= 3
     }
   }
 }
