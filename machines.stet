@@ -87,7 +87,10 @@ fn examine_rounds(history: [TestResult], policy: Policy) -> List<Case> {
   // Working rounds are heard first, so that two bad machines can't vouch for each other. But if a
   // revision broke everything, the only witnesses will be rounds that failed everything too.
   hear_working_rounds(history, edit cases, policy)
-  hear_failing_rounds(history, edit cases, policy)
+
+  // Of those, the bad ones are found before any is cleared, or they could be what clears it.
+  hear_failing_rounds(history, edit cases, [:confirmed], policy)
+  hear_failing_rounds(history, edit cases, [:cleared], policy)
   cases
 }
 
@@ -164,7 +167,7 @@ fn hear_working_rounds(history: [TestResult], edit cases: [Case], policy: Policy
   }
 
   is_witness = cases.map(case => case.standing is :working)
-  cross_check(history, edit cases, is_witness, policy)
+  cross_check(history, edit cases, is_witness, [:confirmed, :cleared], policy)
   prove every case in cases {
     case.is_judged_fairly(history, policy) and case.is_confirmed_if_refuted(history, policy)
   } by {
@@ -177,18 +180,25 @@ fn hear_working_rounds(history: [TestResult], edit cases: [Case], policy: Policy
 }
 
 // Asks every round that isn't known to be bad about the ones that are still suspected.
-fn hear_failing_rounds(history: [TestResult], edit cases: [Case], policy: Policy) {
+fn hear_failing_rounds(
+  history: [TestResult],
+  edit cases: [Case],
+  rulings: [Standing],
+  policy: Policy,
+) {
   proved require are_the_rounds(cases, history, policy)
   proved require every case in cases {
     case.is_judged_fairly(history, policy) and case.is_confirmed_if_refuted(history, policy)
   }
 
   claim are_the_rounds(cases, history, policy)
-  claim every case in cases { case.is_judged_fairly(history, policy) }
+  claim every case in cases {
+    case.is_judged_fairly(history, policy) and case.is_confirmed_if_refuted(history, policy)
+  }
 
   (blames, _) = follow_machines(history, cases, policy)
   is_witness = blames.map(blame => blame is none or blame == :suspected)
-  cross_check(history, edit cases, is_witness, policy)
+  cross_check(history, edit cases, is_witness, rulings, policy)
   prove every case in cases { case.is_judged_fairly(history, policy) } by {
     any_witnesses(history, old cases, is_witness, case.round.positions, policy)
     any_witnesses(history, old cases, is_witness, case.new_failures, policy)
@@ -263,8 +273,15 @@ fn Reach.with_witness(self, case: Case) -> Reach {
 // What the witnesses saw of one test on one revision.
 data Testimony { ran: Reach = :nobody, failed: Reach = :nobody }
 
-// Confirms or clears each suspected round that the witnesses have seen enough of.
-fn cross_check(history: [TestResult], edit cases: [Case], is_witness: [Bool], policy: Policy) {
+// Confirms or clears each suspected round that the witnesses have seen enough of, if that's one of
+// the rulings that may be made.
+fn cross_check(
+  history: [TestResult],
+  edit cases: [Case],
+  is_witness: [Bool],
+  rulings: [Standing],
+  policy: Policy,
+) {
   claim every i, case in cases {
     before = (old cases)[i]
     case.round == before.round
@@ -278,7 +295,7 @@ fn cross_check(history: [TestResult], edit cases: [Case], is_witness: [Bool], po
 
   claim every i, case in cases {
     (old cases)[i].standing is not :suspected
-      or case.was_ruled_on(history, old cases, is_witness, policy)
+      or case.was_ruled_on(history, old cases, is_witness, rulings, policy)
   }
 
   testimonies = hear_witnesses(history, cases, is_witness)
@@ -289,7 +306,8 @@ fn cross_check(history: [TestResult], edit cases: [Case], is_witness: [Bool], po
     of_new = compare(history, case.new_failures, testimonies)
     proof told_is_witnessed(testimonies, history, old cases, is_witness, case.round.positions)
     proof told_is_witnessed(testimonies, history, old cases, is_witness, case.new_failures)
-    case.standing = rule_on(case, of_new.reproduced, policy)
+    ruling = rule_on(case, of_new.reproduced, policy)
+    if rulings.has(ruling) { case.standing = ruling }
   }
 }
 

@@ -159,22 +159,26 @@ spec fn witnessed(
   positions.count(at => is_witnessed(history, cases, is_witness, at, seen))
 }
 
-// Whether a round that was suspected has the standing that these witnesses give it.
+// Whether a round that was suspected has the standing that these witnesses give it, if that's one
+// of the rulings.
 spec fn Case.was_ruled_on(
   self,
   history: [TestResult],
   cases: [Case],
   is_witness: [Bool],
+  rulings: [Standing],
   policy: Policy,
 ) -> Bool {
   compared = witnessed(history, cases, is_witness, @round.positions, :any_run)
   reproduced = witnessed(history, cases, is_witness, @round.positions, :failure)
   if compared < min(3, @round.failures) { return @standing is :suspected }
-  if not outage_rules.is_nearly_all(reproduced, compared, policy) { return @standing is :confirmed }
+  if not outage_rules.is_nearly_all(reproduced, compared, policy) {
+    return @standing == if rulings.has(:confirmed) { :confirmed } else { :suspected }
+  }
 
   is_fair_sample = outage_rules.is_nearly_all(reproduced, @round.failures, policy)
     or witnessed(history, cases, is_witness, @new_failures, :failure) >= min(3, @new_failures.size)
-  @standing == if is_fair_sample { :cleared } else { :suspected }
+  @standing == if is_fair_sample and rulings.has(:cleared) { :cleared } else { :suspected }
 }
 
 proof fn told_is_witnessed(

@@ -117,12 +117,20 @@ fn diagnose(history: [TestResult], policy: Policy) -> (List<Outage>, List<Text>)
   var rounds = all.map(round => Round { ..round, newly_failed: newly_failed(round, all, history) })
   ask(rounds.filter(round => not round.is_failing), edit rounds, policy)
 
-  var not_known_bad = List<Round>()
-  for i, blame in blames_of(rounds) {
-    if blame is none | some(:suspected) { not_known_bad.push(rounds[i]) }
-  }
+  // Failing rounds are asked once to confirm, and then again to clear.
+  for wanted in [false, true] {
+    var not_known_bad = List<Round>()
+    for i, blame in blames_of(rounds) {
+      if blame is none | some(:suspected) { not_known_bad.push(rounds[i]) }
+    }
 
-  ask(not_known_bad, edit rounds, policy)
+    var asked = copy rounds
+    ask(not_known_bad, edit asked, policy)
+    for i, round in asked {
+      rounds[i].elsewhere = round.elsewhere
+      if round.is_reproduced == wanted { rounds[i].is_reproduced = wanted }
+    }
+  }
 
   blames = blames_of(rounds)
   var outages = List<Outage>()
