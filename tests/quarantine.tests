@@ -66,3 +66,10 @@ test "advice that's followed isn't reversed by the same history" (past: Past, is
     :leave | :stay_out => expect advice_for(words, false) == :stay_out
   }
 }
+
+test "a flake counts when it's the rerun of an earlier revision that fails" {
+  history = timeline("t0", "P ".repeat(60)) + job("ci", "r57", "F") + job("ci", "r58", "F")
+  report = triage(history, "r58", 0)
+  expect finding_of(report, "t0").conduct == Conduct { clean_runs: 0, flips: 2 }
+  expect report.advised_to(:enter) == ["t0"]
+}
