@@ -1,5 +1,6 @@
-import flaky { Advice, Conduct, Policy, triage }
+import flaky { Advice, Conduct, Policy, TestResult, triage }
 import ./helpers { finding_of, job, timeline }
+import ./worlds { worlds }
 
 fn advice_for(words: Str, is_quarantined: Bool) -> Advice {
   history = timeline("a", words) + timeline("other", "P")
@@ -72,4 +73,15 @@ test "a flake counts when it's the rerun of an earlier revision that fails" {
   report = triage(history, "r58", 0)
   expect finding_of(report, "t0").conduct == Conduct { clean_runs: 0, flips: 2 }
   expect report.advised_to(:enter) == ["t0"]
+}
+
+test "whatever came before, a flake that has just happened is a flip" (seed: Int) {
+  for world in worlds(seed, 10) {
+    // With no outages, each failure that's added makes its revision flaky.
+    policy = Policy { ..world.policy, outage_tests: 999 }
+    passes = world.history.filter(run => run.test == "t0" and run.outcome is :passed)
+    failures = passes.map(run => TestResult { ..run, outcome: :failed })
+    finding = triage(world.history + failures, world.revision, 0, policy: policy).finding("t0")
+    expect (finding?.conduct.flips else 0) == Set.of(passes.map(run => run.revision)).size
+  }
 }
