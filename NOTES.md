@@ -21,5 +21,5 @@
 - A round that failed nearly everything can be confirmed or cleared once three of its failed tests, or all of them if it has fewer, have run elsewhere on that revision. It's confirmed unless nearly all of those failed there too. Rounds that mostly worked are asked first, and then failing rounds on other machines. A round that's confirmed or not recovered never clears another.
 - A test that was already failing would fail anywhere, so it can't clear a machine alone. A round stays suspected until nearly all of its failures, or three of its new ones (all, if it has fewer), have failed elsewhere. A failure is new unless the test also failed the last time that it ran in a round that mostly worked.
 - A machine goes down when an outage of at least `outage_tests` tests begins, and again at each failure in it. It's down until it begins a round of that size that counts. Until then its small failing rounds are discounted too, and so are its large ones if the outage was confirmed.
-- Flips from before a test's last run of `passes_to_leave` passes are forgotten, so that it isn't sent straight back to quarantine.
+- A flip is forgotten once `passes_to_leave` passes in a row have followed its last failure, so that the test isn't sent straight back to quarantine.
 - A quarantined test gets verdicts and reruns like any other, and stays in quarantine if it has only failed on this revision, whether it's broken or undecided. A quarantined name with no results gets no finding.

@@ -89,7 +89,7 @@ pub fn triage(
     every finding in result.findings {
       runs = rules.counted_runs(history, result.outages, finding.test)
       identical(finding.evidence, verdicts.gather(runs, revision, policy))
-        and finding.conduct == quarantine.conduct_of(runs, policy)
+        and finding.conduct == quarantine.conduct_of(runs, finding.evidence.flaky_revisions, policy)
         and finding.discounted
           == rules.discounted_count(history, result.outages, finding.test, revision)
     }
@@ -213,7 +213,7 @@ fn judge_all(
   claim every finding in result {
     runs = rules.counted_runs(history, outages, finding.test)
     identical(finding.evidence, verdicts.gather(runs, revision, policy))
-      and finding.conduct == quarantine.conduct_of(runs, policy)
+      and finding.conduct == quarantine.conduct_of(runs, finding.evidence.flaky_revisions, policy)
       and finding.discounted == rules.discounted_count(history, outages, finding.test, revision)
   }
 
@@ -257,12 +257,13 @@ fn judge(
   claim rules.is_broken_only_when_sure(result, record.runs, revision, policy)
   claim rules.is_well_advised(result, record.runs, revision, is_quarantined, policy)
   claim identical(result.evidence, verdicts.gather(record.runs, revision, policy))
-  claim result.conduct == quarantine.conduct_of(record.runs, policy)
+  claim result.conduct
+    == quarantine.conduct_of(record.runs, result.evidence.flaky_revisions, policy)
 
   Record { runs, discounted } = record
   evidence = verdicts.gather(runs, revision, policy)
   verdict = evidence.verdict(discounted, policy)
-  conduct = quarantine.conduct_of(runs, policy)
+  conduct = quarantine.conduct_of(runs, evidence.flaky_revisions, policy)
   advice = quarantine.advise(is_quarantined, evidence.on_revision, conduct, policy)
   Finding { test: name, verdict, advice, evidence, conduct, discounted }
 }

@@ -1,6 +1,6 @@
 // Decides which tests should enter or leave quarantine.
 import ./policy { Policy }
-import ./results { Run, Tally, tally_by_revision }
+import ./results { Run, Tally }
 
 pub type Advice = stay_out | enter | stay_in | leave
 
@@ -8,17 +8,15 @@ pub type Advice = stay_out | enter | stay_in | leave
 pub data Conduct {
   // Its passes since its last failure.
   clean_runs: Size,
-  // The revisions on which it has both passed and failed, since it last had enough clean runs to
-  // leave quarantine. If older ones counted, they'd send it straight back.
+  // Its flaky revisions on which it has failed since it last had enough clean runs to leave
+  // quarantine. If older ones counted, they'd send it straight back.
   flips: Size,
 }
 
-// Takes one test's runs, oldest first.
-pub fn conduct_of(runs: [Run], policy: Policy) -> Conduct {
+// Takes one test's runs, oldest first, and the revisions on which they both passed and failed.
+pub fn conduct_of(runs: [Run], flaky_revisions: [Text], policy: Policy) -> Conduct {
   claim results.ends_with_passes(runs, result.clean_runs)
-  claim every all: List<Text> {
-    if results.lists_each_flip(all, runs) { result.flips <= all.size }
-  }
+  claim result.flips <= flaky_revisions.size
 
   var clean_runs: Size = 0, recent_start: Size = 0
   for i, run in runs {
@@ -26,16 +24,10 @@ pub fn conduct_of(runs: [Run], policy: Policy) -> Conduct {
     if clean_runs >= policy.passes_to_leave { recent_start = i }
   }
 
-  recent = tally_by_revision(runs[recent_start..])
-  flipped = results.flipped_revisions(recent)
-
-  prove every all: List<Text> {
-    if results.lists_each_flip(all, runs) { flipped.size <= all.size }
-  } by {
-    pigeonhole(flipped, revision => revision, all)
-  }
-
-  Conduct { clean_runs, flips: flipped.size }
+  // A flip is as recent as its failure. Its pass may be from long before.
+  failed_lately =
+    Set.of(runs[recent_start..].filter(run => run.outcome is :failed).map(run => run.revision))
+  Conduct { clean_runs, flips: flaky_revisions.count(revision => failed_lately.has(revision)) }
 }
 
 pub fn advise(

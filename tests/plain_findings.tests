@@ -54,11 +54,12 @@ fn conduct_of(runs: [TestResult], policy: Policy) -> Conduct {
     runs[..end].reversed().find_where(run => run.outcome is :failed) else end
   })
 
-  // The record starts again from the pass that last made enough of them.
-  wiped_at = clean_runs_at.find_last_where(count => count >= policy.passes_to_leave) else 1
+  // Failures are forgotten up to the pass that last made enough of them.
+  wiped_at = clean_runs_at.find_last_where(count => count >= policy.passes_to_leave) else 0
+  since = runs[min(wiped_at, runs.size)..]
   Conduct {
     clean_runs: clean_runs_at[runs.size],
-    flips: flaky_revisions(runs[min(wiped_at - 1, runs.size)..]).size,
+    flips: flaky_revisions(runs).count(revision => tally_of(on([revision], since)).failures > 0),
   }
 }
 
