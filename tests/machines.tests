@@ -170,3 +170,10 @@ test "a bad machine can't clear another even if it took a failing round to confi
   expect blames(report_of(["m head FFFFF", "n head PP{"F".repeat(18)}"]))
     == ["m confirmed", "n suspected"]
 }
+
+test "reruns on a machine that was cleared can clear another in turn" {
+  first: List<Str> = ["m r1 FFFFFF", "n r1 FFF"]
+  expect report_of(first + ["n head FFFFFF"]).machines_to_avoid == ["n"]
+  expect blames(report_of(first + ["n head FFFFFF", "m head FFF"])) == []
+  expect blames(report_of(first + ["n r2 FFFFFF", "m r2 FFF", "m head FFFFFF", "n head FFF"])) == []
+}
