@@ -132,3 +132,22 @@ test "a round is only cleared by failures that aren't blamed on a known bad mach
     }
   }
 }
+
+test "a round that's only suspected was compared with every run elsewhere that counts" (seed: Int) {
+  for world in worlds(seed, 10) {
+    report = world.report()
+    history = world.history
+    var counted = List<TestResult>()
+    for at, run in history {
+      if not report.outages.any(outage => outage.positions.has(at)) { counted.push(run) }
+    }
+
+    for outage in report.outages.filter(outage => outage.blame is :suspected) {
+      others =
+        counted.filter(run => run.revision == outage.revision and run.machine != outage.machine)
+      failed = outage.positions.map(at => history[at]).filter(run => run.outcome is :failed)
+      expect outage.elsewhere.compared
+        >= failed.count(run => others.any(other => other.test == run.test))
+    }
+  }
+}
