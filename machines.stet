@@ -90,9 +90,16 @@ fn examine_rounds(history: [TestResult], policy: Policy) -> List<Case> {
 
   // Of those, the bad ones are found before any is cleared, or they could be what clears it.
   hear_failing_rounds(history, edit cases, [:confirmed], policy)
-  hear_failing_rounds(history, edit cases, [:cleared], policy)
-  cases
+
+  // Clearing a machine lets its later small rounds be heard, and they may clear another.
+  loop {
+    suspects = count_suspects(cases)
+    hear_failing_rounds(history, edit cases, [:cleared], policy)
+    if count_suspects(cases) == suspects { return cases }
+  }
 }
+
+fn count_suspects(cases: [Case]) -> Size { cases.count(case => case.standing is :suspected) }
 
 fn open_cases(history: [TestResult], policy: Policy) -> List<Case> {
   claim are_the_rounds(result, history, policy)

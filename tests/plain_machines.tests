@@ -117,8 +117,9 @@ fn diagnose(history: [TestResult], policy: Policy) -> (List<Outage>, List<Text>)
   var rounds = all.map(round => Round { ..round, newly_failed: newly_failed(round, all, history) })
   ask(rounds.filter(round => not round.is_failing), edit rounds, policy)
 
-  // Failing rounds are asked once to confirm, and then again to clear.
-  for wanted in [false, true] {
+  // Failing rounds are asked once to confirm, and then to clear, as often as that could take.
+  for wanted in [false]
+      + List.filled(rounds.count(round => round.is_large and round.is_failing) + 1, true) {
     var not_known_bad = List<Round>()
     for i, blame in blames_of(rounds) {
       if blame is none | some(:suspected) { not_known_bad.push(rounds[i]) }
