@@ -1,15 +1,20 @@
 # Notes
 
 ## Open questions about the spec
+- **May a result carry a job id?** The spec gives it none, so two jobs on one machine and revision can share a round, and a good one can hide a bad one. Ten failures that were a confirmed outage count again once the mended machine passes two other tests there, and all ten tests are called flaky. So are the tests of a suite of eight that fails whole after one earlier retry, or those that a machine fails after going bad halfway. A job id would mend all but the last. Blaming any long run of failures would mend most of them, but a broken module would then need a second machine to be called broken.
+- **Are three reruns enough to clear a machine?** We say yes, if they're new failures. But if a bad machine ran 100 tests, and the three that are rerun happen to be newly broken, all its failures count, and two attempts get all 100 called broken. The alternative is to count only the failures that were reproduced, and then a revision that breaks everything needs every test rerun.
+- **May a suspected machine clear another?** We say yes, or a revision that breaks everything could never be settled. So two bad machines that fail the same 50 tests clear each other, and get 48 called broken even if a good machine passed the other two. The alternative is to keep both suspected once any of those tests has passed elsewhere.
+- **Where do reruns go when every machine is to be avoided?** That happens when a revision breaks everything and each machine ran one shard. The report doesn't say, and README.md tells the caller to swap the shards. The alternative is to name the machines to avoid for each rerun.
+- **Should a machine that's down be believed when it passes a little?** We say yes: if it retries three tests and passes one, the two failures count. The alternative is to discount all its small rounds, and so their passes too.
 - **Does a test that flaked on an earlier revision excuse today's failure?** We say no. It may be really broken now, so it's undecided until it passes on this revision or fails too often for chance.
 - **What if one machine failed nearly everything, and no other machine has tried those tests?** The machine or the revision may be at fault. We discount the run, call the machine only suspected, and ask for reruns elsewhere.
-- **Do a bad machine's passes count?** We say no, since a pass can help to get a test called flaky and quarantined.
+- **Do a bad machine's passes count?** We say no, since a pass can help to get a test called flaky and quarantined. So a test whose only pass is in an outage can be called broken. The alternative is to leave it undecided until it passes again.
 
 ## Rules that must always hold
 1. A test is called flaky only after it both passed and failed on the same revision.
 2. Runs attributed to a bad machine never count against a test.
 3. The requested reruns never exceed the budget.
-4. A case that isn't settled is labeled undecided. No failure is dropped, and a test that passed on a revision is never called broken there.
+4. A case that isn't settled is labeled undecided. No failure is dropped, and a test with a pass that counts on a revision is never called broken there.
 5. Quarantine never hides a real breakage: a test that has only failed on this revision is never sent there.
 
 ## Other rules

@@ -24,7 +24,7 @@ undecided  login   passed 0, failed 1; 55.8% likely broken; background rate 4.2%
 flaky      upload  passed 1, failed 1; background rate 17.9%; flaky on 1 revision
 rerun      login   up to 3 times
 ```
-Make the reruns in `report.reruns`, on machines that aren't in `report.machines_to_avoid`, and stop rerunning a test once it passes. Then add the results to the history and call `triage` again, with what's left of your budget. demo/main.stet is a program that does that. `triage` fails with `UnknownRevision` if the history has no results for the revision.
+Make the reruns in `report.reruns`, on machines that aren't in `report.machines_to_avoid`, and stop rerunning a test once it passes. If every machine is in that list, rerun each test on one that hasn't failed it. Then add the results to the history and call `triage` again, with what's left of your budget. demo/main.stet is a program that does that. `triage` fails with `UnknownRevision` if the history has no results for the revision.
 
 ## The report
 | Verdict | On this revision, the test |
@@ -52,7 +52,10 @@ To change a threshold, pass something like `policy: flaky.Policy { confidence: 0
 | `flips_to_enter` | 2 | On how many revisions a test has to be flaky to enter quarantine |
 | `passes_to_leave` | 50 | How many passes in a row let it leave |
 
-The chances assume that a test's runs fail independently. A machine that goes bad halfway through a job hasn't failed nearly everything, so its failures count. So do those of two bad machines, if no working one ran their tests on that revision.
+The chances assume that a test's runs fail independently. A bad machine is missed, and its failures count, in these cases:
+- It went bad halfway through a job, or also ran a good job on that revision. Results carry no job id, so the two can be judged as one.
+- A second bad machine failed the same tests, and working ones ran fewer than three of them on that revision.
+- The only tests of its that were rerun happen to be newly broken.
 
 ## What's proved
 These are claims of `triage`, for every history, budget and policy. Here a run "counts" if it's in none of the report's outages. The proofs cover calls that return, so they don't rule out a panic or an endless loop.
@@ -64,7 +67,7 @@ These are claims of `triage`, for every history, budget and policy. Here a run "
 - One failure never makes a test broken. It has a second that counts, on this revision or on one where it has no pass that does. A streak is never longer than the test's failures that count. Its exact length, and the chance, are only tested.
 
 **Bad machines.** A round is one machine's first attempt at each test on one revision, or its second, and so on.
-- A run in an outage leaves no trace in a test's counts, streak, background, chance, clean runs or flips. They're worked out from its runs that count, and from no others. Its verdict and advice follow from those, except that a test whose only runs on the revision were discounted is undecided, and not `:not_run`.
+- A run in an outage leaves no trace in a test's counts, streak, background, chance, clean runs or flips. They're worked out from its runs that count, and from no others. Its verdict and advice follow from those, except that a test whose only runs on the revision were discounted is undecided, and not `:not_run`. But such a run can be what clears another machine's round, whose failures then count. That only a `:suspected` outage can do so is only tested.
 - Each outage is one whole round of the machine and revision that it names, its count of failures is right, and it failed at least `outage_percent` of its tests. It has at least `outage_tests` of them, unless it's `:not_recovered`.
 - Every round of that size which failed that much is an outage, unless both of these are so. "Three" means all, if it has fewer.
   - Nearly all of its failures, or three of its new ones, also failed in a round that mostly worked or on another machine. A failure is new unless the test also failed the last time that it ran in a round that mostly worked.
@@ -84,6 +87,7 @@ These are claims of `triage`, for every history, budget and policy. Here a run "
 ## What's only tested
 The tests/plain_*.tests files hold slow, plain models that share no code with the package. It's compared with them on generated histories and policies.
 - Which failing rounds may clear another, whether an outage is confirmed or suspected, its `elsewhere`, and when a machine is down (tests/plain_machines.tests).
+- That a bad machine's failures stay discounted whichever tests are rerun, if the broken ones were already failing, and that it's avoided until it has worked again (tests/known_faults.tests and tests/outages.tests).
 - Streaks, background rates, chances, flips, and the order of the findings (tests/plain_findings.tests).
 - That the plan for reruns is the best for budgets up to 250, and within one test of the best above that (tests/plain_reruns.tests and budget.tests).
 - The wording of `summary()` and `explanation()`, by examples.

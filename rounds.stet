@@ -2,7 +2,8 @@
 import ./results { TestResult }
 
 // One machine's first attempt at each test on one revision, or its second attempt at each, and so
-// on. Attempts are kept apart so that a healthy job can't dilute a bad one on the same machine.
+// on. Attempts are kept apart so that a healthy job doesn't dilute a bad one of the same tests.
+// Jobs of different tests can't be told apart, and share a round.
 pub data Round {
   machine: Str,
   revision: Str,
