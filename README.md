@@ -55,7 +55,7 @@ To change a threshold, pass something like `policy: flaky.Policy { confidence: 0
 The chances assume that a test's runs fail independently. A bad machine is missed, and its failures count, in these cases:
 - It went bad halfway through a job, or also ran a good job on that revision. Results carry no job id, so the two can be judged as one.
 - A second bad machine failed the same tests, and working ones ran fewer than three of them on that revision.
-- The only tests of its that were rerun happen to be newly broken.
+- The few of its tests that were rerun are really broken, and hadn't yet failed in a job that mostly worked.
 
 ## What's proved
 These are claims of `triage`, for every history, budget and policy. Here a run "counts" if it's in none of the report's outages. The proofs cover calls that return, so they don't rule out a panic or an endless loop.
