@@ -52,8 +52,6 @@ pub fn gather(runs: [Run], revision: Str, policy: Policy) -> Evidence {
     if i != at and tally.passes == 0 and tally.failures > 0 {
       only_failed_elsewhere(runs, revision)
     }
-  } by {
-    prove tallies.keys()[i] != revision
   }
 
   streak = if on_revision.passes == 0 { remove_streak(edit timeline, at) } else { Streak {} }
