@@ -111,26 +111,34 @@ fn blames_of(rounds: [Round]) -> List<Blame?> {
   blames
 }
 
+// Asks every round that isn't known to be bad, and only keeps the answers that are `wanted`.
+fn after_asking_all(rounds: [Round], wanted: Bool, policy: Policy) -> List<Round> {
+  var not_known_bad = List<Round>()
+  for i, blame in blames_of(rounds) {
+    if blame is none | some(:suspected) { not_known_bad.push(rounds[i]) }
+  }
+
+  var asked = copy rounds
+  ask(not_known_bad, edit asked, policy)
+  for i, round in rounds {
+    if asked[i].is_reproduced != wanted { asked[i].is_reproduced = round.is_reproduced }
+  }
+
+  asked
+}
+
 // Returns the outages, and the machines to avoid.
 fn diagnose(history: [TestResult], policy: Policy) -> (List<Outage>, List<Text>) {
   all = rounds_of(history, policy)
   var rounds = all.map(round => Round { ..round, newly_failed: newly_failed(round, all, history) })
   ask(rounds.filter(round => not round.is_failing), edit rounds, policy)
 
-  // Failing rounds are asked once to confirm, and then to clear, as often as that could take.
-  for wanted in [false]
-      + List.filled(rounds.count(round => round.is_large and round.is_failing) + 1, true) {
-    var not_known_bad = List<Round>()
-    for i, blame in blames_of(rounds) {
-      if blame is none | some(:suspected) { not_known_bad.push(rounds[i]) }
-    }
-
-    var asked = copy rounds
-    ask(not_known_bad, edit asked, policy)
-    for i, round in asked {
-      rounds[i].elsewhere = round.elsewhere
-      if round.is_reproduced == wanted { rounds[i].is_reproduced = wanted }
-    }
+  // Failing rounds are asked once to confirm, and then to clear, until that changes nothing.
+  rounds = after_asking_all(rounds, false, policy)
+  loop {
+    next = after_asking_all(rounds, true, policy)
+    if next == rounds { break }
+    rounds = next
   }
 
   blames = blames_of(rounds)
@@ -154,6 +162,8 @@ fn diagnose(history: [TestResult], policy: Policy) -> (List<Outage>, List<Text>)
 }
 
 test "the outages and the machines to avoid match a plain model" (seed: Int) {
+  set_time_limit(120s)
+
   for world in worlds(seed, 10) {
     report = world.report()
     expect (report.outages, report.machines_to_avoid) == diagnose(world.history, world.policy)
