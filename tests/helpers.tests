@@ -28,6 +28,15 @@ pub fn job(machine: Str, revision: Str, letters: Str) -> List<TestResult> {
   history
 }
 
+// Fifty revisions on which t0 to t99 all passed on g, and then jobs such as "a x FFP".
+pub fn after_solid_past(jobs: [Text]) -> List<TestResult> {
+  past = List.filled_by(50, n => "g r{n} {"P".repeat(100)}")
+  (past + jobs).flat_map(line => {
+    [machine, revision, letters] = line.words().list() else panic("a job has three words")
+    job(machine, revision, letters)
+  })
+}
+
 fn result_of(name: Str, revision: Str, machine: Str, letter: u8) -> TestResult {
   require letter is 'P' | 'F'
 
@@ -41,4 +50,8 @@ fn result_of(name: Str, revision: Str, machine: Str, letter: u8) -> TestResult {
 
 pub fn finding_of(report: Report, name: Str) -> Finding {
   report.finding(name) else panic("the report has no such test")
+}
+
+pub fn blames(report: Report) -> List<Text> {
+  report.outages.map(outage => "{outage.machine} {outage.blame.name}")
 }

@@ -1,5 +1,5 @@
 import flaky { Comparison, Policy, Report, Tally, triage }
-import ./helpers { finding_of, job }
+import ./helpers { blames, finding_of, job }
 
 // Triages jobs such as "m1 head PPF", and returns the report.
 fn report_of(jobs: [Str], policy: Policy = Policy {}) -> Report {
@@ -9,10 +9,6 @@ fn report_of(jobs: [Str], policy: Policy = Policy {}) -> Report {
   })
 
   triage(history, "head", budget: 0, policy: policy)
-}
-
-fn blames(report: Report) -> List<Text> {
-  report.outages.map(outage => "{outage.machine} {outage.blame.name}")
 }
 
 test "failures on a bad machine don't make tests flaky" {
