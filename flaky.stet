@@ -139,6 +139,18 @@ pub fn triage(
     }
   }
 
+  // Only working rounds can clear a round that one of them has contradicted. Unless they do, its
+  // failures don't stand in for those that it takes to clear another.
+  claim if succeeds {
+    every at in 0..history.size {
+      round = rounds.round_of(history, at)
+      if outage_rules.is_discredited(history, round, policy)
+          or outage_rules.lacks_backing(history, round, policy) {
+        rules.is_in_outage(result.outages, at)
+      }
+    }
+  }
+
   // A real breakage isn't hidden by blaming a machine that was in good standing.
   claim if succeeds {
     every outage in result.outages {

@@ -64,6 +64,14 @@ pub fn diagnose(history: [TestResult], policy: Policy) -> Diagnosis {
     }
   }
 
+  claim every at in 0..history.size {
+    round = attempts.round_of(history, at)
+    if outage_rules.is_discredited(history, round, policy)
+        or outage_rules.lacks_backing(history, round, policy) {
+      any outage in result.outages { outage.positions.has(at) }
+    }
+  }
+
   claim every outage in result.outages {
     outage.blame is :not_recovered
       or not outage_rules.is_vouched_for(history, outage.positions, policy)

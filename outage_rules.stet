@@ -147,3 +147,56 @@ pub spec fn is_vouched_for(history: [TestResult], round: [Size], policy: Policy)
     and is_reproduced(history, round, policy)
     and is_fair_sample(history, round, :working_rounds, policy)
 }
+
+// Whether this result is a failure, and its test passed on the same revision in a working round.
+pub spec fn is_contradicted(history: [TestResult], at: Int, policy: Policy) -> Bool {
+  history.get(at) is some(run) and run.outcome is :failed and any other_at, other in history {
+    other.test == run.test
+      and other.revision == run.revision
+      and other.outcome is :passed
+      and is_working(history, other_at, policy)
+  }
+}
+
+// Whether a large failing round is contradicted, and working rounds haven't cleared it even so.
+pub spec fn is_discredited(history: [TestResult], round: [Size], policy: Policy) -> Bool {
+  opaque
+
+  round.size >= policy.outage_tests
+    and is_nearly_all(failures_in(history, round), round.size, policy)
+    and (any at in round { is_contradicted(history, at, policy) })
+    and not is_vouched_for(history, round, policy)
+}
+
+// Whether this result is a failure, and its test also failed on the same revision in a working
+// round, or on another machine in a round that isn't discredited.
+pub spec fn is_backed(history: [TestResult], at: Int, policy: Policy) -> Bool {
+  history.get(at) is some(run) and run.outcome is :failed and any other_at, other in history {
+    other.test == run.test
+      and other.revision == run.revision
+      and other.outcome is :failed
+      and (is_working(history, other_at, policy) or other.machine != run.machine)
+      and not is_discredited(history, round_of(history, other_at), policy)
+  }
+}
+
+pub spec fn count_backed(history: [TestResult], round: [Size], policy: Policy) -> Int {
+  opaque
+
+  round.count(at => is_backed(history, at, policy))
+}
+
+// Whether a large failing round would need a discredited round's help to be cleared.
+pub spec fn lacks_backing(history: [TestResult], round: [Size], policy: Policy) -> Bool {
+  opaque
+
+  failures = failures_in(history, round)
+  backed = count_backed(history, round, policy)
+  new_failures = new_failures_in(history, round, policy)
+  is_enough = is_nearly_all(backed, min(3, failures), policy)
+    and (is_nearly_all(backed, failures, policy)
+      or count_backed(history, new_failures, policy) >= min(3, new_failures.size))
+  round.size >= policy.outage_tests
+    and is_nearly_all(failures, round.size, policy)
+    and not is_enough
+}
