@@ -36,7 +36,7 @@ Make the reruns in `report.reruns`, on machines that aren't in `report.machines_
 | `:not_run` | has no results |
 
 - **Findings.** `report.findings` has one for each test, most urgent first. `report.tests(:broken)` lists names, and `report.finding(name)` looks one up. A finding's `evidence` has its counts, its streak, its `chance_broken`, the revisions on which it was flaky and its background `failure_rate()`, which leaves out past breakages. `explanation()` puts that in a line. By default, a solid test is broken after 2 failures, a new one after 6, and one that fails half the time after 11.
-- **Bad machines.** `report.outages` lists the runs in which a machine failed nearly everything. Their results don't count. If other runs of those tests on that revision fail too, the machine is cleared and they do count. A few tests that were already failing aren't enough for that. Until there's such a comparison it's only `:suspected`, so a revision that breaks everything stays undecided until a second machine tries it.
+- **Bad machines.** `report.outages` lists the runs in which a machine failed nearly everything. Their results don't count. If other runs of those tests on that revision fail too, the machine is cleared and they do count. A few tests that were already failing aren't enough for that. Until there's such a comparison it's only `:suspected`, so a revision that breaks everything stays undecided until a second machine tries it. A run is *contradicted* if a test that it failed passed on that revision in a run that mostly worked. Then only runs that mostly worked can clear it, and while it's suspected it can't help to clear another.
 - **Reruns** are chosen to settle the most undecided tests, on average, with less weight on those that only a bad machine ran. The plan is the best there is for a budget of up to 250, and within one test of the best above that.
 - **Quarantine.** `report.advised_to(:enter)` and `report.advised_to(:leave)` list the changes to make.
 
@@ -54,7 +54,7 @@ To change a threshold, pass something like `policy: flaky.Policy { confidence: 0
 
 The chances assume that a test's runs fail independently. A bad machine is missed, and its failures count, in these cases:
 - It went bad halfway through a job, or also ran a good job on that revision. Results carry no job id, so the two can be judged as one.
-- A second bad machine failed the same tests, and working ones ran fewer than three of them on that revision.
+- A second bad machine failed the same tests, and none of them has passed on that revision in a run that mostly worked. The two clear each other, since that's also how a revision that breaks everything looks. Each attempt is judged by itself, so two retries that both leave out the tests that passed can still do that.
 - The few of its tests that were rerun are really broken, and hadn't yet failed in a job that mostly worked.
 
 ## What's proved
@@ -72,6 +72,7 @@ These are claims of `triage`, for every history, budget and policy. Here a run "
 - Every round of that size which failed that much is an outage, unless both of these are so. "Three" means all, if it has fewer.
   - Nearly all of its failures, or three of its new ones, also failed in a round that mostly worked or on another machine. A failure is new unless the test also failed the last time that it ran in a round that mostly worked.
   - If rounds that mostly worked ran three of its failed tests, nearly all that they ran failed there too.
+- A contradicted round of that size is an outage unless rounds that mostly worked cleared it by themselves, as in the next point. Until they do, it can't supply the failures on another machine that the point above asks for.
 - A round is never an outage if rounds that mostly worked ran three of its failed tests, and showed both of those things by themselves, unless it's `:not_recovered`.
 - An outage is `:not_recovered`, or a machine is to be avoided, only if that machine had a confirmed or suspected outage before. When a machine is down, and when it has recovered, is only tested.
 
@@ -86,7 +87,7 @@ These are claims of `triage`, for every history, budget and policy. Here a run "
 
 ## What's only tested
 The tests/plain_*.tests files hold slow, plain models that share no code with the package. It's compared with them on generated histories and policies.
-- Which failing rounds may clear another, whether an outage is confirmed or suspected, its `elsewhere`, and when a machine is down (tests/plain_machines.tests).
+- Which failing rounds may clear another, beyond what's above, whether an outage is confirmed or suspected, its `elsewhere`, and when a machine is down (tests/plain_machines.tests).
 - That a bad machine's failures stay discounted whichever tests are rerun, if the broken ones were already failing, and that it's avoided until it has worked again (tests/known_faults.tests and tests/outages.tests).
 - Streaks, background rates, chances, flips, and the order of the findings (tests/plain_findings.tests).
 - That the plan for reruns is the best for budgets up to 250, and within one test of the best above that (tests/plain_reruns.tests and budget.tests).

@@ -54,6 +54,8 @@ data Case {
   // The positions of its failures, apart from those of tests that were already failing.
   new_failures: List<Size>,
   elsewhere: Comparison = Comparison {},
+  // Whether working rounds left it suspected, and one of them passed a test that it failed.
+  is_contradicted: Bool = false,
 }
 
 pub fn diagnose(history: [TestResult], policy: Policy) -> Diagnosis {
@@ -89,12 +91,18 @@ pub fn diagnose(history: [TestResult], policy: Policy) -> Diagnosis {
 fn examine_rounds(history: [TestResult], policy: Policy) -> List<Case> {
   claim are_the_rounds(result, history, policy)
   claim every case in result { case.is_judged_fairly(history, policy) }
+  claim every case in result { case.is_backed_if_cleared(history, policy) }
 
   var cases = open_cases(history, policy)
 
   // Working rounds are heard first, so that two bad machines can't vouch for each other. But if a
   // revision broke everything, the only witnesses will be rounds that failed everything too.
   hear_working_rounds(history, edit cases, policy)
+  spec heard = cases
+  mark_contradicted(history, edit cases)
+  prove every case in cases { case.is_marked_if_discredited(history, policy) } by {
+    contradictions_are_in_cases(history, heard, policy)
+  }
 
   // Of those, the bad ones are found before any is cleared, or they could be what clears it.
   hear_failing_rounds(history, edit cases, [:confirmed], policy)
@@ -111,7 +119,7 @@ fn count_suspects(cases: [Case]) -> Size { cases.count(case => case.standing is 
 
 fn open_cases(history: [TestResult], policy: Policy) -> List<Case> {
   claim are_the_rounds(result, history, policy)
-  claim every case in result { case.standing is :working | :too_small | :suspected }
+  claim every case in result { case.is_unheard() }
 
   rounds = attempts.split(history)
   prove every round in rounds {
@@ -175,14 +183,16 @@ fn mark_new_failures(history: [TestResult], is_working: [Bool], policy: Policy) 
 
 fn hear_working_rounds(history: [TestResult], edit cases: [Case], policy: Policy) {
   proved require are_the_rounds(cases, history, policy)
-  proved require every case in cases { case.standing is :working | :too_small | :suspected }
+  proved require every case in cases { case.is_unheard() }
   claim are_the_rounds(cases, history, policy)
   claim every case in cases {
     case.is_judged_fairly(history, policy) and case.is_confirmed_if_refuted(history, policy)
   }
 
+  claim every case in cases { case.is_backed_if_cleared(history, policy) }
+
   is_witness = cases.map(case => case.standing is :working)
-  cross_check(history, edit cases, is_witness, [:confirmed, :cleared], policy)
+  cross_check(history, edit cases, is_witness, is_witness, [:confirmed, :cleared], policy)
   prove every case in cases {
     case.is_judged_fairly(history, policy) and case.is_confirmed_if_refuted(history, policy)
   } by {
@@ -192,6 +202,82 @@ fn hear_working_rounds(history: [TestResult], edit cases: [Case], policy: Policy
     any_witnesses(history, old cases, is_witness, case.round.positions, policy)
     any_witnesses(history, old cases, is_witness, case.new_failures, policy)
   }
+
+  prove every case in cases { case.is_backed_if_cleared(history, policy) } by {
+    working_witnesses(history, old cases, is_witness, case.round.positions, :any_run, policy)
+    working_witnesses(history, old cases, is_witness, case.round.positions, :failure, policy)
+    working_witnesses(history, old cases, is_witness, case.new_failures, :failure, policy)
+    credible_witnesses(history, old cases, is_witness, case.round.positions, policy)
+    credible_witnesses(history, old cases, is_witness, case.new_failures, policy)
+  }
+}
+
+fn mark_contradicted(history: [TestResult], edit cases: [Case]) {
+  claim every i, case in cases {
+    before = (old cases)[i]
+    case.round == before.round
+      and case.standing == before.standing
+      and case.new_failures == before.new_failures
+  }
+
+  claim every case in cases {
+    case.standing is not :suspected or case.is_contradicted or every at in case.round.positions {
+      history.get(at) is some(run)
+        and (run.outcome is :passed
+          or not passed_in_working_case(history, old cases, case.round.revision, run.test))
+    }
+  }
+
+  passes = passes_beside_suspects(history, cases)
+  for edit case in cases {
+    case.is_contradicted = case.standing is :suspected and case.round.positions.any(at => {
+      history[at].outcome is :failed and passes.has((case.round.revision, history[at].test[..]))
+    })
+  }
+}
+
+// The revision and test of each pass in a working round, on the revisions that have a suspect.
+fn passes_beside_suspects(history: [TestResult], cases: [Case]) -> Set<(Str, Str)> {
+  claim every case in cases {
+    case.standing is not :suspected or every name: Str {
+      if passed_in_working_case(history, cases, case.round.revision, name) {
+        result.has((case.round.revision, name))
+      }
+    }
+  }
+
+  var revisions = Set<Str>(), passes = Set<(Str, Str)>()
+  for i, case in cases {
+    invariant every done in cases[..i] {
+      done.standing is not :suspected or revisions.has(done.round.revision)
+    }
+
+    if case.standing is :suspected { revisions.add(case.round.revision) }
+  }
+
+  for i, case in cases {
+    invariant every revision in revisions {
+      every name: Str {
+        if passed_in_working_case(history, cases[..i], revision, name) {
+          passes.has((revision, name))
+        }
+      }
+    }
+
+    if case.standing is not :working or not revisions.has(case.round.revision) { continue }
+    spec before = passes
+    for j, at in case.round.positions {
+      invariant every key in before { passes.has(key) }
+      invariant every done in case.round.positions[..j] {
+        history.get(done) is some(run)
+          and (run.outcome is :failed or passes.has((case.round.revision, run.test[..])))
+      }
+
+      if history[at].outcome is :passed { passes.add((case.round.revision, history[at].test[..])) }
+    }
+  }
+
+  passes
 }
 
 // Asks every round that isn't known to be bad about the ones that are still suspected.
@@ -206,17 +292,31 @@ fn hear_failing_rounds(
     case.is_judged_fairly(history, policy) and case.is_confirmed_if_refuted(history, policy)
   }
 
+  proved require every case in cases {
+    case.is_backed_if_cleared(history, policy) and case.is_marked_if_discredited(history, policy)
+  }
+
   claim are_the_rounds(cases, history, policy)
   claim every case in cases {
     case.is_judged_fairly(history, policy) and case.is_confirmed_if_refuted(history, policy)
   }
 
+  claim every case in cases {
+    case.is_backed_if_cleared(history, policy) and case.is_marked_if_discredited(history, policy)
+  }
+
   (blames, _) = follow_machines(history, cases, policy)
   is_witness = blames.map(blame => blame is none or blame == :suspected)
-  cross_check(history, edit cases, is_witness, rulings, policy)
+  is_credible = List.filled_by(cases.size, i => is_witness[i] and not cases[i].is_contradicted)
+  cross_check(history, edit cases, is_witness, is_credible, rulings, policy)
   prove every case in cases { case.is_judged_fairly(history, policy) } by {
     any_witnesses(history, old cases, is_witness, case.round.positions, policy)
     any_witnesses(history, old cases, is_witness, case.new_failures, policy)
+  }
+
+  prove every case in cases { case.is_backed_if_cleared(history, policy) } by {
+    credible_witnesses(history, old cases, is_credible, case.round.positions, policy)
+    credible_witnesses(history, old cases, is_credible, case.new_failures, policy)
   }
 }
 
@@ -289,11 +389,13 @@ fn Reach.with_witness(self, case: Case) -> Reach {
 data Testimony { ran: Reach = :nobody, failed: Reach = :nobody }
 
 // Confirms or clears each suspected round that the witnesses have seen enough of, if that's one of
-// the rulings that may be made.
+// the rulings that may be made. A round is only cleared if it isn't contradicted, and the credible
+// witnesses would clear it without the rest.
 fn cross_check(
   history: [TestResult],
   edit cases: [Case],
   is_witness: [Bool],
+  is_credible: [Bool],
   rulings: [Standing],
   policy: Policy,
 ) {
@@ -301,6 +403,7 @@ fn cross_check(
     before = (old cases)[i]
     case.round == before.round
       and case.new_failures == before.new_failures
+      and case.is_contradicted == before.is_contradicted
       and if before.standing is :suspected {
         case.standing is :suspected | :cleared | :confirmed
       } else {
@@ -310,33 +413,55 @@ fn cross_check(
 
   claim every i, case in cases {
     (old cases)[i].standing is not :suspected
-      or case.was_ruled_on(history, old cases, is_witness, rulings, policy)
+      or case.was_ruled_on(history, old cases, is_witness, is_credible, rulings, policy)
   }
 
   testimonies = hear_witnesses(history, cases, is_witness)
+
+  // A second pass over the history is only made if it could change a ruling.
+  could_differ = rulings.has(:cleared) and is_credible != is_witness
+  credible = if could_differ { some(hear_witnesses(history, cases, is_credible)) } else { none }
   for edit case in cases {
     if case.standing is not :suspected { continue }
 
-    case.elsewhere = compare(history, case.round.positions, testimonies)
-    of_new = compare(history, case.new_failures, testimonies)
+    (ruling, elsewhere) = rule_on(history, case, testimonies, policy)
+    case.elsewhere = elsewhere
     proof told_is_witnessed(testimonies, history, old cases, is_witness, case.round.positions)
     proof told_is_witnessed(testimonies, history, old cases, is_witness, case.new_failures)
-    ruling = rule_on(case, of_new.reproduced, policy)
-    if rulings.has(ruling) { case.standing = ruling }
+    prove ruling == case.ruling_of(history, old cases, is_witness, policy)
+    if not rulings.has(ruling) or (ruling is :cleared and case.is_contradicted) { continue }
+    if ruling is :cleared and credible is some(told) {
+      (unhelped, _) = rule_on(history, case, told, policy)
+      proof told_is_witnessed(told, history, old cases, is_credible, case.round.positions)
+      proof told_is_witnessed(told, history, old cases, is_credible, case.new_failures)
+      prove unhelped == case.ruling_of(history, old cases, is_credible, policy)
+      if unhelped is not :cleared { continue }
+    }
+
+    prove ruling is not :cleared
+      or case.ruling_of(history, old cases, is_credible, policy) is :cleared
+    case.standing = ruling
   }
 }
 
-// The standing of a suspected round that has been compared.
-fn rule_on(case: Case, new_reproduced: Size, policy: Policy) -> Standing {
-  Comparison { compared, reproduced } = case.elsewhere
-  if compared < min(tests_to_compare, case.round.failures) { return :suspected }
-  if not is_nearly_all(reproduced, compared, policy) { return :confirmed }
+// The standing that these testimonies give a suspected round, and the comparison behind it.
+fn rule_on(
+  history: [TestResult],
+  case: Case,
+  testimonies: Map<(Str, Str), Testimony>,
+  policy: Policy,
+) -> (Standing, Comparison) {
+  elsewhere = compare(history, case.round.positions, testimonies)
+  of_new = compare(history, case.new_failures, testimonies)
+  Comparison { compared, reproduced } = elsewhere
+  if compared < min(tests_to_compare, case.round.failures) { return (:suspected, elsewhere) }
+  if not is_nearly_all(reproduced, compared, policy) { return (:confirmed, elsewhere) }
 
   // A test that was already failing would fail anywhere, and is often rerun first. So it can't
   // speak for the failures that haven't been compared.
   is_fair_sample = is_nearly_all(reproduced, case.round.failures, policy)
-    or new_reproduced >= min(tests_to_compare, case.new_failures.size)
-  if is_fair_sample { :cleared } else { :suspected }
+    or of_new.reproduced >= min(tests_to_compare, case.new_failures.size)
+  (if is_fair_sample { :cleared } else { :suspected }, elsewhere)
 }
 
 // Looks up what the witnesses saw of each test that failed at these positions.

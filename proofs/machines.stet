@@ -159,26 +159,39 @@ spec fn witnessed(
   positions.count(at => is_witnessed(history, cases, is_witness, at, seen))
 }
 
+// The standing that these witnesses give a suspected round.
+spec fn Case.ruling_of(
+  self,
+  history: [TestResult],
+  cases: [Case],
+  is_witness: [Bool],
+  policy: Policy,
+) -> Standing {
+  compared = witnessed(history, cases, is_witness, @round.positions, :any_run)
+  reproduced = witnessed(history, cases, is_witness, @round.positions, :failure)
+  if compared < min(3, @round.failures) { return :suspected }
+  if not outage_rules.is_nearly_all(reproduced, compared, policy) { return :confirmed }
+
+  is_fair_sample = outage_rules.is_nearly_all(reproduced, @round.failures, policy)
+    or witnessed(history, cases, is_witness, @new_failures, :failure) >= min(3, @new_failures.size)
+  if is_fair_sample { :cleared } else { :suspected }
+}
+
 // Whether a round that was suspected has the standing that these witnesses give it, if that's one
-// of the rulings.
+// of the rulings and nothing bars it.
 spec fn Case.was_ruled_on(
   self,
   history: [TestResult],
   cases: [Case],
   is_witness: [Bool],
+  is_credible: [Bool],
   rulings: [Standing],
   policy: Policy,
 ) -> Bool {
-  compared = witnessed(history, cases, is_witness, @round.positions, :any_run)
-  reproduced = witnessed(history, cases, is_witness, @round.positions, :failure)
-  if compared < min(3, @round.failures) { return @standing is :suspected }
-  if not outage_rules.is_nearly_all(reproduced, compared, policy) {
-    return @standing == if rulings.has(:confirmed) { :confirmed } else { :suspected }
-  }
-
-  is_fair_sample = outage_rules.is_nearly_all(reproduced, @round.failures, policy)
-    or witnessed(history, cases, is_witness, @new_failures, :failure) >= min(3, @new_failures.size)
-  @standing == if is_fair_sample and rulings.has(:cleared) { :cleared } else { :suspected }
+  ruling = @ruling_of(history, cases, is_witness, policy)
+  is_barred = ruling is :cleared
+    and (@is_contradicted or @ruling_of(history, cases, is_credible, policy) is not :cleared)
+  @standing == if rulings.has(ruling) and not is_barred { ruling } else { :suspected }
 }
 
 proof fn told_is_witnessed(
@@ -214,6 +227,10 @@ spec fn are_the_rounds(cases: [Case], history: [TestResult], policy: Policy) -> 
     }
 }
 
+spec fn Case.is_unheard(self) -> Bool {
+  @standing is :working | :too_small | :suspected and not @is_contradicted
+}
+
 spec fn Case.is_judged_fairly(self, history: [TestResult], policy: Policy) -> Bool {
   match @standing {
     :working | :too_small => true
@@ -227,6 +244,45 @@ spec fn Case.is_confirmed_if_refuted(self, history: [TestResult], policy: Policy
   @standing is not :suspected
     or not outage_rules.is_well_compared(history, @round.positions, policy)
     or outage_rules.is_reproduced(history, @round.positions, policy)
+}
+
+spec fn Case.is_backed_if_cleared(self, history: [TestResult], policy: Policy) -> Bool {
+  @standing is not :cleared
+    or not (outage_rules.is_discredited(history, @round.positions, policy)
+      or outage_rules.lacks_backing(history, @round.positions, policy))
+}
+
+spec fn Case.is_marked_if_discredited(self, history: [TestResult], policy: Policy) -> Bool {
+  @standing is not :suspected
+    or @is_contradicted
+    or not outage_rules.is_discredited(history, @round.positions, policy)
+}
+
+spec fn passed_in_working_case(
+  history: [TestResult],
+  cases: [Case],
+  revision: Str,
+  name: Str,
+) -> Bool {
+  any case in cases {
+    case.standing is :working
+      and case.round.revision == revision
+      and any at in case.round.positions {
+        history.get(at) is some(run) and run.test == name and run.outcome is :passed
+      }
+  }
+}
+
+// Searching the working cases finds every pass that contradicts a failure.
+proof fn contradictions_are_in_cases(history: [TestResult], cases: [Case], policy: Policy) {
+  require are_the_rounds(cases, history, policy)
+  claim every at, run in history {
+    if outage_rules.is_contradicted(history, at, policy) {
+      passed_in_working_case(history, cases, run.revision, run.test)
+    }
+  }
+
+  prove every case in cases { case.holds_its_results(history, policy) }
 }
 
 // Asking the working cases is the same as searching the history for results in working rounds.
@@ -257,6 +313,26 @@ proof fn any_witnesses(
   require are_the_rounds(cases, history, policy)
   claim witnessed(history, cases, is_witness, round, :failure)
     <= outage_rules.count_seen(history, round, :failure, :those_and_other_machines, policy)
+
+  prove every case in cases { case.holds_its_results(history, policy) }
+}
+
+// What's reproduced by witnesses that aren't discredited is backed.
+proof fn credible_witnesses(
+  history: [TestResult],
+  cases: [Case],
+  is_credible: [Bool],
+  round: [Size],
+  policy: Policy,
+) {
+  require are_the_rounds(cases, history, policy)
+  require every i, case in cases {
+    is_credible.get(i) != true
+      or not outage_rules.is_discredited(history, case.round.positions, policy)
+  }
+
+  claim witnessed(history, cases, is_credible, round, :failure)
+    <= outage_rules.count_backed(history, round, policy)
 
   prove every case in cases { case.holds_its_results(history, policy) }
 }

@@ -111,17 +111,33 @@ fn blames_of(rounds: [Round]) -> List<Blame?> {
   blames
 }
 
+// Whether a test that it failed has a pass on that revision in a round that mostly worked.
+fn is_contradicted(round: Round, rounds: [Round]) -> Bool {
+  rounds.any(other => {
+    not other.is_failing
+      and other.revision == round.revision
+      and round.failed.any(name => other.ran.has(name) and not other.failed.has(name))
+  })
+}
+
 // Asks every round that isn't known to be bad, and only keeps the answers that are `wanted`.
 fn after_asking_all(rounds: [Round], wanted: Bool, policy: Policy) -> List<Round> {
-  var not_known_bad = List<Round>()
+  var not_known_bad = List<Round>(), may_clear = List<Round>()
   for i, blame in blames_of(rounds) {
     if blame is none | some(:suspected) { not_known_bad.push(rounds[i]) }
+    if blame is none or (blame == :suspected and not is_contradicted(rounds[i], rounds)) {
+      may_clear.push(rounds[i])
+    }
   }
 
-  var asked = copy rounds
+  var asked = copy rounds, unhelped = copy rounds
   ask(not_known_bad, edit asked, policy)
+  ask(may_clear, edit unhelped, policy)
   for i, round in rounds {
-    if asked[i].is_reproduced != wanted { asked[i].is_reproduced = round.is_reproduced }
+    is_barred = wanted and (is_contradicted(round, rounds) or unhelped[i].is_reproduced != true)
+    if is_barred or asked[i].is_reproduced != wanted {
+      asked[i].is_reproduced = round.is_reproduced
+    }
   }
 
   asked
