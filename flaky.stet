@@ -83,6 +83,13 @@ pub fn triage(
     every finding in result.findings { rules.is_fair(finding, history, result.outages, revision) }
   }
 
+  // A test that passed on the revision, on any machine, isn't called broken there.
+  claim if succeeds {
+    every finding in result.findings {
+      finding.verdict is not :broken or not rules.ever_passed(history, finding.test, revision)
+    }
+  }
+
   // A run in an outage leaves no trace in a test's evidence or conduct. It's only counted as
   // discounted.
   claim if succeeds {
@@ -222,6 +229,10 @@ fn judge_all(
   policy: Policy,
 ) -> List<Finding> {
   claim every finding in result { rules.is_fair(finding, history, outages, revision) }
+  claim every finding in result {
+    finding.verdict is not :broken or not rules.ever_passed(history, finding.test, revision)
+  }
+
   claim every finding in result {
     runs = rules.counted_runs(history, outages, finding.test)
     identical(finding.evidence, verdicts.gather(runs, revision, policy))

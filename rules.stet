@@ -13,6 +13,12 @@ pub spec fn ran(history: [TestResult], name: Str, revision: Str) -> Bool {
   any run in history { run.test == name and run.revision == revision }
 }
 
+pub spec fn ever_passed(history: [TestResult], name: Str, revision: Str) -> Bool {
+  any run in history {
+    run.test == name and run.revision == revision and run.outcome is :passed
+  }
+}
+
 // Whether the test had this outcome on this revision, in a run that's in no outage.
 spec fn had(
   history: [TestResult],
