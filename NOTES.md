@@ -7,13 +7,12 @@
 - **Should a machine that's down be believed when it passes a little?** We say yes: if it retries three tests and passes one, the two failures count. The alternative is to discount all its small rounds, and so their passes too.
 - **Does a test that flaked on an earlier revision excuse today's failure?** We say no. It may be really broken now, so it's undecided until it passes on this revision or fails too often for chance.
 - **What if one machine failed nearly everything, and no other machine has tried those tests?** The machine or the revision may be at fault. We discount the run, call the machine only suspected, and ask for reruns elsewhere.
-- **Do a bad machine's passes count?** We say no, since a pass can help to get a test called flaky and quarantined. So a test whose only pass is in an outage can be called broken. The alternative is to leave it undecided until it passes again.
 
 ## Rules that must always hold
 1. A test is called flaky only after it both passed and failed on the same revision.
 2. Runs attributed to a bad machine never count against a test.
 3. The requested reruns never exceed the budget.
-4. A case that isn't settled is labeled undecided. No failure is dropped, and a test with a pass that counts on a revision is never called broken there.
+4. A case that isn't settled is labeled undecided. No failure is dropped, and a test that passed on a revision, on any machine, is never called broken there.
 5. Quarantine never hides a real breakage: a test that has only failed on this revision is never sent there.
 6. A failing round that a working machine has contradicted is never cleared by another failing round.
 
@@ -28,5 +27,6 @@
 - While a contradicted round is suspected, another round is only cleared if it would be both with that round's results and without them. They can still help to confirm another, and they're in its `elsewhere`.
 - A test that was already failing would fail anywhere, so it can't clear a machine alone. A round stays suspected until nearly all of its failures, or three of its new ones (all, if it has fewer), have failed elsewhere. A failure is new unless the test also failed the last time that it ran in a round that mostly worked.
 - A machine goes down when an outage of at least `outage_tests` tests begins, and again at each failure in it. It's down until it begins a round of that size that counts. Until then its small failing rounds are discounted too, and so are its large ones if the outage was confirmed.
+- A pass in an outage makes no test flaky or passing, and changes no count, streak, chance or quarantine advice. It only keeps its test from being called broken on that revision, so an undecided test can be over 99% "likely broken". The explanation mentions it unless the test has a pass that counts there.
 - A flip is forgotten once `passes_to_leave` passes in a row have followed its last failure, so that the test isn't sent straight back to quarantine.
 - A quarantined test gets verdicts and reruns like any other, and stays in quarantine if it has only failed on this revision, whether it's broken or undecided. A quarantined name with no results gets no finding.

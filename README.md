@@ -29,15 +29,15 @@ Make the reruns in `report.reruns`, on machines that aren't in `report.machines_
 ## The report
 | Verdict | On this revision, the test |
 |-|-|
-| `:broken` | hasn't passed, and has failed too many times in a row for that to be luck |
-| `:undecided` | hasn't passed, but has failed too few times, or only ran on a bad machine |
+| `:broken` | hasn't passed on any machine, and has failed too many times in a row for that to be luck |
+| `:undecided` | has no pass that counts, but has failed too few times, only ran on a bad machine, or passed on one |
 | `:flaky` | both passed and failed |
 | `:passing` | only passed |
 | `:not_run` | has no results |
 
 - **Findings.** `report.findings` has one for each test, most urgent first. `report.tests(:broken)` lists names, and `report.finding(name)` looks one up. A finding's `evidence` has its counts, its streak, its `chance_broken`, the revisions on which it was flaky and its background `failure_rate()`, which leaves out past breakages. `explanation()` puts that in a line. By default, a solid test is broken after 2 failures, a new one after 6, and one that fails half the time after 11.
 - **Bad machines.** `report.outages` lists the runs in which a machine failed nearly everything. Their results don't count. If other runs of those tests on that revision fail too, the machine is cleared and they do count. A few tests that were already failing aren't enough for that. Until there's such a comparison it's only `:suspected`, so a revision that breaks everything stays undecided until a second machine tries it. A run is *contradicted* if a test that it failed passed on that revision in a run that mostly worked. Then only runs that mostly worked can clear it, and while it's suspected it can't help to clear another.
-- **Reruns** are chosen to settle the most undecided tests, on average, with less weight on those that only a bad machine ran. The plan is the best there is for a budget of up to 250, and within one test of the best above that.
+- **Reruns** are chosen to settle the most undecided tests, on average, with less weight on those that only a bad machine ran. The plan is the best there is for a budget of up to 250, and within one test of the best above that. A test that passed only on a bad machine has `has_discounted_pass` set, and stays undecided however often it fails. It's rerun like any other until its failures would have made it broken, and then gets no more.
 - **Quarantine.** `report.advised_to(:enter)` and `report.advised_to(:leave)` list the changes to make.
 
 To change a threshold, pass something like `policy: flaky.Policy { confidence: 0.95 }`.
@@ -61,13 +61,14 @@ The chances assume that a test's runs fail independently. A bad machine is misse
 These are claims of `triage`, for every history, budget and policy. Here a run "counts" if it's in none of the report's outages. The proofs cover calls that return, so they don't rule out a panic or an endless loop.
 
 **Verdicts**
-- Every test in the history gets exactly one finding, and no other name gets one. Its passes and failures on the revision are those that count, and the rest are its `discounted`.
+- Every test in the history gets exactly one finding, and no other name gets one. Its passes and failures on the revision are those that count, and the rest are its `discounted`. It has `has_discounted_pass` exactly when one of the rest is a pass.
 - A test is called flaky exactly when it has both a pass and a failure that count on the revision. Its evidence lists just the revisions on which it had both, each once.
-- A test is called broken exactly when it has a failure that counts on the revision and no pass that does, its streak is at least two, and its `chance_broken` reaches the policy's confidence. Any other test that ran there and has no pass that counts is undecided.
+- A test that passed on the revision, on any machine, is never called broken there.
+- A test is called broken exactly when it has a failure that counts on the revision and no pass there at all, its streak is at least two, and its `chance_broken` reaches the policy's confidence. Any other test that ran there and has no pass that counts is undecided.
 - One failure never makes a test broken. It has a second that counts, on this revision or on one where it has no pass that does. A streak is never longer than the test's failures that count. Its exact length, and the chance, are only tested.
 
 **Bad machines.** A round is one machine's first attempt at each test on one revision, or its second, and so on.
-- A run in an outage leaves no trace in a test's counts, streak, background, chance, clean runs or flips. They're worked out from its runs that count, and from no others. Its verdict and advice follow from those, except that a test whose only runs on the revision were discounted is undecided, and not `:not_run`. But such a run can be what clears another machine's round, whose failures then count. That only a `:suspected` outage can do so is only tested.
+- A run in an outage leaves no trace in a test's counts, streak, background, chance, clean runs or flips. They're worked out from its runs that count, and from no others. Its verdict and advice follow from those, except that a test whose only runs on the revision were discounted is undecided, and not `:not_run`, and one with a discounted pass there is never broken. But such a run can be what clears another machine's round, whose failures then count. That only a `:suspected` outage can do so is only tested.
 - Each outage is one whole round of the machine and revision that it names, its count of failures is right, and it failed at least `outage_percent` of its tests. It has at least `outage_tests` of them, unless it's `:not_recovered`.
 - Every round of that size which failed that much is an outage, unless both of these are so. "Three" means all, if it has fewer.
   - Nearly all of its failures, or three of its new ones, also failed in a round that mostly worked or on another machine. A failure is new unless the test also failed the last time that it ran in a round that mostly worked.
@@ -81,7 +82,7 @@ These are claims of `triage`, for every history, budget and policy. Here a run "
 - A test is advised to leave exactly when it's in quarantine, its last `passes_to_leave` runs that count all passed, and it hasn't only failed on the revision.
 
 **The rest**
-- The requested reruns add up to no more than the budget, and are all for undecided tests. That any are requested is only tested.
+- The requested reruns add up to no more than the budget, and are all for undecided tests. That any are requested, and that they stop for a test with a discounted pass, is only tested.
 - `triage` fails exactly when the revision has no results.
 - `report.tests`, `report.advised_to` and `report.finding` give just what's in `report.findings`.
 

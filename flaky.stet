@@ -42,6 +42,8 @@ pub data Finding {
   conduct: Conduct,
   // How many of the test's results on the revision are in an outage.
   discounted: Size,
+  // Whether one of those is a pass. It doesn't count, but the test isn't called broken against it.
+  has_discounted_pass: Bool = false,
 }
 
 // How many reruns may be requested in all. One rerun is one run of one test.
@@ -91,7 +93,7 @@ pub fn triage(
   }
 
   // A run in an outage leaves no trace in a test's evidence or conduct. It's only counted as
-  // discounted.
+  // discounted, and noted if it's a pass.
   claim if succeeds {
     every finding in result.findings {
       runs = rules.counted_runs(history, result.outages, finding.test)
@@ -99,6 +101,8 @@ pub fn triage(
         and finding.conduct == quarantine.conduct_of(runs, finding.evidence.flaky_revisions, policy)
         and finding.discounted
           == rules.discounted_count(history, result.outages, finding.test, revision)
+        and finding.has_discounted_pass
+          == rules.passed_in_outage(history, result.outages, finding.test, revision)
     }
   }
 
@@ -238,6 +242,8 @@ fn judge_all(
     identical(finding.evidence, verdicts.gather(runs, revision, policy))
       and finding.conduct == quarantine.conduct_of(runs, finding.evidence.flaky_revisions, policy)
       and finding.discounted == rules.discounted_count(history, outages, finding.test, revision)
+      and finding.has_discounted_pass
+        == rules.passed_in_outage(history, outages, finding.test, revision)
   }
 
   claim every finding in result {
@@ -276,6 +282,7 @@ fn judge(
   policy: Policy,
 ) -> Finding {
   claim result.test == name and result.discounted == record.discounted
+  claim result.has_discounted_pass == record.has_discounted_pass
   claim rules.fits_runs(result, record.runs, revision)
   claim rules.is_broken_only_when_sure(result, record.runs, revision, policy)
   claim rules.is_well_advised(result, record.runs, revision, is_quarantined, policy)
@@ -283,12 +290,12 @@ fn judge(
   claim result.conduct
     == quarantine.conduct_of(record.runs, result.evidence.flaky_revisions, policy)
 
-  Record { runs, discounted } = record
+  Record { runs, discounted, has_discounted_pass } = record
   evidence = verdicts.gather(runs, revision, policy)
-  verdict = evidence.verdict(discounted, policy)
+  verdict = evidence.verdict(discounted, policy, has_discounted_pass)
   conduct = quarantine.conduct_of(runs, evidence.flaky_revisions, policy)
   advice = quarantine.advise(is_quarantined, evidence.on_revision, conduct, policy)
-  Finding { test: name, verdict, advice, evidence, conduct, discounted }
+  Finding { test: name, verdict, advice, evidence, conduct, discounted, has_discounted_pass }
 }
 
 fn plan_reruns(findings: [Finding], budget: Budget, policy: Policy) -> List<Rerun> {
@@ -297,7 +304,13 @@ fn plan_reruns(findings: [Finding], budget: Budget, policy: Policy) -> List<Reru
     any finding in findings { finding.test == rerun.test and finding.verdict is :undecided }
   }
 
-  undecided = findings.filter(finding => finding.verdict is :undecided)
+  // No number of failures settles a test that a discounted pass keeps from being broken, so it
+  // could use up every budget.
+  undecided = findings.filter(finding => {
+    finding.verdict is :undecided
+      and finding.evidence.verdict(finding.discounted, policy) is not :broken
+  })
+
   gains = undecided.map(finding => rerun_gains.gains_of(finding.evidence, budget, policy))
   var reruns = List<Rerun>()
   for i, times in budgets.allocate(gains, budget) {
@@ -320,13 +333,15 @@ fn mark_outages(size: Size, outages: [Outage]) -> List<Bool> {
   is_discounted
 }
 
-// One test's results that count, and how many of its results on the revision don't.
-data Record { runs: List<Run> = [], discounted: Size = 0 }
+// One test's results that count, how many of its results on the revision don't, and whether one of
+// those is a pass.
+data Record { runs: List<Run> = [], discounted: Size = 0, has_discounted_pass: Bool = false }
 
 fn records_by_test(history: [TestResult], outages: [Outage], revision: Str) -> Map<Text, Record> {
   claim every name, record in result {
     record.runs == rules.counted_runs(history, outages, name)
       and record.discounted == rules.discounted_count(history, outages, name, revision)
+      and record.has_discounted_pass == rules.passed_in_outage(history, outages, name, revision)
   }
 
   claim every run in history { result.has(run.test) }
@@ -346,11 +361,17 @@ fn records_by_test(history: [TestResult], outages: [Outage], revision: Str) -> M
         == rules.discounted_count(history[..at], outages, name, revision)
     }
 
+    invariant every name: Text {
+      (records.get(name) else Record {}).has_discounted_pass
+        == rules.passed_in_outage(history[..at], outages, name, revision)
+    }
+
     edit record = records.get_or_insert(run.test, Record {})
     if not is_discounted[at] {
       record.runs.push(Run { revision: run.revision, outcome: run.outcome })
     } else if run.revision == revision {
       record.discounted += 1
+      if run.outcome is :passed { record.has_discounted_pass = true }
     }
   }
 

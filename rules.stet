@@ -35,6 +35,20 @@ spec fn had(
   }
 }
 
+pub spec fn passed_in_outage(
+  history: [TestResult],
+  outages: [Outage],
+  name: Str,
+  revision: Str,
+) -> Bool {
+  any at, run in history {
+    run.test == name
+      and run.revision == revision
+      and run.outcome is :passed
+      and is_in_outage(outages, at)
+  }
+}
+
 spec fn flipped(history: [TestResult], outages: [Outage], name: Str, revision: Str) -> Bool {
   had(history, outages, name, revision, :passed) and had(history, outages, name, revision, :failed)
 }
@@ -108,7 +122,8 @@ pub spec fn is_broken_only_when_sure(
   is_tally_of(tally, runs, revision)
     and evidence.streak.here == (if tally.passes == 0 { tally.failures } else { 0 })
     and evidence.streak.here + evidence.streak.nearby <= runs.count(run => run.outcome is :failed)
-    and (finding.verdict is :broken) == (tally.passes == 0 and tally.failures > 0 and is_sure)
+    and (finding.verdict is :broken)
+      == (tally.passes == 0 and tally.failures > 0 and is_sure and not finding.has_discounted_pass)
     // A failure on a revision where the test also passed is a flake, and can't be the second one.
     and (finding.verdict is not :broken
       or tally.failures >= 2

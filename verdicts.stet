@@ -6,7 +6,7 @@ import ./results { Run, Tally, flipped_on, is_tally_of, only_failed_elsewhere, t
 // What a test did on the revision that's being triaged. The most urgent case is first.
 pub type Verdict =
   | broken     // It hasn't passed, and has failed too many times in a row for that to be luck.
-  | undecided  // It hasn't passed, and there's too little to say why.
+  | undecided  // It has no pass that counts, and there's too little to say why.
   | flaky      // It both passed and failed.
   | passing
   | not_run  // It only has results on other revisions.
@@ -87,13 +87,20 @@ fn remove_streak(edit timeline: List<Tally>, at: Size) -> Streak {
   streak
 }
 
-// `discounted` is how many of the test's results on the revision were left out of the evidence.
-pub fn Evidence.verdict(self, discounted: Size, policy: Policy) -> Verdict {
+// `discounted` is how many of the test's results on the revision were left out of the evidence. A
+// pass among them settles nothing, but rules out that it's broken.
+pub fn Evidence.verdict(
+  self,
+  discounted: Size,
+  policy: Policy,
+  has_discounted_pass: Bool = false,
+) -> Verdict {
   if @on_revision.has_flipped() { return :flaky }
   if @on_revision.passes > 0 { return :passing }
   if @on_revision.failures == 0 {
     return if discounted > 0 { :undecided } else { :not_run }
   }
 
+  if has_discounted_pass { return :undecided }
   if rates.is_breakage(@background, @streak, policy) { :broken } else { :undecided }
 }

@@ -7,6 +7,10 @@ pub fn explain_finding(finding: Finding) -> Text {
   tally = evidence.on_revision
   var parts: List<Text> = ["passed {tally.passes}, failed {tally.failures}"]
   if finding.discounted > 0 { parts.push("{finding.discounted} discounted") }
+  if tally.passes == 0 and finding.has_discounted_pass {
+    parts.push("passed on a machine whose results were discounted")
+  }
+
   if tally.passes == 0 and tally.failures > 0 {
     if evidence.streak.nearby > 0 { parts.push("{evidence.streak.total()} failures in a row") }
     parts.push("{percent(evidence.chance_broken)} likely broken")

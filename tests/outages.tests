@@ -51,7 +51,11 @@ test "each test is judged as if the runs in outages had never happened" (
       expect finding.evidence == expected.evidence and finding.conduct == expected.conduct
       expect finding.advice == expected.advice
       was_lost = expected.verdict is :not_run and finding.discounted > 0
-      expect finding.verdict == if was_lost { :undecided } else { expected.verdict }
+      has_passed = history.any(
+        run => run.test == finding.test and run.revision == revision.name and run.outcome is :passed
+      )
+      was_spared = expected.verdict is :broken and has_passed
+      expect finding.verdict == if was_lost or was_spared { :undecided } else { expected.verdict }
     } else {
       expect finding.verdict is :undecided | :not_run and finding.advice is :stay_in | :stay_out
       expect finding.evidence.background.failures == 0 and finding.evidence.streak.total() == 0

@@ -101,7 +101,12 @@ fn check_finding(finding: Finding, runs: [TestResult], world: World) {
   expect (evidence.chance_broken - chance).abs() < 1e-9
 
   all_here = on([revision], world.history).count(run => run.test == finding.test)
-  is_sure = is_breakage(background, streak, policy)
+  passes_here =
+    on([revision], world.history).count(run => run.test == finding.test and run.outcome is :passed)
+  is_sure = is_breakage(background, streak, policy) and passes_here == 0
+  expect finding.has_discounted_pass == (passes_here > here.passes)
+  expect finding.explanation().contains("passed on a machine whose results were discounted")
+    == (passes_here > 0 and here.passes == 0)
   expect finding.discounted == all_here - here.passes - here.failures
   expect finding.verdict == verdict_of(all_here > 0, here.passes > 0, here.failures > 0, is_sure)
 

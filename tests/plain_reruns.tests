@@ -11,6 +11,12 @@ fn values_of(evidence: Evidence, budget: Size, policy: Policy) -> List<F64> {
   worth = if on_revision.failures == 0 { policy.unrun_worth } else { 1.0 }
   luck = weight_of_luck(background, streak, policy)
   var values: List<F64> = [0.0]
+
+  // If these failures would make it broken but for a discounted pass, it gets no more reruns.
+  is_past_doubt = streak.here + streak.nearby >= 2
+    and chance_broken(background, streak, policy) >= policy.confidence
+  if on_revision.failures > 0 and is_past_doubt { return values }
+
   for reruns in 1..=budget {
     longer = Streak { here: streak.here + reruns, nearby: streak.nearby }
     is_sure = chance_broken(background, longer, policy) >= policy.confidence
