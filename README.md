@@ -52,10 +52,20 @@ To change a threshold, pass something like `policy: flaky.Policy { confidence: 0
 | `flips_to_enter` | 2 | On how many revisions a test has to be flaky to enter quarantine |
 | `passes_to_leave` | 50 | How many passes in a row let it leave |
 
-The chances assume that a test's runs fail independently. A bad machine is missed, and its failures count, in these cases:
+## Limits
+The chances assume that a test's runs fail independently. An earlier flake doesn't excuse today's failure, so a flaky test with a long enough run of bad luck is called broken.
+
+A bad machine is missed, and its failures count, so that healthy tests can be called flaky or broken, in these cases:
 - It went bad halfway through a job, or also ran a good job on that revision. Results carry no job id, so the two can be judged as one.
-- A second bad machine failed the same tests, and none of them has passed on that revision in a run that mostly worked. The two clear each other, since that's also how a revision that breaks everything looks. Each attempt is judged by itself, so two retries that both leave out the tests that passed can still do that.
-- The few of its tests that were rerun are really broken, and hadn't yet failed in a job that mostly worked.
+- A second bad machine failed the same tests, and none of them has passed on that revision in a run that mostly worked. The two clear each other, since that's also how a revision that breaks everything looks. Swapping shards between two bad machines can lead to this.
+- Two bad machines each failed a retry that left out the tests that passed. Each attempt is judged by itself, so those retries aren't contradicted, and clear each other.
+- Three of its failed tests were rerun, are really broken, and hadn't yet failed in a job that mostly worked. That clears it for all of its failures.
+- It's down, but mostly worked in a small run. If it retries three tests and passes one, the two failures count.
+
+A real breakage stays undecided in these cases:
+- It made one machine fail nearly everything, and no other machine has tried those tests. The machine is only suspected, however often it fails them.
+- It made machines fail nearly everything, but one of those tests passed in a run that mostly worked. Those runs stay discounted unless runs that mostly worked clear them.
+- The test passed on that revision on a bad machine, even if that pass was false.
 
 ## What's proved
 These are claims of `triage`, for every history, budget and policy. Here a run "counts" if it's in none of the report's outages. The proofs cover calls that return, so they don't rule out a panic or an endless loop.

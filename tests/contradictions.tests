@@ -73,3 +73,10 @@ test "a contradicted round's passes still stand in the way of clearing another" 
   contradicted: List<Text> = ["a x P{"-".repeat(49)}{fifty}", "g x {"-".repeat(50)}P"]
   expect blames(report_of(jobs + contradicted)) == ["b suspected", "a suspected"]
 }
+
+// README.md gives this as a limit.
+test "each attempt is judged by itself, so retries without the test that passed clear each other" {
+  jobs: List<Text> = ["a x {fifty}", "b x {fifty}", "g x P", "a x {all_but_t0}", "b x {all_but_t0}"]
+  report = report_of(jobs)
+  expect blames(report) == ["a suspected", "b suspected"] and report.tests(:broken).size == 49
+}
