@@ -105,4 +105,4 @@ The tests/plain_*.tests files hold slow, plain models that share no code with th
 - The wording of `summary()` and `explanation()`, by examples.
 - That generated policies and budgets cause no panic. Indexes and sums that the compiler can't show to be safe are checked at run time.
 - Accuracy, on a simulated CI (tests/season.tests). It found all 92 outages and blamed no other machine, called 97% of the breakages broken after one round of reruns, and was wrong in 1.3% of its broken verdicts. The test fails below 90% or above 2%.
-- Size: test/large.stet triages a million results. That takes under a second, though the script doesn't fail if it's slower. One shape is slow: a series of revisions that each break everything, and are each settled by just three or four reruns on the machine that ran the one before. Each of those costs another pass over the history, about 0.3 s for a million results.
+- Size: test/large.stet triages a million results. That takes under a second, though the script doesn't fail if it's slower. One shape is slow: a series of revisions that each break everything, and are each settled by just three or four reruns on the machine that ran the one before. Each of those costs another pass over the history, about 0.3 s for a million results, or two passes if a contradicted round anywhere in the history is still suspected.

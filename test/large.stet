@@ -42,6 +42,21 @@ fn main() {
   report = timed("a revision that fails on 1,000 machines", history, 200)
   verify(report.outages.is_empty() and report.tests(:broken).size == 250, "250 broken tests")
 
+  // On each of 50 revisions m0 and m1 fail 5,000 tests, m2 passes one of them and 9,999 others, and
+  // so every outage is contradicted.
+  history = List.filled_by(1_000_000, i => {
+    revision = i / 20_000
+    n = i % 20_000
+    if n < 10_000 {
+      run_of(n % 5_000, revision, n / 5_000, false)
+    } else {
+      run_of(n - 5_001, revision, 2, true)
+    }
+  })
+
+  report = timed("two bad machines against one pass", history, 200)
+  verify(report.outages.size == 100 and report.tests(:undecided).size == 4_999, "100 outages")
+
   history = List.filled_by(200_000, i => run_of(0, i / 199_999, 0, i == 0))
   report = timed("one test that almost never passes", history, 10_000_000)
   verify(report.reruns.size == 1, "one test to be rerun")
