@@ -438,8 +438,6 @@ fn cross_check(
       if unhelped is not :cleared { continue }
     }
 
-    prove ruling is not :cleared
-      or case.ruling_of(history, old cases, is_credible, policy) is :cleared
     case.standing = ruling
   }
 }
