@@ -1,7 +1,7 @@
 # Notes
 
 ## Open questions about the spec
-- **Should a contradiction carry over to the machine's retries?** We say no, since the rule is about one round. So if machines a and b each fail t0 to t49, a good one passes t0, and both then fail a retry of t1 to t49, the retries clear each other and 49 tests are called broken. The alternative is to treat every failing round of that machine on that revision as contradicted.
+None.
 
 ## Rules that must always hold
 1. A test is called flaky only after it both passed and failed on the same revision.
@@ -10,17 +10,24 @@
 4. A case that isn't settled is labeled undecided. No failure is dropped, and a test that passed on a revision, on any machine, is never called broken there.
 5. Quarantine never hides a real breakage: a test that has only failed on this revision is never sent there.
 6. A failing round that a working machine has contradicted is never cleared by another failing round.
+7. The first round after a cut is an outage, unless its failures were reproduced in a round that mostly worked or on another machine.
+8. A cut never costs a job its good part: every first attempt before the cut counts, pass or fail.
+9. A history that names no job gets the same answers and summary as it did before jobs could be named.
 
 ## Other rules
-- Names of tests, revisions and machines are compared exactly, with no trimming or case folding.
+- Names of tests, revisions, machines and jobs are compared exactly, with no trimming or case folding.
 - A test's revisions are in the order of its first counted result on each. Branches aren't told apart, so a streak can run across them.
 - A flake on an earlier revision doesn't excuse today's failure. The test is undecided until it passes on this revision or fails too often for chance.
 - A test with no history is assumed to fail 5% of the time, and that guess weighs as much as five runs.
 - Failures on neighbouring revisions add to a streak, but one revision in five is assumed to fix a broken test. So a flaky test has to be shown broken again on each revision.
-- Results carry no job id, so a machine is judged by rounds: its first attempts at each test on a revision, its second attempts, and so on. Rounds are in the order of their first results.
+- A job is all the results with one job name, machine and revision, in the history's order, whatever comes between them. An empty name means no job.
+- A machine is judged by rounds: a job's first attempts at each test, its second attempts, and so on. A machine's results with no job on one revision form rounds among themselves. Rounds are in the order of their first results.
+- A job is cut just after its last pass if its first round, taken whole, mostly worked, and it then failed at least `cut_tests` different tests (10 by default), or `outage_tests` if that's more. Retries count among them. The two parts are judged as separate jobs, so attempts are counted afresh. Results with no job are never cut.
+- Suspecting, confirming, clearing, contradicting, going down and recovering go by machine and not by job, so a machine's failing jobs never clear each other.
+- An outage holds only its own round's results. It gives its job, which is empty if there's none, and whether it came after a cut. Its summary line names the job, and says "went bad partway" if it came after a cut.
 - A machine that failed nearly everything, where no other has tried those tests, is only suspected. Its run is discounted, and reruns are requested.
 - A round that failed nearly everything can be confirmed or cleared once three of its failed tests, or all of them if it has fewer, have run elsewhere on that revision. It's confirmed unless nearly all of those failed there too. Rounds that mostly worked are asked first, and then failing rounds on other machines. A round that's confirmed or not recovered never clears another.
-- A round that failed nearly everything is contradicted if any test that it failed has a pass on that revision in a round that mostly worked, even if that test failed in such a round too. Only rounds that mostly worked can clear it, though failing rounds can help to confirm it.
+- A round that failed nearly everything is contradicted if any test that it failed has a pass on that revision in a round that mostly worked, even if that test failed in such a round too. Only rounds that mostly worked can clear it, though failing rounds can help to confirm it. A contradiction doesn't carry over to the machine's other rounds, or its other jobs.
 - While a contradicted round is suspected, another round is only cleared if it would be both with that round's results and without them. They can still help to confirm another, and they're in its `elsewhere`.
 - A test that was already failing would fail anywhere, so it can't clear a machine alone. A round stays suspected until nearly all of its failures, or three of its new ones (all, if it has fewer), have failed elsewhere. That's enough to clear it, and then all of its failures count. A failure is new unless the test also failed the last time that it ran in a round that mostly worked.
 - A machine goes down when an outage of at least `outage_tests` tests begins, and again at each failure in it. It's down until it begins a round of that size that counts. Until then its small failing rounds are discounted too, and so are its large ones if the outage was confirmed. A small round that mostly worked is believed, failures and all.
