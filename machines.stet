@@ -27,6 +27,8 @@ pub data Comparison { compared: Size = 0, reproduced: Size = 0 }
 pub data Outage {
   machine: Text,
   revision: Text,
+  // The name of its job, which is empty if its results name none.
+  job: Text = "",
   blame: Blame,
   // Where its results are in the history.
   positions: List<Size>,
@@ -339,10 +341,11 @@ fn outages_of(cases: [Case], blames: [Blame?]) -> List<Outage> {
   var outages = List<Outage>()
   for i, case in cases {
     blame = blames[i] else continue
-    Round { machine, revision, positions, failures } = case.round
+    Round { machine, revision, job, positions, failures } = case.round
     outages.push(Outage {
       machine,
       revision,
+      job,
       blame,
       positions,
       failures,

@@ -2,16 +2,17 @@
 import ./machines { Outage }
 import ./policy { Policy }
 import ./results { TestResult }
-import ./rounds { failures_in, is_round, round_of }
+import ./rounds { Job, failures_in, is_round, round_of }
 
 pub spec fn is_nearly_all(part: Int, whole: Int, policy: Policy) -> Bool {
   100 * part >= policy.outage_percent * whole
 }
 
-// Whether an outage is one whole round of its own machine and revision, which failed nearly
+// Whether an outage is one whole round of its own job, machine and revision, which failed nearly
 // everything. Only a machine that's already down can be blamed for a small one.
 pub spec fn is_real(outage: Outage, history: [TestResult], policy: Policy) -> Bool {
-  is_round(history, outage.machine, outage.revision, outage.positions, outage.failures)
+  job = Job { name: outage.job, machine: outage.machine, revision: outage.revision }
+  is_round(history, job, outage.positions, outage.failures)
     and is_nearly_all(outage.failures, outage.positions.size, policy)
     and (outage.positions.size >= policy.outage_tests or outage.blame is :not_recovered)
 }

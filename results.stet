@@ -3,7 +3,14 @@
 pub type Outcome = passed | failed
 
 // One run of one test. A retry is a result of its own. Names are compared exactly.
-pub data TestResult { test: Text, revision: Text, machine: Text, outcome: Outcome }
+pub data TestResult {
+  test: Text,
+  revision: Text,
+  machine: Text,
+  outcome: Outcome,
+  // The name of the CI job that it came from. An empty name means none.
+  job: Text = "",
+}
 
 // A result that counts. A test is judged from a list of these, and never sees the history, so a
 // result that was left out can't reach its finding.

@@ -40,7 +40,8 @@ fn explain_outage(outage: Outage) -> Text {
     :not_recovered => "it hasn't recovered from an earlier outage"
   }
 
-  "failed {outage.failures} of {outage.positions.size}; {reason}"
+  in_job = if outage.job.is_empty() { "" } else { " in job {outage.job}" }
+  "failed {outage.failures} of {outage.positions.size}{in_job}; {reason}"
 }
 
 // Names come from outside, and the table keeps one from breaking its line or driving a terminal.

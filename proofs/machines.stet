@@ -14,6 +14,7 @@ spec fn Case.fits_its_round(self, policy: Policy) -> Bool {
 spec fn Case.is_reported_as(self, outage: Outage) -> Bool {
   outage.machine == @round.machine
     and outage.revision == @round.revision
+    and outage.job == @round.job
     and outage.positions == @round.positions
     and outage.failures == @round.failures
 }

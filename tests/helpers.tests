@@ -28,13 +28,19 @@ pub fn job(machine: Str, revision: Str, letters: Str) -> List<TestResult> {
   history
 }
 
-// Fifty revisions on which t0 to t99 all passed on g, and then jobs such as "a x FFP".
+// Fifty revisions on which t0 to t99 all passed on g, and then jobs such as "a x FFP". With
+// "a/j x FFP", the results on machine a name the job j.
 pub fn after_solid_past(jobs: [Text]) -> List<TestResult> {
   past = List.filled_by(50, n => "g r{n} {"P".repeat(100)}")
   (past + jobs).flat_map(line => {
-    [machine, revision, letters] = line.words().list() else panic("a job has three words")
-    job(machine, revision, letters)
+    [runner, revision, letters] = line.words().list() else panic("a job has three words")
+    (machine, name) = runner.cut('/')
+    named(name else "", job(machine, revision, letters))
   })
+}
+
+pub fn named(name: Str, runs: [TestResult]) -> List<TestResult> {
+  runs.map(run => TestResult { ..run, job: name })
 }
 
 fn result_of(name: Str, revision: Str, machine: Str, letter: u8) -> TestResult {

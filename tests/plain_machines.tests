@@ -6,6 +6,7 @@ import ./worlds { worlds }
 data Round {
   machine: Text,
   revision: Text,
+  job: Text,
   positions: List<Size>,
   ran: List<Text>,
   failed: List<Text>,
@@ -22,7 +23,7 @@ fn rounds_of(history: [TestResult], policy: Policy) -> List<Round> {
   groups = List.filled_by(history.size, at => Size(at)).group_by(at => {
     run = history[at]
     attempt = history[..at].count(earlier => TestResult { ..earlier, outcome: run.outcome } == run)
-    (copy run.machine, copy run.revision, attempt)
+    (copy run.machine, copy run.revision, copy run.job, attempt)
   })
 
   groups.values().map(positions => {
@@ -31,6 +32,7 @@ fn rounds_of(history: [TestResult], policy: Policy) -> List<Round> {
     Round {
       machine: runs[0].machine,
       revision: runs[0].revision,
+      job: runs[0].job,
       positions,
       ran: runs.map(run => run.test),
       failed,
@@ -163,6 +165,7 @@ fn diagnose(history: [TestResult], policy: Policy) -> (List<Outage>, List<Text>)
     outages.push(Outage {
       machine: round.machine,
       revision: round.revision,
+      job: round.job,
       blame: blames[i] else continue,
       positions: round.positions,
       failures: round.failed.size,

@@ -1,5 +1,5 @@
 import flaky { Policy, triage }
-import ./helpers { finding_of, job, timeline }
+import ./helpers { finding_of, job, named, timeline }
 
 test "a summary has a line for each thing that needs attention" {
   history = timeline("pay", "P ".repeat(50) + "F F F")
@@ -56,4 +56,20 @@ test "a summary leaves out tests that didn't run, and flips that have been forgo
   history = timeline("a", "FP PPP PF FP") + timeline("gone", "F -")
   summary = triage(history, "head", 0, policy: Policy { passes_to_leave: 4 }).summary()
   expect summary.contains("lately flaky on 2 revisions") and not summary.contains("gone")
+}
+
+test "an outage's line names its job" {
+  history = named("unit", job("m", "head", "FFFFF")) + job("n", "head", "PPPPP")
+  expect triage(history, "head", 0).summary() == """
+    outage  m  failed 5 of 5 in job unit; 5 of 5 passed elsewhere
+    avoid   m  not seen to work since its outage
+
+    """
+}
+
+test "a job's name can't forge a line of the summary" {
+  control: Str = each("\n", "\r", "\u{1b}")
+  history = named("j{control}broken b", job("m", "head", "FFFFF")) + job("n", "head", "PPPPP")
+  summary = triage(history, "head", 0).summary()
+  expect summary.count("\n") == 2 and summary.contains("in job j\u{fffd}broken b;")
 }

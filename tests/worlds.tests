@@ -13,13 +13,15 @@ pub fn World.report(self, budget: Size = 0) -> Report {
   triage(@history, @revision, budget, @quarantined, @policy)
 }
 
-// A test gets only so many seeds, and the rarer rules need more worlds than that.
+// A test gets only so many seeds, and the rarer rules need more worlds than that. This makes
+// `count` that name no job, and as many again that do.
 pub fn worlds(seed: Int, count: Size) -> List<World> {
   var rng = random.new(seed)
-  List.filled_by(count, _ => world(edit rng))
+  unnamed = List.filled_by(count, _ => world(edit rng, [""]))
+  unnamed + List.filled_by(count, _ => world(edit rng, ["", "i", "j", "k"]))
 }
 
-fn world(edit rng: Rng) -> World {
+fn world(edit rng: Rng, job_names: [Text]) -> World {
   names = List.filled_by(pick(edit rng, [1, 3, 6, 12]), i => "t{i}")
   revision_count = pick(edit rng, [1, 2, 4, 12])
   var history = List<TestResult>()
@@ -27,10 +29,11 @@ fn world(edit rng: Rng) -> World {
     // Jobs aren't in order of revision, as happens with branches and late reruns.
     revision = "r{rng.below(revision_count)}"
     machine = "m{rng.below(3)}"
+    job = pick(edit rng, job_names)
     failure_rate = pick(edit rng, [0.0, 0.2, 0.5, 0.9, 1.0, 1.0])
     for name in rng.sample(names, pick(edit rng, [names.size, rng.between(1, names.size)])) {
       outcome: flaky.Outcome = if rng.chance(failure_rate) { :failed } else { :passed }
-      history.push(TestResult { test: name, revision, machine, outcome })
+      history.push(TestResult { test: name, revision, machine, outcome, job })
     }
   }
 

@@ -1,0 +1,54 @@
+// Each job that's named has rounds of its own.
+import flaky { Report, triage }
+import ./helpers { after_solid_past, blames, job, named }
+
+const fifty = "F".repeat(50)
+
+fn report_of(jobs: [Text]) -> Report { triage(after_solid_past(jobs), "x", budget: 20) }
+
+test "a good job doesn't hide a bad one of other tests, and shows that the machine recovered" {
+  good: Str = each("a/i", "a")
+  report = report_of([
+    "a/j x {fifty}",
+    "{good} x {"-".repeat(50)}{"P".repeat(50)}",
+    "g/k x {"P".repeat(50)}",
+  ])
+
+  expect blames(report) == ["a confirmed"]
+  expect report.outages[0].job == "j" and report.outages[0].positions.size == 50
+  expect report.tests(:passing).size == 100 and report.machines_to_avoid == []
+}
+
+test "job names are compared exactly" {
+  other: Str = each("J", "j ", " ")
+  history = named("j", job("a", "x", "-----PPPPP")) + named(other, job("a", "x", "FFFFF"))
+  expect triage(history, "x", 0).outages.map(outage => outage.job) == [other]
+}
+
+test "the same name on another machine or revision is another job" {
+  other: Str = each("b/j x", "a/j w")
+  expect blames(report_of(["{other} -----PPPPP", "a/j x FFFFF"])) == ["a suspected"]
+}
+
+test "other results may come between a job's own" {
+  report = report_of(["a/j x FFF", "a/k x -----PP", "a/j x ---FF"])
+  expect report.outages.map(outage => outage.positions) == [[5_000, 5_001, 5_002, 5_005, 5_006]]
+}
+
+test "a machine's failing jobs never clear each other" {
+  report = report_of(["a/j x {fifty}", "a/k x {fifty}", "a x {fifty}"])
+  expect blames(report) == ["a suspected", "a suspected", "a suspected"]
+  expect report.tests(:undecided).size == 50
+}
+
+// README.md gives the next two as limits.
+test "a contradiction doesn't carry over to a machine's other jobs" {
+  rest = "-" + "F".repeat(49)
+  report = report_of(["a/j x {fifty}", "b/j x {fifty}", "g x P", "a/k x {rest}", "b/k x {rest}"])
+  expect blames(report) == ["a suspected", "b suspected"] and report.tests(:broken).size == 49
+}
+
+test "jobs that are too small for an outage only show a bad machine if they're left unnamed" {
+  expect blames(report_of(["a/j x FFF", "a/k x ---FFF"])) == []
+  expect blames(report_of(["a x FFF", "a x ---FFF"])) == ["a suspected"]
+}
