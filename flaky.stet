@@ -144,7 +144,7 @@ pub fn triage(
   // Each large one is, unless its failures were reproduced.
   claim if succeeds {
     every at in 0..history.size {
-      if outage_rules.is_bad(history, rounds.round_of(history, at), policy) {
+      if outage_rules.is_bad(history, rounds.round_of(history, at, policy), policy) {
         rules.is_in_outage(result.outages, at)
       }
     }
@@ -154,7 +154,7 @@ pub fn triage(
   // failures don't stand in for those that it takes to clear another.
   claim if succeeds {
     every at in 0..history.size {
-      round = rounds.round_of(history, at)
+      round = rounds.round_of(history, at, policy)
       if outage_rules.is_discredited(history, round, policy)
           or outage_rules.lacks_backing(history, round, policy) {
         rules.is_in_outage(result.outages, at)

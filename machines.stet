@@ -7,7 +7,7 @@
 part proofs/machines
 
 import ./outage_rules { Seen }
-import ./policy { Policy }
+import ./policy { Policy, is_nearly_all }
 import ./results { TestResult }
 import ./rounds as attempts { Round }
 
@@ -29,6 +29,8 @@ pub data Outage {
   revision: Text,
   // The name of its job, which is empty if its results name none.
   job: Text = "",
+  // Whether the job went bad partway, and this round came after its last pass.
+  is_after_cut: Bool = false,
   blame: Blame,
   // Where its results are in the history.
   positions: List<Size>,
@@ -63,13 +65,13 @@ data Case {
 pub fn diagnose(history: [TestResult], policy: Policy) -> Diagnosis {
   claim every outage in result.outages { outage_rules.is_real(outage, history, policy) }
   claim every at in 0..history.size {
-    if outage_rules.is_bad(history, attempts.round_of(history, at), policy) {
+    if outage_rules.is_bad(history, attempts.round_of(history, at, policy), policy) {
       any outage in result.outages { outage.positions.has(at) }
     }
   }
 
   claim every at in 0..history.size {
-    round = attempts.round_of(history, at)
+    round = attempts.round_of(history, at, policy)
     if outage_rules.is_discredited(history, round, policy)
         or outage_rules.lacks_backing(history, round, policy) {
       any outage in result.outages { outage.positions.has(at) }
@@ -123,7 +125,7 @@ fn open_cases(history: [TestResult], policy: Policy) -> List<Case> {
   claim are_the_rounds(result, history, policy)
   claim every case in result { case.is_unheard() }
 
-  rounds = attempts.split(history)
+  rounds = attempts.split(history, policy)
   prove every round in rounds {
     every at in round.positions {
       outage_rules.is_working(history, at, policy) == (first_look(round, policy) is :working)
@@ -341,11 +343,12 @@ fn outages_of(cases: [Case], blames: [Blame?]) -> List<Outage> {
   var outages = List<Outage>()
   for i, case in cases {
     blame = blames[i] else continue
-    Round { machine, revision, job, positions, failures } = case.round
+    Round { machine, revision, job, is_after_cut, positions, failures } = case.round
     outages.push(Outage {
       machine,
       revision,
       job,
+      is_after_cut,
       blame,
       positions,
       failures,
@@ -354,10 +357,6 @@ fn outages_of(cases: [Case], blames: [Blame?]) -> List<Outage> {
   }
 
   outages
-}
-
-fn is_nearly_all(part: Size, whole: Size, policy: Policy) -> Bool {
-  part * 100 >= whole * policy.outage_percent
 }
 
 fn is_large(round: Round, policy: Policy) -> Bool { round.positions.size >= policy.outage_tests }

@@ -12,7 +12,7 @@ pub spec fn is_nearly_all(part: Int, whole: Int, policy: Policy) -> Bool {
 // everything. Only a machine that's already down can be blamed for a small one.
 pub spec fn is_real(outage: Outage, history: [TestResult], policy: Policy) -> Bool {
   job = Job { name: outage.job, machine: outage.machine, revision: outage.revision }
-  is_round(history, job, outage.positions, outage.failures)
+  is_round(history, job, outage.is_after_cut, outage.positions, outage.failures, policy)
     and is_nearly_all(outage.failures, outage.positions.size, policy)
     and (outage.positions.size >= policy.outage_tests or outage.blame is :not_recovered)
 }
@@ -42,7 +42,7 @@ pub spec fn shows(run: TestResult, seen: Seen) -> Bool {
 pub spec fn is_working(history: [TestResult], at: Int, policy: Policy) -> Bool {
   opaque
 
-  round = round_of(history, at)
+  round = round_of(history, at, policy)
   not is_nearly_all(failures_in(history, round), round.size, policy)
 }
 
@@ -177,7 +177,7 @@ pub spec fn is_backed(history: [TestResult], at: Int, policy: Policy) -> Bool {
       and other.revision == run.revision
       and other.outcome is :failed
       and (is_working(history, other_at, policy) or other.machine != run.machine)
-      and not is_discredited(history, round_of(history, other_at), policy)
+      and not is_discredited(history, round_of(history, other_at, policy), policy)
   }
 }
 

@@ -17,6 +17,9 @@ pub data Policy {
   // A machine "failed nearly everything" if it failed this percentage of at least this many tests.
   outage_percent: Majority = 90,
   outage_tests: Positive = 5,
+  // A job that mostly worked "went bad partway" if it failed this many different tests after its
+  // last pass, or `outage_tests` if that's more.
+  cut_tests: Positive = 10,
 
   // What it's worth to settle a test that only a bad machine ran, if a test with a failure that
   // counts is worth 1. It's low so that a lost shard doesn't take the budget from real failures.
@@ -26,4 +29,8 @@ pub data Policy {
   flips_to_enter: Positive = 2,
   // It should leave once it has passed this many times in a row.
   passes_to_leave: Positive = 50,
+}
+
+pub fn is_nearly_all(part: Size, whole: Size, policy: Policy) -> Bool {
+  part * 100 >= whole * policy.outage_percent
 }

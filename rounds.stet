@@ -1,4 +1,6 @@
 // Splits a history into the rounds by which its machines are judged.
+import ./outage_rules
+import ./policy { Policy, is_nearly_all }
 import ./results { TestResult }
 
 // What the results of one job have in common. A machine's results with no job on one revision are
@@ -11,14 +13,16 @@ pub data Round {
   machine: Str,
   revision: Str,
   job: Str,
+  // A job that went bad partway is cut in two, and each part has its own rounds.
+  is_after_cut: Bool,
   // Where its results are in the history. Each is of a different test.
   positions: List<Size> = [],
   failures: Size = 0,
 }
 
 // Puts each result in one round. The rounds are in order of their first results.
-pub fn split(history: [TestResult]) -> List<Round> {
-  claim every round in result { round.is_of(history) }
+pub fn split(history: [TestResult], policy: Policy) -> List<Round> {
+  claim every round in result { round.is_of(history, policy) }
   claim every at in 0..history.size {
     any round in result { round.positions.has(at) }
   }
@@ -30,7 +34,7 @@ pub fn split(history: [TestResult]) -> List<Round> {
       _rest.has(job_of(run)) or any round in all { round.positions.has(at) }
     }
 
-    all.append(split_batch(history, job, batch))
+    all.append(split_job(history, job, batch, policy))
   }
 
   all.sort_by_int(round => round.positions[0])
@@ -57,35 +61,40 @@ fn batches_of(history: [TestResult]) -> Map<Job, List<Size>> {
   batches
 }
 
-fn split_batch(history: [TestResult], job: Job, batch: [Size]) -> List<Round> {
+// Returns a job's rounds, or those of its two parts if it's cut.
+fn split_job(history: [TestResult], job: Job, batch: [Size], policy: Policy) -> List<Round> {
   proved require batch == batch_of(history, job)
-  claim every round in result { round.is_of(history) }
+  claim every round in result { round.is_of(history, policy) }
   claim every at in batch {
     any round in result { round.positions.has(at) }
   }
 
+  whole = split_by_attempt(history, job, batch, is_after_cut: false)
+  if job.name.is_empty() { return whole }
+  last_pass = batch.find_last_where(at => history[at].outcome is :passed) else return whole
+  if is_nearly_all(whole[0].failures, whole[0].positions.size, policy) { return whole }
+
+  // The first round after the last pass has one failure for each test that failed there.
+  cut = last_pass + 1
+  after = split_by_attempt(history, job, batch[cut..], is_after_cut: true)
+  enough = max(policy.cut_tests, policy.outage_tests)
+  if after.is_empty() or after[0].positions.size < enough { return whole }
+  split_by_attempt(history, job, batch[..cut], is_after_cut: false) + after
+}
+
+// Returns the first attempts among these results, then the second attempts, and so on.
+fn split_by_attempt(
+  history: [TestResult],
+  job: Job,
+  batch: [Size],
+  is_after_cut: Bool,
+) -> List<Round> {
+  Job { name, machine, revision } = job
   var rounds = List<Round>(), attempts = Map<Str, Size>()
-  for i, at in batch {
-    invariant every name: Str {
-      (attempts.get(name) else 0) == runs_of(history, batch[..i], name)
-    }
-
-    invariant every name: Str { (attempts.get(name) else 0) <= rounds.size }
-    invariant every earlier in batch[..i] { attempt_of(history, earlier) < rounds.size }
-    invariant every attempt, round in rounds {
-      round.machine == job.machine
-        and round.revision == job.revision
-        and round.job == job.name
-        and round.positions.size > 0
-        and round.positions == at_attempt(history, batch[..i], attempt)
-        and round.failures == failures_in(history, round.positions)
-    }
-
-    proof attempt_in_batch(history, job, i)
+  for at in batch {
     edit attempt = attempts.get_or_insert(history[at].test, 0)
-    prove attempt == attempt_of(history, at)
     if attempt == rounds.size {
-      rounds.push(Round { machine: job.machine, revision: job.revision, job: job.name })
+      rounds.push(Round { machine, revision, job: name, is_after_cut })
     }
 
     rounds[attempt].positions.push(at)
@@ -113,76 +122,84 @@ spec fn batch_of(history: [TestResult], job: Job) -> [Size] {
   if is_in_job(last, job) { earlier + [at] } else { earlier }
 }
 
-// How many times this result's job had already run its test.
-spec fn attempt_of(history: [TestResult], at: Int) -> Int {
+// How many times this result's test had already run among these positions.
+spec fn attempt_in(history: [TestResult], positions: [Size], at: Int) -> Int {
   opaque
 
   run = history.get(at) else return 0
-  history[..at].count(earlier => { is_in_job(earlier, job_of(run)) and earlier.test == run.test })
+  runs_of(history, positions.filter(earlier => earlier < at), run.test)
 }
 
 spec fn at_attempt(history: [TestResult], positions: [Size], attempt: Int) -> [Size] {
-  positions.filter(at => attempt_of(history, at) == attempt)
+  positions.filter(at => attempt_in(history, positions, at) == attempt)
+}
+
+// How many of a job's results come before its cut. That's all of them if it isn't cut.
+spec fn cut_of(history: [TestResult], job: Job, policy: Policy) -> Int {
+  opaque
+
+  claim 0 <= result <= batch_of(history, job).size
+
+  batch = batch_of(history, job)
+  last_pass = batch.find_last_where(at => history[at].outcome is :passed) else return batch.size
+  first = at_attempt(history, batch, 0)
+  tests_after = at_attempt(history, batch[last_pass + 1..], 0).size
+  is_cut = job.name != ""
+    and not outage_rules.is_nearly_all(failures_in(history, first), first.size, policy)
+    and tests_after >= policy.cut_tests
+    and tests_after >= policy.outage_tests
+  if is_cut { last_pass + 1 } else { batch.size }
+}
+
+// The positions of a job's results on one side of its cut.
+spec fn part_of(history: [TestResult], job: Job, is_after_cut: Bool, policy: Policy) -> [Size] {
+  batch = batch_of(history, job)
+  cut = cut_of(history, job, policy)
+  if is_after_cut { batch[cut..] } else { batch[..cut] }
+}
+
+spec fn comes_after_cut(history: [TestResult], at: Int, policy: Policy) -> Bool {
+  history.get(at) is some(run) and part_of(history, job_of(run), true, policy).has(at)
 }
 
 // The positions of all the results that share a round with this one.
-pub spec fn round_of(history: [TestResult], at: Int) -> [Size] {
+pub spec fn round_of(history: [TestResult], at: Int, policy: Policy) -> [Size] {
+  opaque
+
   run = history.get(at) else return []
-  at_attempt(history, batch_of(history, job_of(run)), attempt_of(history, at))
+  positions = part_of(history, job_of(run), comes_after_cut(history, at, policy), policy)
+  at_attempt(history, positions, attempt_in(history, positions, at))
 }
 
 pub spec fn failures_in(history: [TestResult], positions: [Size]) -> Int {
   positions.count(at => history.get(at) is some(run) and run.outcome is :failed)
 }
 
-// Whether these positions are the whole of one round, with this job and these failures.
-pub spec fn is_round(history: [TestResult], job: Job, positions: [Size], failures: Int) -> Bool {
+// Whether these positions are the whole of one round, on this side of this job's cut, with these
+// failures.
+pub spec fn is_round(
+  history: [TestResult],
+  job: Job,
+  is_after_cut: Bool,
+  positions: [Size],
+  failures: Int,
+  policy: Policy,
+) -> Bool {
   opaque
 
   positions.size > 0 and failures == failures_in(history, positions) and every at in positions {
-    at < history.size and is_in_job(history[at], job) and round_of(history, at) == positions
+    at < history.size
+      and is_in_job(history[at], job)
+      and comes_after_cut(history, at, policy) == is_after_cut
+      and round_of(history, at, policy) == positions
   }
 }
 
-pub spec fn Round.is_of(self, history: [TestResult]) -> Bool {
-  is_round(
-    history,
-    Job { name: @job, machine: @machine, revision: @revision },
-    @positions,
-    @failures,
-  )
+pub spec fn Round.is_of(self, history: [TestResult], policy: Policy) -> Bool {
+  job = Job { name: @job, machine: @machine, revision: @revision }
+  is_round(history, job, @is_after_cut, @positions, @failures, policy)
 }
 
 spec fn runs_of(history: [TestResult], positions: [Size], name: Str) -> Int {
   positions.count(at => history.get(at) is some(run) and run.test == name)
-}
-
-proof fn batch_has_each_attempt(history: [TestResult], end: Int, job: Job, name: Str) {
-  require 0 <= end <= history.size
-  claim runs_of(history, batch_of(history[..end], job), name)
-    == history[..end].count(run => is_in_job(run, job) and run.test == name)
-
-  if end > 0 { batch_has_each_attempt(history, end - 1, job, name) }
-}
-
-proof fn start_of_batch(history: [TestResult], job: Job, i: Int) {
-  spec batch = batch_of(history, job)
-
-  require 0 <= i < batch.size
-
-  claim batch[..i] == batch_of(history[..batch[i]], job)
-
-  earlier = history[..history.size - 1]
-  if i < batch_of(earlier, job).size { start_of_batch(earlier, job, i) }
-}
-
-proof fn attempt_in_batch(history: [TestResult], job: Job, i: Int) {
-  spec batch = batch_of(history, job)
-
-  require 0 <= i < batch.size
-
-  claim attempt_of(history, batch[i]) == runs_of(history, batch[..i], history[batch[i]].test)
-
-  start_of_batch(history, job, i)
-  batch_has_each_attempt(history, batch[i], job, history[batch[i]].test)
 }

@@ -15,7 +15,9 @@ test "a result's round is its attempt" (runs: List<(Name, Name, Name, Bool)>) {
   })
 
   expected = List.filled_by(runs.size, at => Size(at)).group_by(at => keys[at]).values()
-  rounds = split(history)
+
+  // These results name no job, so no policy cuts them.
+  rounds = split(history, Policy { outage_tests: 1, cut_tests: 1 })
   expect rounds.map(round => round.positions) == expected
   expect rounds.all(round => round.failures == round.positions.count(at => not runs[at].3))
 }

@@ -41,7 +41,8 @@ fn explain_outage(outage: Outage) -> Text {
   }
 
   in_job = if outage.job.is_empty() { "" } else { " in job {outage.job}" }
-  "failed {outage.failures} of {outage.positions.size}{in_job}; {reason}"
+  partway = if outage.is_after_cut { "went bad partway; " } else { "" }
+  "{partway}failed {outage.failures} of {outage.positions.size}{in_job}; {reason}"
 }
 
 // Names come from outside, and the table keeps one from breaking its line or driving a terminal.

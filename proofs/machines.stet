@@ -15,6 +15,7 @@ spec fn Case.is_reported_as(self, outage: Outage) -> Bool {
   outage.machine == @round.machine
     and outage.revision == @round.revision
     and outage.job == @round.job
+    and outage.is_after_cut == @round.is_after_cut
     and outage.positions == @round.positions
     and outage.failures == @round.failures
 }
@@ -219,7 +220,7 @@ proof fn told_is_witnessed(
 // Whether the cases are the history's rounds, with no result left out.
 spec fn are_the_rounds(cases: [Case], history: [TestResult], policy: Policy) -> Bool {
   (every case in cases {
-    case.round.is_of(history)
+    case.round.is_of(history, policy)
       and case.fits_its_round(policy)
       and case.new_failures == outage_rules.new_failures_in(history, case.round.positions, policy)
   })

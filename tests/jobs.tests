@@ -16,6 +16,7 @@ test "a good job doesn't hide a bad one of other tests, and shows that the machi
 
   expect blames(report) == ["a confirmed"]
   expect report.outages[0].job == "j" and report.outages[0].positions.size == 50
+  expect not report.outages[0].is_after_cut
   expect report.tests(:passing).size == 100 and report.machines_to_avoid == []
 }
 

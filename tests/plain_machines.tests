@@ -7,6 +7,7 @@ data Round {
   machine: Text,
   revision: Text,
   job: Text,
+  is_after_cut: Bool,
   positions: List<Size>,
   ran: List<Text>,
   failed: List<Text>,
@@ -19,11 +20,29 @@ data Round {
   is_reproduced: Bool? = none,
 }
 
+// The positions of one job's results that come after its cut, if it has one.
+fn after_cut(job: [Size], history: [TestResult], policy: Policy) -> List<Size> {
+  runs = job.map(at => history[at])
+  firsts = runs.group_by(run => copy run.test).values().map(attempts => attempts[0].outcome)
+  has_worked =
+    firsts.count(outcome => outcome is :failed) * 100 < firsts.size * policy.outage_percent
+  ending = job.filter(at => job.all(other => other < at or history[other].outcome is :failed))
+  tests = Set.of(ending.map(at => history[at].test)).size
+  is_enough = tests >= policy.cut_tests and tests >= policy.outage_tests
+  if runs[0].job != "" and has_worked and is_enough { ending } else { [] }
+}
+
 fn rounds_of(history: [TestResult], policy: Policy) -> List<Round> {
-  groups = List.filled_by(history.size, at => Size(at)).group_by(at => {
-    run = history[at]
-    attempt = history[..at].count(earlier => TestResult { ..earlier, outcome: run.outcome } == run)
-    (copy run.machine, copy run.revision, copy run.job, attempt)
+  all = List.filled_by(history.size, at => Size(at))
+  jobs = history.map(run => (copy run.job, copy run.machine, copy run.revision))
+  late = all.group_by(at => copy jobs[at]).values().flat_map(job => after_cut(job, history, policy))
+  parts = all.map(at => (copy jobs[at], late.has(at)))
+  groups = all.group_by(at => {
+    attempt = all[..at].count(earlier => {
+      history[earlier].test == history[at].test and parts[earlier] == parts[at]
+    })
+
+    (copy parts[at], attempt)
   })
 
   groups.values().map(positions => {
@@ -33,6 +52,7 @@ fn rounds_of(history: [TestResult], policy: Policy) -> List<Round> {
       machine: runs[0].machine,
       revision: runs[0].revision,
       job: runs[0].job,
+      is_after_cut: late.has(positions[0]),
       positions,
       ran: runs.map(run => run.test),
       failed,
@@ -166,6 +186,7 @@ fn diagnose(history: [TestResult], policy: Policy) -> (List<Outage>, List<Text>)
       machine: round.machine,
       revision: round.revision,
       job: round.job,
+      is_after_cut: round.is_after_cut,
       blame: blames[i] else continue,
       positions: round.positions,
       failures: round.failed.size,

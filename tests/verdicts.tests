@@ -119,6 +119,7 @@ test "the default policy is the one in README.md" {
     window: 100,
     outage_percent: 90,
     outage_tests: 5,
+    cut_tests: 10,
     unrun_worth: 0.1,
     flips_to_enter: 2,
     passes_to_leave: 50,

@@ -31,8 +31,16 @@ fn world(edit rng: Rng, job_names: [Text]) -> World {
     machine = "m{rng.below(3)}"
     job = pick(edit rng, job_names)
     failure_rate = pick(edit rng, [0.0, 0.2, 0.5, 0.9, 1.0, 1.0])
-    for name in rng.sample(names, pick(edit rng, [names.size, rng.between(1, names.size)])) {
-      outcome: flaky.Outcome = if rng.chance(failure_rate) { :failed } else { :passed }
+    tests = rng.sample(names, pick(edit rng, [names.size, rng.between(1, names.size)]))
+    dies_at = if job_names.size > 1 and rng.chance(0.4) {
+      rng.below(tests.size)
+    } else {
+      tests.size
+    }
+
+    for i, name in tests {
+      has_failed = i >= dies_at or rng.chance(failure_rate)
+      outcome: flaky.Outcome = if has_failed { :failed } else { :passed }
       history.push(TestResult { test: name, revision, machine, outcome, job })
     }
   }
@@ -54,6 +62,7 @@ fn policy(edit rng: Rng) -> Policy {
     window: pick(edit rng, [1, 3, 100]),
     outage_percent: pick(edit rng, [51, 60, 75, 90, 100]),
     outage_tests: pick(edit rng, [1, 2, 3, 5, 100]),
+    cut_tests: pick(edit rng, [1, 2, 4, 10]),
     unrun_worth: pick(edit rng, [0.1, 0.6, 1.0]),
     flips_to_enter: rng.between(1, 3),
     passes_to_leave: pick(edit rng, [1, 2, 4, 50]),
