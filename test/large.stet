@@ -34,6 +34,24 @@ fn main() {
   var report = timed("a large project", history, 200)
   verify(report.outages.size == 10 and report.tests(:undecided).size == 550, "ten outages")
 
+  for i, edit run in history { run.job = "build-{i / 10_000}/shard-{i % 20}" }
+  report = timed("the same in named jobs", history, 200)
+  verify(report.outages.size == 10 and report.tests(:undecided).size == 550, "the same outages")
+
+  for i, edit run in history { run.job = "job-{i}" }
+  report = timed("the same with a job for each result", history, 200)
+  verify(report.outages.is_empty(), "every job to be too small for an outage")
+
+  // On each of 100 revisions, each of 20 machines dies at test 200 of its 500.
+  history = List.filled_by(1_000_000, i => {
+    name = i % 10_000
+    TestResult { ..run_of(name, i / 10_000, name / 500, name % 500 < 200), job: "job-{i / 500}" }
+  })
+
+  report = timed("every job goes bad partway", history, 200)
+  verify(report.outages.count(outage => outage.is_after_cut) == 2_000, "2,000 cuts")
+  verify(report.tests(:passing).size == 4_000, "the good parts to count")
+
   history = List.filled_by(100_000, name => run_of(name, 0, name % 10, name % 100 >= 80))
   report = timed("most tests in doubt", history, 100_000)
   verify(report.reruns.sum(rerun => rerun.times) == 100_000, "the whole budget to be spent")
