@@ -70,16 +70,45 @@ fn split_job(history: [TestResult], job: Job, batch: [Size], policy: Policy) -> 
   }
 
   whole = split_by_attempt(history, job, batch, is_after_cut: false)
-  if job.name.is_empty() { return whole }
-  last_pass = batch.find_last_where(at => history[at].outcome is :passed) else return whole
-  if is_nearly_all(whole[0].failures, whole[0].positions.size, policy) { return whole }
+  cut = find_cut(history, job, batch, whole[0], policy)
+  if cut == batch.size {
+    proof attempts_are_rounds(whole, history, job, false, policy)
+    return whole
+  }
 
-  // The first round after the last pass has one failure for each test that failed there.
-  cut = last_pass + 1
+  before = split_by_attempt(history, job, batch[..cut], is_after_cut: false)
   after = split_by_attempt(history, job, batch[cut..], is_after_cut: true)
-  enough = max(policy.cut_tests, policy.outage_tests)
-  if after.is_empty() or after[0].positions.size < enough { return whole }
-  split_by_attempt(history, job, batch[..cut], is_after_cut: false) + after
+  proof attempts_are_rounds(before, history, job, false, policy)
+  proof attempts_are_rounds(after, history, job, true, policy)
+  before + after
+}
+
+// Returns how many of a job's results come before its cut. That's all of them if it isn't cut.
+fn find_cut(history: [TestResult], job: Job, batch: [Size], first: Round, policy: Policy) -> Size {
+  proved require batch == batch_of(history, job)
+  proved require first.positions == at_attempt(history, batch, 0)
+  proved require first.failures == failures_in(history, first.positions)
+  claim result == cut_of(history, job, policy)
+
+  if job.name.is_empty() or is_nearly_all(first.failures, first.positions.size, policy) {
+    return batch.size
+  }
+
+  last_pass = batch.find_last_where(at => history[at].outcome is :passed)
+    else panic("a round that mostly worked has a pass")
+  var failed = Set<Str>()
+  ending = batch[last_pass + 1..]
+  for i, at in ending {
+    invariant every name: Str {
+      failed.has(name) == (runs_of(history, ending[..i], name) > 0)
+    }
+
+    invariant failed.size == tests_in(history, ending[..i])
+
+    failed.add(history[at].test)
+  }
+
+  if failed.size >= max(policy.cut_tests, policy.outage_tests) { last_pass + 1 } else { batch.size }
 }
 
 // Returns the first attempts among these results, then the second attempts, and so on.
@@ -89,10 +118,22 @@ fn split_by_attempt(
   batch: [Size],
   is_after_cut: Bool,
 ) -> List<Round> {
+  proved require are_in_order(batch, history)
+  claim are_attempts(result, history, job, batch, batch.size, is_after_cut)
+
   Job { name, machine, revision } = job
   var rounds = List<Round>(), attempts = Map<Str, Size>()
-  for at in batch {
+  for i, at in batch {
+    invariant every test_name: Str {
+      (attempts.get(test_name) else 0) == runs_of(history, batch[..i], test_name)
+    }
+
+    invariant every test_name: Str { (attempts.get(test_name) else 0) <= rounds.size }
+    invariant are_attempts(rounds, history, job, batch, i, is_after_cut)
+
+    proof attempt_at_index(history, batch, i)
     edit attempt = attempts.get_or_insert(history[at].test, 0)
+    prove attempt == attempt_in(history, batch, at)
     if attempt == rounds.size {
       rounds.push(Round { machine, revision, job: name, is_after_cut })
     }
@@ -111,7 +152,7 @@ spec fn is_in_job(run: TestResult, job: Job) -> Bool {
 
 // The positions of one job's results.
 spec fn batch_of(history: [TestResult], job: Job) -> [Size] {
-  claim result.size <= history.size
+  claim result.size <= history.size and are_in_order(result, history)
   claim every at in result { at < history.size and is_in_job(history[at], job) }
 
   claim every at, run in history { not is_in_job(run, job) or result.has(at) }
@@ -134,6 +175,14 @@ spec fn at_attempt(history: [TestResult], positions: [Size], attempt: Int) -> [S
   positions.filter(at => attempt_in(history, positions, at) == attempt)
 }
 
+// How many different tests ran at these positions.
+spec fn tests_in(history: [TestResult], positions: [Size]) -> Int {
+  last = positions.last() else return 0
+  earlier = positions[..positions.size - 1]
+  tests_in(history, earlier)
+    + Int(history.get(last) is some(run) and runs_of(history, earlier, run.test) == 0)
+}
+
 // How many of a job's results come before its cut. That's all of them if it isn't cut.
 spec fn cut_of(history: [TestResult], job: Job, policy: Policy) -> Int {
   opaque
@@ -143,7 +192,7 @@ spec fn cut_of(history: [TestResult], job: Job, policy: Policy) -> Int {
   batch = batch_of(history, job)
   last_pass = batch.find_last_where(at => history[at].outcome is :passed) else return batch.size
   first = at_attempt(history, batch, 0)
-  tests_after = at_attempt(history, batch[last_pass + 1..], 0).size
+  tests_after = tests_in(history, batch[last_pass + 1..])
   is_cut = job.name != ""
     and not outage_rules.is_nearly_all(failures_in(history, first), first.size, policy)
     and tests_after >= policy.cut_tests
@@ -202,4 +251,73 @@ pub spec fn Round.is_of(self, history: [TestResult], policy: Policy) -> Bool {
 
 spec fn runs_of(history: [TestResult], positions: [Size], name: Str) -> Int {
   positions.count(at => history.get(at) is some(run) and run.test == name)
+}
+
+spec fn are_in_order(positions: [Size], history: [TestResult]) -> Bool {
+  every i, at in positions {
+    at < history.size and every j in 0..i { positions[j] < at }
+  }
+}
+
+// Whether these rounds hold the first `end` results of a batch, with one round for each attempt.
+spec fn are_attempts(
+  rounds: [Round],
+  history: [TestResult],
+  job: Job,
+  batch: [Size],
+  end: Int,
+  is_after_cut: Bool,
+) -> Bool {
+  0 <= end <= batch.size
+    and (every at in batch[..end] { 0 <= attempt_in(history, batch, at) < rounds.size })
+    and every attempt, round in rounds {
+      round.machine == job.machine
+        and round.revision == job.revision
+        and round.job == job.name
+        and round.is_after_cut == is_after_cut
+        and round.positions.size > 0
+        and round.positions == batch[..end].filter(at => attempt_in(history, batch, at) == attempt)
+        and round.failures == failures_in(history, round.positions)
+    }
+}
+
+proof fn attempt_at_index(history: [TestResult], batch: [Size], i: Int) {
+  require are_in_order(batch, history) and 0 <= i < batch.size
+  claim attempt_in(history, batch, batch[i]) == runs_of(history, batch[..i], history[batch[i]].test)
+
+  at = batch[i]
+  filter_all(batch[..i], earlier => earlier < at)
+  filter_none(batch[i..], earlier => earlier < at)
+  filter_join(batch[..i], batch[i..], earlier => earlier < at)
+  prove batch[..i] + batch[i..] == batch
+  prove batch.filter(earlier => earlier < at) == batch[..i]
+}
+
+// The attempts on one side of a job's cut are rounds of the history.
+proof fn attempts_are_rounds(
+  rounds: [Round],
+  history: [TestResult],
+  job: Job,
+  is_after_cut: Bool,
+  policy: Policy,
+) {
+  spec positions = part_of(history, job, is_after_cut, policy)
+
+  require are_attempts(rounds, history, job, positions, positions.size, is_after_cut)
+
+  claim every round in rounds { round.is_of(history, policy) }
+  claim every at in positions {
+    any round in rounds { round.positions.has(at) }
+  }
+
+  prove every at in positions {
+    at < history.size and is_in_job(history[at], job) and job_of(history[at]) == job
+  }
+
+  prove every at in positions { comes_after_cut(history, at, policy) == is_after_cut }
+  prove every at in positions {
+    round_of(history, at, policy) == rounds[attempt_in(history, positions, at)].positions
+  }
+
+  prove every at in positions { rounds[attempt_in(history, positions, at)].positions.has(at) }
 }
