@@ -162,6 +162,23 @@ pub fn triage(
     }
   }
 
+  // The first round after a cut is an outage, unless its failures were reproduced.
+  claim if succeeds {
+    every at in 0..history.size {
+      if rounds.is_first_after_cut(history, at, policy) {
+        rules.is_in_outage(result.outages, at)
+          or outage_rules.is_excused(history, rounds.round_of(history, at, policy), policy)
+      }
+    }
+  }
+
+  // A cut never costs a job its good part.
+  claim if succeeds {
+    every at in 0..history.size {
+      if rounds.is_in_good_part(history, at, policy) { not rules.is_in_outage(result.outages, at) }
+    }
+  }
+
   // A real breakage isn't hidden by blaming a machine that was in good standing.
   claim if succeeds {
     every outage in result.outages {
@@ -178,6 +195,7 @@ pub fn triage(
   if not history.any(run => run.revision == revision) { fail UnknownRevision { revision } }
 
   diagnosis = machines.diagnose(history, policy)
+  proof rules.cuts_are_respected(history, diagnosis.outages, policy)
   findings = judge_all(history, diagnosis.outages, revision, Set.of(quarantined), policy)
   reruns = plan_reruns(findings, budget, policy)
   Report {

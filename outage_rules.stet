@@ -130,14 +130,20 @@ pub spec fn is_fair_sample(
     or count_seen(history, new_failures, :failure, witnesses, policy) >= min(3, new_failures.size)
 }
 
+// Whether enough of a round's failures were reproduced, in working rounds or on other machines,
+// that it needn't be an outage.
+pub spec fn is_excused(history: [TestResult], round: [Size], policy: Policy) -> Bool {
+  is_reproduced(history, round, policy)
+    and is_fair_sample(history, round, :those_and_other_machines, policy)
+}
+
 // Whether a round has to be an outage.
 pub spec fn is_bad(history: [TestResult], round: [Size], policy: Policy) -> Bool {
   opaque
 
   round.size >= policy.outage_tests
     and is_nearly_all(failures_in(history, round), round.size, policy)
-    and not (is_reproduced(history, round, policy)
-      and is_fair_sample(history, round, :those_and_other_machines, policy))
+    and not is_excused(history, round, policy)
 }
 
 // Whether working rounds have shown that a round's failures are the tests' own.

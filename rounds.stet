@@ -1,4 +1,6 @@
 // Splits a history into the rounds by which its machines are judged.
+part proofs/cuts
+
 import ./outage_rules
 import ./policy { Policy, is_nearly_all }
 import ./results { TestResult }

@@ -1,8 +1,10 @@
 // The words in which the package's rules are claimed. None of this is compiled.
 import ./flaky { Finding, Outage, Policy }
+import ./outage_rules
 import ./results {
   Outcome, Run, TestResult, flipped_on, has_run, is_tally_of, only_failed_elsewhere,
 }
+import ./rounds
 
 // Whether the result at this position in the history is attributed to a bad machine.
 pub spec fn is_in_outage(outages: [Outage], at: Int) -> Bool {
@@ -233,5 +235,30 @@ pub proof fn fair_to_history(
   } by {
     counted_runs_match(history, outages, name, other, :passed)
     counted_runs_match(history, outages, name, other, :failed)
+  }
+}
+
+// The two rules about cuts follow from those about rounds.
+pub proof fn cuts_are_respected(history: [TestResult], outages: [Outage], policy: Policy) {
+  require every outage in outages { outage_rules.is_real(outage, history, policy) }
+  require every at in 0..history.size {
+    if outage_rules.is_bad(history, rounds.round_of(history, at, policy), policy) {
+      is_in_outage(outages, at)
+    }
+  }
+
+  claim every at in 0..history.size {
+    if rounds.is_first_after_cut(history, at, policy) {
+      is_in_outage(outages, at)
+        or outage_rules.is_excused(history, rounds.round_of(history, at, policy), policy)
+    }
+  } by {
+    rounds.bad_part_fails(history, at, policy)
+  }
+
+  claim every at in 0..history.size {
+    if rounds.is_in_good_part(history, at, policy) { not is_in_outage(outages, at) }
+  } by {
+    rounds.good_part_works(history, at, policy)
   }
 }

@@ -1,0 +1,107 @@
+// The words in which the rules about cuts are claimed, and the lemmas behind them.
+part of rounds
+
+// Whether this result is a first attempt in a job whose first round, taken whole, mostly worked,
+// and comes no later than the job's last pass. It doesn't matter whether the job is cut.
+pub spec fn is_in_good_part(history: [TestResult], at: Int, policy: Policy) -> Bool {
+  opaque
+
+  run = history.get(at) else return false
+  batch = batch_of(history, job_of(run))
+  first = at_attempt(history, batch, 0)
+  first.has(at)
+    and not outage_rules.is_nearly_all(failures_in(history, first), first.size, policy)
+    and any later in batch { later >= at and history[later].outcome is :passed }
+}
+
+pub spec fn is_first_after_cut(history: [TestResult], at: Int, policy: Policy) -> Bool {
+  opaque
+
+  history.get(at) is some(run)
+    and comes_after_cut(history, at, policy)
+    and attempt_in(history, part_of(history, job_of(run), true, policy), at) == 0
+}
+
+// A cut only takes failures out of the first round, so what's left of it still mostly worked.
+pub proof fn good_part_works(history: [TestResult], at: Int, policy: Policy) {
+  require is_in_good_part(history, at, policy)
+  claim outage_rules.is_working(history, at, policy)
+
+  job = job_of(history[at])
+  batch = batch_of(history, job)
+  cut = cut_of(history, job, policy)
+  only_failures_follow_a_cut(history, job, policy)
+  prove batch[..cut].has(at) and not comes_after_cut(history, at, policy)
+
+  prove every earlier in batch[..cut] {
+    attempt_in(history, batch[..cut], earlier) == attempt_in(history, batch, earlier)
+  } by {
+    attempt_before_cut(history, batch, cut, earlier)
+  }
+
+  kept = batch[..cut].filter(other => attempt_in(history, batch, other) == 0)
+  lost = batch[cut..].filter(other => attempt_in(history, batch, other) == 0)
+  filter_same(
+    batch[..cut],
+    other => attempt_in(history, batch, other) == 0,
+    other => attempt_in(history, batch[..cut], other) == 0,
+  )
+  prove round_of(history, at, policy) == kept
+  filter_join(batch[..cut], batch[cut..], other => attempt_in(history, batch, other) == 0)
+  prove batch[..cut] + batch[cut..] == batch
+  prove at_attempt(history, batch, 0) == kept + lost
+  prove failures_in(history, lost) == lost.size
+  prove failures_in(history, kept + lost) == failures_in(history, kept) + lost.size
+  prove not outage_rules.is_nearly_all(failures_in(history, kept), kept.size, policy)
+}
+
+// The first round after a cut is large enough for an outage, and failed everything.
+pub proof fn bad_part_fails(history: [TestResult], at: Int, policy: Policy) {
+  spec round = round_of(history, at, policy)
+
+  require is_first_after_cut(history, at, policy)
+
+  claim round.size >= policy.outage_tests and failures_in(history, round) == round.size
+
+  job = job_of(history[at])
+  ending = part_of(history, job, true, policy)
+  only_failures_follow_a_cut(history, job, policy)
+  one_first_attempt_per_test(history, ending, ending.size)
+  prove round == at_attempt(history, ending, 0)
+}
+
+// Results with no job are grouped by machine, revision and attempt alone, under any policy.
+pub proof fn unnamed_results_are_never_cut(history: [TestResult], at: Int, policy: Policy) {
+  require history.get(at) is some(run) and run.job == ""
+
+  spec batch = batch_of(history, job_of(history[at]))
+
+  claim not comes_after_cut(history, at, policy)
+  claim round_of(history, at, policy) == at_attempt(history, batch, attempt_in(history, batch, at))
+}
+
+proof fn only_failures_follow_a_cut(history: [TestResult], job: Job, policy: Policy) {
+  claim every at in part_of(history, job, true, policy) {
+    history.get(at) is some(run) and run.outcome is :failed
+  }
+}
+
+proof fn attempt_before_cut(history: [TestResult], batch: [Size], cut: Int, at: Size) {
+  require are_in_order(batch, history) and 0 <= cut <= batch.size and batch[..cut].has(at)
+  claim attempt_in(history, batch[..cut], at) == attempt_in(history, batch, at)
+
+  filter_none(batch[cut..], earlier => earlier < at)
+  filter_join(batch[..cut], batch[cut..], earlier => earlier < at)
+  prove batch[..cut] + batch[cut..] == batch
+}
+
+proof fn one_first_attempt_per_test(history: [TestResult], batch: [Size], end: Int) {
+  require are_in_order(batch, history) and 0 <= end <= batch.size
+  claim batch[..end].filter(at => attempt_in(history, batch, at) == 0).size
+    == tests_in(history, batch[..end])
+
+  if end > 0 {
+    one_first_attempt_per_test(history, batch, end - 1)
+    attempt_at_index(history, batch, end - 1)
+  }
+}
