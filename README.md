@@ -26,6 +26,20 @@ rerun      login   up to 3 times
 ```
 Make the reruns in `report.reruns`, on machines that aren't in `report.machines_to_avoid`, and stop rerunning a test once it passes. If every machine is in that list, rerun each test on one that hasn't failed it. Then add the results to the history and call `triage` again, with what's left of your budget. demo/main.stet is a program that does that. `triage` fails with `UnknownRevision` if the history has no results for the revision.
 
+## Naming jobs
+If your CI knows each result's job, pass its name. It's optional, and an empty name means none.
+
+```stet
+TestResult { test: "login", revision: "b2", machine: "m1", outcome: :failed, job: "build-812" }
+```
+A job is all the results with one name, machine and revision. Keep them in the order in which they ran, though other results may come between them. Each job is judged by itself, so a good one doesn't hide a bad one on the same machine.
+
+Names also catch a machine that goes bad partway. If a job's first attempts mostly worked, and it failed at least 10 different tests after its last pass, it's *cut* just after that pass. The two parts are judged as separate jobs. Its first attempts before the cut still count, and what follows is treated like any other run that failed everything:
+```
+outage  m1  went bad partway; failed 60 of 60 in job build-812; 3 of 3 passed elsewhere
+```
+An outage's `job` is its job's name, or is empty, and `is_after_cut` says whether it came after a cut. Results with no job are never cut.
+
 ## The report
 | Verdict | On this revision, the test |
 |-|-|
@@ -48,6 +62,7 @@ To change a threshold, pass something like `policy: flaky.Policy { confidence: 0
 | `breakage_rate` | 0.05 | The chance that a test is broken, before its results are seen |
 | `window` | 100 | How many of a test's latest revisions give its background rate |
 | `outage_percent`, `outage_tests` | 90, 5 | "Nearly everything" is this percentage of at least this many tests |
+| `cut_tests` | 10 | How many different tests a job has to fail after its last pass to be cut. If `outage_tests` is larger, that applies |
 | `unrun_worth` | 0.1 | What settling a test that only a bad machine ran counts for, where a real failure counts for 1 |
 | `flips_to_enter` | 2 | On how many revisions a test has to be flaky to enter quarantine |
 | `passes_to_leave` | 50 | How many passes in a row let it leave |
@@ -56,14 +71,18 @@ To change a threshold, pass something like `policy: flaky.Policy { confidence: 0
 The chances assume that a test's runs fail independently. An earlier flake doesn't excuse today's failure, so a flaky test with a long enough run of bad luck is called broken.
 
 A bad machine is missed, and its failures count, so that healthy tests can be called flaky or broken, in these cases:
-- It went bad halfway through a job, or also ran a good job on that revision. Results carry no job id, so the two can be judged as one.
+- Its results name no job, and it went bad partway, or also ran a good job on that revision. The good and the bad can then be judged as one.
+- It went bad partway through a job, but passed a test later on. One late pass hides the failures before it.
+- It died in a job's last few tests, and so failed too few for a cut.
+- Its jobs each have fewer than `outage_tests` tests. Jobs too small for an outage can't show a bad machine, so leave those unnamed.
 - A second bad machine failed the same tests, and none of them has passed on that revision in a run that mostly worked. The two clear each other, since that's also how a revision that breaks everything looks. Swapping shards between two bad machines can lead to this.
-- Two bad machines each failed a retry that left out the tests that passed. Each attempt is judged by itself, so those retries aren't contradicted, and clear each other.
+- Two bad machines each failed a retry that left out the tests that passed. A contradiction doesn't carry over to a machine's other rounds, or its other jobs, so those retries clear each other.
 - Three of its failed tests were rerun, are really broken, and hadn't yet failed in a job that mostly worked. That clears it for all of its failures.
 - It's down, but mostly worked in a small run. If it retries three tests and passes one, the two failures count.
 
 A real breakage stays undecided in these cases:
 - It made one machine fail nearly everything, and no other machine has tried those tests. The machine is only suspected, however often it fails them.
+- It broke enough tests at a job's end for the job to be cut. They stay undecided, and their machine suspected, until they fail elsewhere.
 - It made machines fail nearly everything, but one of those tests passed in a run that mostly worked. Those runs stay discounted unless runs that mostly worked clear them.
 - The test passed on that revision on a bad machine, even if that pass was false.
 
@@ -77,12 +96,14 @@ These are claims of `triage`, for every history, budget and policy. Here a run "
 - A test is called broken exactly when it has a failure that counts on the revision and no pass there at all, its streak is at least two, and its `chance_broken` reaches the policy's confidence. Any other test that ran there and has no pass that counts is undecided.
 - One failure never makes a test broken. It has a second that counts, on this revision or on one where it has no pass that does. A streak is never longer than the test's failures that count. Its exact length, and the chance, are only tested.
 
-**Bad machines.** A round is one machine's first attempt at each test on one revision, or its second, and so on.
+**Bad machines.** A round is one job's first attempt at each test, or its second, and so on. A job that's cut, by the rule in Naming jobs, is two jobs here. A machine's results with no job on one revision form rounds among themselves, and are never cut.
 - A run in an outage leaves no trace in a test's counts, streak, background, chance, clean runs or flips. They're worked out from its runs that count, and from no others. Its verdict and advice follow from those, except that a test whose only runs on the revision were discounted is undecided, and not `:not_run`, and one with a discounted pass there is never broken. But such a run can be what clears another machine's round, whose failures then count. That only a `:suspected` outage can do so is only tested.
-- Each outage is one whole round of the machine and revision that it names, its count of failures is right, and it failed at least `outage_percent` of its tests. It has at least `outage_tests` of them, unless it's `:not_recovered`.
+- Each outage is one whole round of the job, machine and revision that it names, it has `is_after_cut` exactly when it came after a cut, its count of failures is right, and it failed at least `outage_percent` of its tests. It has at least `outage_tests` of them, unless it's `:not_recovered`.
 - Every round of that size which failed that much is an outage, unless both of these are so. "Three" means all, if it has fewer.
   - Nearly all of its failures, or three of its new ones, also failed in a round that mostly worked or on another machine. A failure is new unless the test also failed the last time that it ran in a round that mostly worked.
   - If rounds that mostly worked ran three of its failed tests, nearly all that they ran failed there too.
+- The first round after a cut is an outage, unless both of those things are so.
+- A cut never costs a job its good part. If a job's first round, taken whole, mostly worked, then every first attempt up to its last pass counts, pass or fail.
 - A contradicted round of that size is an outage unless rounds that mostly worked cleared it by themselves, as in the next point. Until they do, it can't supply the failures on another machine that the point above asks for.
 - A round is never an outage if rounds that mostly worked ran three of its failed tests, and showed both of those things by themselves, unless it's `:not_recovered`.
 - An outage is `:not_recovered`, or a machine is to be avoided, only if that machine had a confirmed or suspected outage before. When a machine is down, and when it has recovered, is only tested.
@@ -97,12 +118,12 @@ These are claims of `triage`, for every history, budget and policy. Here a run "
 - `report.tests`, `report.advised_to` and `report.finding` give just what's in `report.findings`.
 
 ## What's only tested
-The tests/plain_*.tests files hold slow, plain models that share no code with the package. It's compared with them on generated histories and policies.
+The tests/plain_*.tests files hold slow, plain models that share no code with the package. It's compared with them on generated histories and policies, with job names and without.
 - Which failing rounds may clear another, beyond what's above, whether an outage is confirmed or suspected, its `elsewhere`, and when a machine is down (tests/plain_machines.tests).
 - That a bad machine's failures stay discounted whichever tests are rerun, if the broken ones were already failing, and that it's avoided until it has worked again (tests/known_faults.tests and tests/outages.tests).
 - Streaks, background rates, chances, flips, and the order of the findings (tests/plain_findings.tests).
 - That the plan for reruns is the best for budgets up to 250, and within one test of the best above that (tests/plain_reruns.tests and budget.tests).
-- The wording of `summary()` and `explanation()`, by examples.
+- The wording of `summary()` and `explanation()`, and that no name can forge a line, by examples.
 - That generated policies and budgets cause no panic. Indexes and sums that the compiler can't show to be safe are checked at run time.
 - Accuracy, on a simulated CI (tests/season.tests). It found all 92 outages and blamed no other machine, called 97% of the breakages broken after one round of reruns, and was wrong in 1.3% of its broken verdicts. The test fails below 90% or above 2%.
-- Size: test/large.stet triages a million results. That takes under a second, though the script doesn't fail if it's slower. One shape is slow: a series of revisions that each break everything, and are each settled by just three or four reruns on the machine that ran the one before. Each of those costs another pass over the history, about 0.3 s for a million results, or two passes if a contradicted round anywhere in the history is still suspected.
+- Size: test/large.stet triages a million results, with job names and without. Each takes under a second, though the script doesn't fail if it's slower. One shape is slow: a series of revisions that each break everything, and are each settled by just three or four reruns on the machine that ran the one before. Each of those costs another pass over the history, about 0.3 s for a million results, or two passes if a contradicted round anywhere in the history is still suspected.
