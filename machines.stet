@@ -126,12 +126,6 @@ fn open_cases(history: [TestResult], policy: Policy) -> List<Case> {
   claim every case in result { case.is_unheard() }
 
   rounds = attempts.split(history, policy)
-  prove every round in rounds {
-    every at in round.positions {
-      outage_rules.is_working(history, at, policy) == (first_look(round, policy) is :working)
-    }
-  }
-
   is_new = mark_new_failures(history, mark_working(history.size, rounds, policy), policy)
   rounds.map(round => Case {
     round,

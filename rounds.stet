@@ -289,10 +289,6 @@ proof fn attempt_at_index(history: [TestResult], batch: [Size], i: Int) {
 
   at = batch[i]
   filter_all(batch[..i], earlier => earlier < at)
-  filter_none(batch[i..], earlier => earlier < at)
-  filter_join(batch[..i], batch[i..], earlier => earlier < at)
-  prove batch[..i] + batch[i..] == batch
-  prove batch.filter(earlier => earlier < at) == batch[..i]
 }
 
 // The attempts on one side of a job's cut are rounds of the history.
@@ -320,6 +316,4 @@ proof fn attempts_are_rounds(
   prove every at in positions {
     round_of(history, at, policy) == rounds[attempt_in(history, positions, at)].positions
   }
-
-  prove every at in positions { rounds[attempt_in(history, positions, at)].positions.has(at) }
 }

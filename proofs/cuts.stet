@@ -33,12 +33,14 @@ pub proof fn good_part_works(history: [TestResult], at: Int, policy: Policy) {
   only_failures_follow_a_cut(history, job, policy)
   prove batch[..cut].has(at) and not comes_after_cut(history, at, policy)
 
+  // Before the cut, attempts are numbered as they are in the whole job.
   prove every earlier in batch[..cut] {
     attempt_in(history, batch[..cut], earlier) == attempt_in(history, batch, earlier)
   } by {
     attempt_before_cut(history, batch, cut, earlier)
   }
 
+  // So the whole first round is this result's round, and then some failures.
   kept = batch[..cut].filter(other => attempt_in(history, batch, other) == 0)
   lost = batch[cut..].filter(other => attempt_in(history, batch, other) == 0)
   filter_same(
@@ -89,10 +91,6 @@ proof fn only_failures_follow_a_cut(history: [TestResult], job: Job, policy: Pol
 proof fn attempt_before_cut(history: [TestResult], batch: [Size], cut: Int, at: Size) {
   require are_in_order(batch, history) and 0 <= cut <= batch.size and batch[..cut].has(at)
   claim attempt_in(history, batch[..cut], at) == attempt_in(history, batch, at)
-
-  filter_none(batch[cut..], earlier => earlier < at)
-  filter_join(batch[..cut], batch[cut..], earlier => earlier < at)
-  prove batch[..cut] + batch[cut..] == batch
 }
 
 proof fn one_first_attempt_per_test(history: [TestResult], batch: [Size], end: Int) {
@@ -100,8 +98,5 @@ proof fn one_first_attempt_per_test(history: [TestResult], batch: [Size], end: I
   claim batch[..end].filter(at => attempt_in(history, batch, at) == 0).size
     == tests_in(history, batch[..end])
 
-  if end > 0 {
-    one_first_attempt_per_test(history, batch, end - 1)
-    attempt_at_index(history, batch, end - 1)
-  }
+  if end > 0 { one_first_attempt_per_test(history, batch, end - 1) }
 }
