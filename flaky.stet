@@ -44,6 +44,8 @@ pub data Finding {
   discounted: Size,
   // Whether one of those is a pass. It doesn't count, but the test isn't called broken against it.
   has_discounted_pass: Bool = false,
+  // Whether the caller listed the test as known flaky. That only affects its advice.
+  is_known_flaky: Bool = false,
 }
 
 // How many reruns may be requested in all. One rerun is one run of one test.
@@ -72,13 +74,15 @@ UnknownRevision is Shown {
 }
 
 // Judges each test on one revision. The history is oldest first, and includes that revision's
-// results. `quarantined` names the tests that are in quarantine now.
+// results. `quarantined` names the tests that are in quarantine now. `known_flaky` names those that
+// should be there even if they haven't flaked, though none is sent while it has only failed.
 pub fn triage(
   history: [TestResult],
   revision: Str,
   budget: Budget,
   quarantined: [Text] = [],
   policy: Policy = Policy {},
+  known_flaky: [Text] = [],
 ) -> Report fails UnknownRevision {
   claim fails == not history.any(run => run.revision == revision)
   claim if succeeds {
@@ -196,7 +200,14 @@ pub fn triage(
 
   diagnosis = machines.diagnose(history, policy)
   proof rules.cuts_are_respected(history, diagnosis.outages, policy)
-  findings = judge_all(history, diagnosis.outages, revision, Set.of(quarantined), policy)
+  findings = judge_all(
+    history,
+    diagnosis.outages,
+    revision,
+    Set.of(quarantined),
+    Set.of(known_flaky),
+    policy,
+  )
   reruns = plan_reruns(findings, budget, policy)
   Report {
     revision,
@@ -248,6 +259,7 @@ fn judge_all(
   outages: [Outage],
   revision: Str,
   quarantined: Set<Text>,
+  known_flaky: Set<Text>,
   policy: Policy,
 ) -> List<Finding> {
   claim every finding in result { rules.is_fair(finding, history, outages, revision) }
@@ -283,7 +295,7 @@ fn judge_all(
   for name, record in records_by_test(history, outages, revision) {
     invariant every finding in findings { rules.is_fair(finding, history, outages, revision) }
 
-    finding = judge(name, record, revision, quarantined.has(name), policy)
+    finding = judge(name, record, revision, quarantined.has(name), known_flaky.has(name), policy)
     proof rules.fair_to_history(finding, history, outages, revision)
     findings.push(finding)
   }
@@ -297,6 +309,7 @@ fn judge(
   record: Record,
   revision: Str,
   is_quarantined: Bool,
+  is_known_flaky: Bool,
   policy: Policy,
 ) -> Finding {
   claim result.test == name and result.discounted == record.discounted
@@ -312,8 +325,17 @@ fn judge(
   evidence = verdicts.gather(runs, revision, policy)
   verdict = evidence.verdict(discounted, policy, has_discounted_pass)
   conduct = quarantine.conduct_of(runs, evidence.flaky_revisions, policy)
-  advice = quarantine.advise(is_quarantined, evidence.on_revision, conduct, policy)
-  Finding { test: name, verdict, advice, evidence, conduct, discounted, has_discounted_pass }
+  advice = quarantine.advise(is_quarantined, is_known_flaky, evidence.on_revision, conduct, policy)
+  Finding {
+    test: name,
+    verdict,
+    advice,
+    evidence,
+    conduct,
+    discounted,
+    has_discounted_pass,
+    is_known_flaky,
+  }
 }
 
 fn plan_reruns(findings: [Finding], budget: Budget, policy: Policy) -> List<Rerun> {

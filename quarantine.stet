@@ -32,17 +32,25 @@ pub fn conduct_of(runs: [Run], flaky_revisions: [Text], policy: Policy) -> Condu
 
 pub fn advise(
   is_quarantined: Bool,
+  is_known_flaky: Bool,
   on_revision: Tally,
   conduct: Conduct,
   policy: Policy,
 ) -> Advice {
-  // Without a pass on this revision the test may be really broken, and quarantine would hide that.
   has_passed = on_revision.passes > 0
+  has_only_failed = not has_passed and on_revision.failures > 0
+  if is_known_flaky {
+    if is_quarantined { return :stay_in }
+
+    // A flaky test can really break too, and quarantine would hide that.
+    return if has_only_failed { :stay_out } else { :enter }
+  }
+
+  // Without a pass on this revision the test may be really broken, and quarantine would hide that.
   if not is_quarantined {
     return if has_passed and conduct.flips >= policy.flips_to_enter { :enter } else { :stay_out }
   }
 
-  has_only_failed = not has_passed and on_revision.failures > 0
   if conduct.clean_runs >= policy.passes_to_leave and not has_only_failed {
     :leave
   } else {

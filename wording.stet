@@ -70,6 +70,8 @@ pub fn summarize(report: Report) -> Text {
   for finding in report.findings {
     conduct = finding.conduct
     match finding.advice {
+      :enter if finding.is_known_flaky =>
+        rows.push(["quarantine", finding.test, "listed as known flaky"])
       :enter => rows.push([
         "quarantine",
         finding.test,

@@ -73,8 +73,11 @@ table verdict_of(has_run: Bool, has_passed: Bool, has_failed: Bool, is_sure: Boo
 
 fn advice_of(name: Text, world: World, here: Tally, conduct: Conduct) -> Advice {
   if world.quarantined.has(name) {
+    if world.known_flaky.has(name) { return :stay_in }
     if here.failures > 0 and here.passes == 0 { return :stay_in }
     if conduct.clean_runs < world.policy.passes_to_leave { :stay_in } else { :leave }
+  } else if world.known_flaky.has(name) {
+    if here.failures > 0 and here.passes == 0 { :stay_out } else { :enter }
   } else {
     if here.passes == 0 or conduct.flips < world.policy.flips_to_enter { :stay_out } else { :enter }
   }
@@ -112,11 +115,12 @@ fn check_finding(finding: Finding, runs: [TestResult], world: World) {
 
   conduct = conduct_of(runs, policy)
   expect finding.conduct == conduct
+  expect finding.is_known_flaky == world.known_flaky.has(finding.test)
   expect finding.advice == advice_of(finding.test, world, here, conduct)
 }
 
 test "each test has one finding, which matches a plain model" (seed: Int) {
-  for world in worlds(seed, 10) {
+  for world in worlds(seed, 10).flat_map(world => [world, world.with_list(seed)]) {
     report = world.report()
     var counted = List<TestResult>()
     for at, run in world.history {

@@ -7,10 +7,11 @@ pub data World {
   revision: Text,
   quarantined: List<Text>,
   policy: Policy,
+  known_flaky: List<Text> = [],
 }
 
 pub fn World.report(self, budget: Size = 0) -> Report {
-  triage(@history, @revision, budget, @quarantined, @policy)
+  triage(@history, @revision, budget, @quarantined, @policy, @known_flaky)
 }
 
 // A test gets only so many seeds, and the rarer rules need more worlds than that. This makes
@@ -19,6 +20,13 @@ pub fn worlds(seed: Int, count: Size) -> List<World> {
   var rng = random.new(seed)
   unnamed = List.filled_by(count, _ => world(edit rng, [""]))
   unnamed + List.filled_by(count, _ => world(edit rng, ["", "i", "j", "k"]))
+}
+
+// The same world with a list of known flaky tests, in which a name may be repeated or have no
+// results.
+pub fn World.with_list(self, seed: Int) -> World {
+  var rng = random.new(seed)
+  World { ..self, known_flaky: List.filled_by(rng.between(1, 12), _ => "t{rng.below(13)}") }
 }
 
 fn world(edit rng: Rng, job_names: [Text]) -> World {
