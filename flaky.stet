@@ -119,6 +119,25 @@ pub fn triage(
   }
 
   claim if succeeds {
+    every finding in result.findings { finding.is_known_flaky == known_flaky.has(finding.test) }
+  }
+
+  // A listed test is never advised to leave quarantine.
+  claim if succeeds {
+    every finding in result.findings {
+      finding.advice is not :leave or not known_flaky.has(finding.test)
+    }
+  }
+
+  // Listed or not, a test that may be really broken is never sent there.
+  claim if succeeds {
+    every finding in result.findings {
+      finding.advice is not :enter
+        or not rules.has_only_failed(history, result.outages, finding.test, revision)
+    }
+  }
+
+  claim if succeeds {
     every run in history {
       any finding in result.findings { finding.test == run.test }
     }
@@ -282,6 +301,7 @@ fn judge_all(
       and rules.is_well_advised(finding, runs, revision, quarantined.has(finding.test), policy)
   }
 
+  claim every finding in result { finding.is_known_flaky == known_flaky.has(finding.test) }
   claim every run in history {
     any finding in result { finding.test == run.test }
   }
@@ -314,6 +334,7 @@ fn judge(
 ) -> Finding {
   claim result.test == name and result.discounted == record.discounted
   claim result.has_discounted_pass == record.has_discounted_pass
+  claim result.is_known_flaky == is_known_flaky
   claim rules.fits_runs(result, record.runs, revision)
   claim rules.is_broken_only_when_sure(result, record.runs, revision, policy)
   claim rules.is_well_advised(result, record.runs, revision, is_quarantined, policy)

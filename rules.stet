@@ -37,6 +37,17 @@ spec fn had(
   }
 }
 
+// Whether the test has a failure that counts on this revision, and no pass that does.
+pub spec fn has_only_failed(
+  history: [TestResult],
+  outages: [Outage],
+  name: Str,
+  revision: Str,
+) -> Bool {
+  had(history, outages, name, revision, :failed)
+    and not had(history, outages, name, revision, :passed)
+}
+
 pub spec fn passed_in_outage(
   history: [TestResult],
   outages: [Outage],
@@ -75,9 +86,10 @@ pub spec fn is_fair(
     :not_run => not ran(history, name, revision)
   }
 
+  has_flaked = passed and finding.evidence.flaky_revisions.size > 0
   verdict_fits
-    and (finding.advice is not :enter or (passed and finding.evidence.flaky_revisions.size > 0))
-    and (finding.advice is not :leave or passed or not failed)
+    and (finding.advice is not :enter or has_flaked or finding.is_known_flaky)
+    and (finding.advice is not :enter | :leave or passed or not failed)
     and every other in finding.evidence.flaky_revisions { flipped(history, outages, name, other) }
 }
 
@@ -146,8 +158,10 @@ pub spec fn is_well_advised(
   flaky_revisions = finding.evidence.flaky_revisions
   passed = has_run(runs, revision, :passed)
   only_failed = has_run(runs, revision, :failed) and not passed
-  should_enter = passed and conduct.flips >= policy.flips_to_enter
-  should_leave = conduct.clean_runs >= policy.passes_to_leave and not only_failed
+  should_enter = (passed and conduct.flips >= policy.flips_to_enter)
+    or (finding.is_known_flaky and not only_failed)
+  should_leave =
+    conduct.clean_runs >= policy.passes_to_leave and not only_failed and not finding.is_known_flaky
   advice_fits = match finding.advice {
     :enter => not is_quarantined and should_enter
     :stay_out => not is_quarantined and not should_enter
@@ -173,9 +187,10 @@ pub spec fn fits_runs(finding: Finding, runs: [Run], revision: Str) -> Bool {
     :not_run => not passed and not failed and finding.discounted == 0
   }
 
+  has_flaked = passed and finding.evidence.flaky_revisions.size > 0
   verdict_fits
-    and (finding.advice is not :enter or (passed and finding.evidence.flaky_revisions.size > 0))
-    and (finding.advice is not :leave or passed or not failed)
+    and (finding.advice is not :enter or has_flaked or finding.is_known_flaky)
+    and (finding.advice is not :enter | :leave or passed or not failed)
     and every other in finding.evidence.flaky_revisions { flipped_on(runs, other) }
 }
 
