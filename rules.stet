@@ -1,5 +1,5 @@
 // The words in which the package's rules are claimed. None of this is compiled.
-import ./flaky { Finding, Outage, Policy }
+import ./flaky { Budget, Finding, Outage, Policy, triage }
 import ./outage_rules
 import ./results {
   Outcome, Run, TestResult, flipped_on, has_run, is_tally_of, only_failed_elsewhere,
@@ -275,5 +275,36 @@ pub proof fn cuts_are_respected(history: [TestResult], outages: [Outage], policy
     if rounds.is_in_good_part(history, at, policy) { not is_in_outage(outages, at) }
   } by {
     rounds.good_part_works(history, at, policy)
+  }
+}
+
+// Compares a report with the one that the same call gives with no list of known flaky tests. That
+// their reruns are the same too is only tested.
+pub proof fn list_only_changes_its_advice(
+  history: [TestResult],
+  revision: Str,
+  budget: Budget,
+  quarantined: [Text],
+  policy: Policy,
+  known_flaky: [Text],
+) {
+  claim if triage(history, revision, budget, quarantined, policy, known_flaky) returns report
+      and triage(history, revision, budget, quarantined, policy) returns plain {
+    report.outages == plain.outages and report.machines_to_avoid == plain.machines_to_avoid
+  }
+
+  claim if triage(history, revision, budget, quarantined, policy, known_flaky) returns report
+      and triage(history, revision, budget, quarantined, policy) returns plain {
+    every finding in report.findings {
+      every other in plain.findings {
+        if other.test == finding.test {
+          if known_flaky.has(finding.test) {
+            identical(finding, Finding { ..other, advice: finding.advice, is_known_flaky: true })
+          } else {
+            identical(finding, other)
+          }
+        }
+      }
+    }
   }
 }
