@@ -10,9 +10,10 @@ fn run_of(name: Int, revision: Int, machine: Int, has_passed: Bool) -> TestResul
   }
 }
 
-fn timed(title: Str, history: [TestResult], budget: Size) -> Report {
+fn timed(title: Str, history: [TestResult], budget: Size, known_flaky: [Text] = []) -> Report {
   start = Clock.monotonic()
-  report = flaky.triage(history, history[history.size - 1].revision, budget)
+  report =
+    flaky.triage(history, history[history.size - 1].revision, budget, known_flaky: known_flaky)
   Console.print("{title}: {history.size.with_commas()} results in {Clock.monotonic() - start}")
   report
 }
@@ -33,6 +34,11 @@ fn main() {
 
   var report = timed("a large project", history, 200)
   verify(report.outages.size == 10 and report.tests(:undecided).size == 550, "ten outages")
+
+  // The list has a million names, with each test's 100 times. The 50 that only failed stay out.
+  report = timed("the same with every test listed", history, 200, history.map(run => run.test))
+  verify(report.advised_to(:enter).size == 9_950, "all but 50 tests to enter quarantine")
+  verify(report.summary().count("listed as known flaky") == 9_950, "a line for each")
 
   for i, edit run in history { run.job = "build-{i / 10_000}/shard-{i % 20}" }
   report = timed("the same in named jobs", history, 200)
