@@ -40,6 +40,19 @@ outage  m1  went bad partway; failed 60 of 60 in job build-812; 3 of 3 passed el
 ```
 An outage's `job` is its job's name, or is empty, and `is_after_cut` says whether it came after a cut. Results with no job are never cut.
 
+## Listing known flaky tests
+If you already know that a test is unreliable, say from a bug report, list it. The list is optional, and names are compared exactly.
+
+```stet
+report = flaky.triage(history, "b2", budget: 3, known_flaky: ["upload"])
+```
+```
+quarantine  upload  listed as known flaky
+```
+A listed test is advised to enter quarantine straight away, even if it wasn't run on the revision. The exception is one that has only failed there, which stays out for now, since it may be really broken. Once it's in, it stays in however often it passes. When you take it off the list the usual rule for leaving applies, and the passes that it had while listed count.
+
+The list changes no verdict, evidence, outage or rerun. A listed test's finding has `is_known_flaky` set, and a listed name with no results gets no finding.
+
 ## The report
 | Verdict | On this revision, the test |
 |-|-|
@@ -86,8 +99,10 @@ A real breakage stays undecided in these cases:
 - It made machines fail nearly everything, but one of those tests passed in a run that mostly worked. Those runs stay discounted unless runs that mostly worked clear them.
 - The test passed on that revision on a bad machine, even if that pass was false.
 
+Only a failure that counts on the revision keeps a listed test out of quarantine. So one that's really broken is advised to enter if it wasn't run there, or only ran in an outage, even a suspected one. It still gets its verdicts and reruns.
+
 ## What's proved
-These are claims of `triage`, for every history, budget and policy. Here a run "counts" if it's in none of the report's outages. The proofs cover calls that return, so they don't rule out a panic or an endless loop.
+These are claims of `triage`, for every history, budget, policy and list of known flaky tests. Here a run "counts" if it's in none of the report's outages. The proofs cover calls that return, so they don't rule out a panic or an endless loop.
 
 **Verdicts**
 - Every test in the history gets exactly one finding, and no other name gets one. Its passes and failures on the revision are those that count, and the rest are its `discounted`. It has `has_discounted_pass` exactly when one of the rest is a pass.
@@ -97,7 +112,7 @@ These are claims of `triage`, for every history, budget and policy. Here a run "
 - One failure never makes a test broken. It has a second that counts, on this revision or on one where it has no pass that does. A streak is never longer than the test's failures that count. Its exact length, and the chance, are only tested.
 
 **Bad machines.** A round is one job's first attempt at each test, or its second, and so on. A job that's cut, by the rule in Naming jobs, is two jobs here. A machine's results with no job on one revision form rounds among themselves, and are never cut.
-- A run in an outage leaves no trace in a test's counts, streak, background, chance, clean runs or flips. They're worked out from its runs that count, and from no others. Its verdict and advice follow from those, except that a test whose only runs on the revision were discounted is undecided, and not `:not_run`, and one with a discounted pass there is never broken. But such a run can be what clears another machine's round, whose failures then count. That only a `:suspected` outage can do so is only tested.
+- A run in an outage leaves no trace in a test's counts, streak, background, chance, clean runs or flips. They're worked out from its runs that count, and from no others. Its verdict follows from those, and so does its advice, given whether it's quarantined or listed. The exceptions are that a test whose only runs on the revision were discounted is undecided, and not `:not_run`, and one with a discounted pass there is never broken. But such a run can be what clears another machine's round, whose failures then count. That only a `:suspected` outage can do so is only tested.
 - Each outage is one whole round of the job, machine and revision that it names, it has `is_after_cut` exactly when it came after a cut, its count of failures is right, and it failed at least `outage_percent` of its tests. It has at least `outage_tests` of them, unless it's `:not_recovered`.
 - Every round of that size which failed that much is an outage, unless both of these are so. "Three" means all, if it has fewer.
   - Nearly all of its failures, or three of its new ones, also failed in a round that mostly worked or on another machine. A failure is new unless the test also failed the last time that it ran in a round that mostly worked.
@@ -109,8 +124,11 @@ These are claims of `triage`, for every history, budget and policy. Here a run "
 - An outage is `:not_recovered`, or a machine is to be avoided, only if that machine had a confirmed or suspected outage before. When a machine is down, and when it has recovered, is only tested.
 
 **Quarantine**
-- A test is advised to enter exactly when it isn't in quarantine, has a pass that counts on the revision, and has `flips_to_enter` flips. It has then both passed and failed on at least that many revisions. That no recent flip is missed, and that old ones are forgotten, is only tested.
-- A test is advised to leave exactly when it's in quarantine, its last `passes_to_leave` runs that count all passed, and it hasn't only failed on the revision.
+- A test that isn't listed as known flaky is advised to enter exactly when it isn't in quarantine, has a pass that counts on the revision, and has `flips_to_enter` flips. It has then both passed and failed on at least that many revisions. That no recent flip is missed, and that old ones are forgotten, is only tested.
+- A listed test is advised to enter exactly when it isn't in quarantine and hasn't only failed on the revision. "Only failed" means that it has a failure that counts there, and no pass that does.
+- No test that has only failed on the revision is advised to enter, whether it's listed or not.
+- A test is advised to leave exactly when it's in quarantine, isn't listed, its last `passes_to_leave` runs that count all passed, and it hasn't only failed on the revision. So a listed test is never advised to leave.
+- A finding has `is_known_flaky` exactly when its test is listed. Compared with the same call with no list, only that and the advice differ in a listed test's finding, and nothing differs in any other finding, the outages or the machines to avoid. That the reruns are the same is only tested.
 
 **The rest**
 - The requested reruns add up to no more than the budget, and are all for undecided tests. That any are requested, and that they stop for a test with a discounted pass, is only tested.
@@ -118,12 +136,13 @@ These are claims of `triage`, for every history, budget and policy. Here a run "
 - `report.tests`, `report.advised_to` and `report.finding` give just what's in `report.findings`.
 
 ## What's only tested
-The tests/plain_*.tests files hold slow, plain models that share no code with the package. It's compared with them on generated histories and policies, with job names and without.
+The tests/plain_*.tests files hold slow, plain models that share no code with the package. It's compared with them on generated histories and policies, with job names and without. The findings are compared with a list of known flaky tests too.
 - Which failing rounds may clear another, beyond what's above, whether an outage is confirmed or suspected, its `elsewhere`, and when a machine is down (tests/plain_machines.tests).
 - That a bad machine's failures stay discounted whichever tests are rerun, if the broken ones were already failing, and that it's avoided until it has worked again (tests/known_faults.tests and tests/outages.tests).
 - Streaks, background rates, chances, flips, and the order of the findings (tests/plain_findings.tests).
 - That the plan for reruns is the best for budgets up to 250, and within one test of the best above that (tests/plain_reruns.tests and budget.tests).
+- That the list of known flaky tests changes no rerun, nor the order of the findings (tests/known_flaky.tests).
 - The wording of `summary()` and `explanation()`, and that no name can forge a line, by examples.
 - That generated policies and budgets cause no panic. Indexes and sums that the compiler can't show to be safe are checked at run time.
 - Accuracy, on a simulated CI (tests/season.tests). It found all 92 outages and blamed no other machine, called 97% of the breakages broken after one round of reruns, and was wrong in 1.3% of its broken verdicts. The test fails below 90% or above 2%.
-- Size: test/large.stet triages a million results, with job names and without. Each takes under a second, though the script doesn't fail if it's slower. One shape is slow: a series of revisions that each break everything, and are each settled by just three or four reruns on the machine that ran the one before. Each of those costs another pass over the history, about 0.3 s for a million results, or two passes if a contradicted round anywhere in the history is still suspected.
+- Size: test/large.stet triages a million results, with job names and without, and with every test listed. Each takes up to about a second, though the script doesn't fail if it's slower. One shape is slow: a series of revisions that each break everything, and are each settled by just three or four reruns on the machine that ran the one before. Each of those costs another pass over the history, about 0.3 s for a million results, or two passes if a contradicted round anywhere in the history is still suspected.
