@@ -248,8 +248,8 @@ pub proof fn fair_to_history(
   prove every other in finding.evidence.flaky_revisions {
     flipped(history, outages, name, other)
   } by {
-    counted_runs_match(history, outages, name, other, :passed)
-    counted_runs_match(history, outages, name, other, :failed)
+    counted_runs_match(history, outages, name, other, :passed)  // The flip's pass is in no outage.
+    counted_runs_match(history, outages, name, other, :failed)  // Nor is its failure.
   }
 }
 
