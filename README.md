@@ -102,7 +102,9 @@ A real breakage stays undecided in these cases:
 Only a failure that counts on the revision keeps a listed test out of quarantine. So one that's really broken is advised to enter if it wasn't run there, or only ran in an outage, even a suspected one. It still gets its verdicts and reruns.
 
 ## What's proved
-These are claims of `triage`, for every history, budget, policy and list of known flaky tests. Here a run "counts" if it's in none of the report's outages. The proofs cover calls that return, so they don't rule out a panic or an endless loop.
+These are claims of `triage`, for every history, budget, policy and list of known flaky tests. The proofs cover calls that return, so they don't rule out a panic or an endless loop.
+
+A result *counts* if it's in none of the report's outages, not even a suspected one.
 
 **Verdicts**
 - Every test in the history gets exactly one finding, and no other name gets one. Its passes and failures on the revision are those that count, and the rest are its `discounted`. It has `has_discounted_pass` exactly when one of the rest is a pass.
@@ -111,24 +113,31 @@ These are claims of `triage`, for every history, budget, policy and list of know
 - A test is called broken exactly when it has a failure that counts on the revision and no pass there at all, its streak is at least two, and its `chance_broken` reaches the policy's confidence. Any other test that ran there and has no pass that counts is undecided.
 - One failure never makes a test broken. It has a second that counts, on this revision or on one where it has no pass that does. A streak is never longer than the test's failures that count. Its exact length, and the chance, are only tested.
 
-**Bad machines.** A round is one job's first attempt at each test, or its second, and so on. A job that's cut, by the rule in Naming jobs, is two jobs here. A machine's results with no job on one revision form rounds among themselves, and are never cut.
-- A run in an outage leaves no trace in a test's counts, streak, background, chance, clean runs or flips. They're worked out from its runs that count, and from no others. Its verdict follows from those, and so does its advice, given whether it's quarantined or listed. The exceptions are that a test whose only runs on the revision were discounted is undecided, and not `:not_run`, and one with a discounted pass there is never broken. But such a run can be what clears another machine's round, whose failures then count. That only a `:suspected` outage can do so is only tested.
-- Each outage is one whole round of the job, machine and revision that it names, it has `is_after_cut` exactly when it came after a cut, its count of failures is right, and it failed at least `outage_percent` of its tests. It has at least `outage_tests` of them, unless it's `:not_recovered`.
-- Every round of that size which failed that much is an outage, unless both of these are so. "Three" means all, if it has fewer.
-  - Nearly all of its failures, or three of its new ones, also failed in a round that mostly worked or on another machine. A failure is new unless the test also failed the last time that it ran in a round that mostly worked.
-  - If rounds that mostly worked ran three of its failed tests, nearly all that they ran failed there too.
-- The first round after a cut is an outage, unless both of those things are so.
+**Bad machines.** These rules use a few terms:
+- A *round* is one job's first attempt at each test, or its second, and so on. A job that's cut, by the rule in Naming jobs, is two jobs here. A machine's results with no job on one revision form rounds among themselves, and are never cut.
+- A round is *large* if it has at least `outage_tests` tests, and *failing* if it failed at least `outage_percent` of them. One that isn't failing *mostly worked*, so by default that includes a round that failed 89%.
+- A round's failures are *reproduced* if both of these are so on its revision. "Three" means all, if it has fewer.
+  - Nearly all of them, or three of the new ones, also failed in a round that mostly worked or on another machine. A failure is new unless the test also failed the last time that it ran in a round that mostly worked.
+  - If rounds that mostly worked ran three of its failed tests, nearly all that they ran failed there too. A test that failed there and also passed is taken to have failed.
+- A round is *vouched for* if rounds that mostly worked ran three of its failed tests, and reproduced its failures by themselves.
+
+The rules:
+- A result in an outage leaves no trace in its test's counts, streak, background, chance, clean runs or flips, from which the verdict and the advice follow. It changes the verdict in just two ways: a test whose only results on the revision are in outages is undecided, and not `:not_run`, and one that passed in an outage there is never broken.
+- Each outage is one whole failing round, and is large unless it's `:not_recovered`. Its job, machine, revision, `is_after_cut` and count of failures are right.
+- Every large failing round is an outage, unless its failures were reproduced. So is the first round after a cut.
 - A cut never costs a job its good part. If a job's first round, taken whole, mostly worked, then every first attempt up to its last pass counts, pass or fail.
-- A contradicted round of that size is an outage unless rounds that mostly worked cleared it by themselves, as in the next point. Until they do, it can't supply the failures on another machine that the point above asks for.
-- A round is never an outage if rounds that mostly worked ran three of its failed tests, and showed both of those things by themselves, unless it's `:not_recovered`.
+- A round that's vouched for is never an outage, unless it's `:not_recovered`.
+- A large contradicted round is an outage unless it's vouched for. Until it is, its failures don't help to reproduce another round's.
 - An outage is `:not_recovered`, or a machine is to be avoided, only if that machine had a confirmed or suspected outage before. When a machine is down, and when it has recovered, is only tested.
 
-**Quarantine**
-- A test that isn't listed as known flaky is advised to enter exactly when it isn't in quarantine, has a pass that counts on the revision, and has `flips_to_enter` flips. It has then both passed and failed on at least that many revisions. That no recent flip is missed, and that old ones are forgotten, is only tested.
-- A listed test is advised to enter exactly when it isn't in quarantine and hasn't only failed on the revision. "Only failed" means that it has a failure that counts there, and no pass that does.
-- No test that has only failed on the revision is advised to enter, whether it's listed or not.
-- A test is advised to leave exactly when it's in quarantine, isn't listed, its last `passes_to_leave` runs that count all passed, and it hasn't only failed on the revision. So a listed test is never advised to leave.
-- A finding has `is_known_flaky` exactly when its test is listed. Compared with the same call with no list, only that and the advice differ in a listed test's finding, and nothing differs in any other finding, the outages or the machines to avoid. That the reruns are the same is only tested.
+These rules still let an outage help to clear another machine's round, whose failures then count. It's only tested that the failures which clear a round are never in a `:confirmed` or `:not_recovered` outage. Even a confirmed outage can get a round cleared indirectly, which is a bug that REVIEWS.md describes.
+
+**Quarantine.** A test has *only failed* if it has a failure that counts on the revision, and no pass that does. So one whose failures there are all in outages hasn't, even if it's really broken. Its *flips* are the recent revisions on which it was flaky.
+- No test that has only failed is advised to enter, whether it's listed as known flaky or not.
+- A listed test is advised to enter exactly when it isn't in quarantine and hasn't only failed.
+- Any other test is advised to enter exactly when it isn't in quarantine, has a pass that counts on the revision, and has at least `flips_to_enter` flips. It has then both passed and failed on at least that many revisions. That no recent flip is missed, and that old ones are forgotten, is only tested.
+- A test is advised to leave exactly when it's in quarantine, isn't listed, hasn't only failed, and its last `passes_to_leave` runs that count all passed. So a listed test is never advised to leave.
+- A finding has `is_known_flaky` exactly when its test is listed. The list changes nothing else in the findings but the advice for the tests on it, and doesn't change the outages or the machines to avoid. That it doesn't change the reruns, or the findings' order, is only tested.
 
 **The rest**
 - The requested reruns add up to no more than the budget, and are all for undecided tests. That any are requested, and that they stop for a test with a discounted pass, is only tested.
@@ -138,7 +147,7 @@ These are claims of `triage`, for every history, budget, policy and list of know
 ## What's only tested
 The tests/plain_*.tests files hold slow, plain models that share no code with the package. It's compared with them on generated histories and policies, with job names and without. The findings are compared with a list of known flaky tests too.
 - Which failing rounds may clear another, beyond what's above, whether an outage is confirmed or suspected, its `elsewhere`, and when a machine is down (tests/plain_machines.tests).
-- That a bad machine's failures stay discounted whichever tests are rerun, if the broken ones were already failing, and that it's avoided until it has worked again (tests/known_faults.tests and tests/outages.tests).
+- That a bad machine's failures stay discounted whichever tests are rerun on a good one, if none is flaky and the broken ones were already failing. Also that it's avoided until it has had a large round that counts, though for a suspected machine that can be one in which it failed every test (tests/known_faults.tests and tests/outages.tests).
 - Streaks, background rates, chances, flips, and the order of the findings (tests/plain_findings.tests).
 - That the plan for reruns is the best for budgets up to 250, and within one test of the best above that (tests/plain_reruns.tests and budget.tests).
 - That the list of known flaky tests changes no rerun, nor the order of the findings (tests/known_flaky.tests).
