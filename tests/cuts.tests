@@ -1,6 +1,6 @@
 // A job whose machine went bad partway is cut after its last pass, and judged as two.
 import flaky { Policy, Report, triage }
-import ./helpers { after_solid_past, finding_of }
+import ./helpers { after_solid_past, finding_of, only }
 
 fn report_of(jobs: [Text], policy: Policy = Policy {}) -> Report {
   triage(after_solid_past(jobs), "x", budget: 20, policy: policy)
@@ -8,11 +8,6 @@ fn report_of(jobs: [Text], policy: Policy = Policy {}) -> Report {
 
 // The letters for a job that passes this many of the 100 tests, and then fails the rest.
 fn dies_at(passes: Size) -> Text { "P".repeat(passes) + "F".repeat(100 - passes) }
-
-// The letters for a job that has one outcome for the tests from `first` to `last`.
-fn only(letter: Str, first: Size, last: Size) -> Text {
-  "-".repeat(first) + letter.repeat(last - first + 1)
-}
 
 fn names(first: Size, last: Size) -> List<Text> {
   List.filled_by(last - first + 1, i => "t{first + i}")

@@ -28,6 +28,11 @@ pub fn job(machine: Str, revision: Str, letters: Str) -> List<TestResult> {
   history
 }
 
+// The letters for a job that has one outcome for the tests from `first` to `last`.
+pub fn only(letter: Str, first: Size, last: Size) -> Text {
+  "-".repeat(first) + letter.repeat(last - first + 1)
+}
+
 // Fifty revisions on which t0 to t99 all passed on g, and then jobs such as "a x FFP". With
 // "a/j x FFP", the results on machine a name the job j.
 pub fn after_solid_past(jobs: [Text]) -> List<TestResult> {
