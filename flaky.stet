@@ -210,6 +210,11 @@ pub fn triage(
     }
   }
 
+  // A failing round never counts if it had a failure while its machine was known to be bad.
+  claim if succeeds {
+    outage_rules.down_time_is_discounted(history, result.outages, policy)
+  }
+
   claim if succeeds { outage_rules.relapses_have_causes(result.outages) }
   claim if succeeds {
     every machine in result.machines_to_avoid { outage_rules.went_down(machine, result.outages) }

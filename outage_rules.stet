@@ -46,6 +46,53 @@ pub spec fn is_working(history: [TestResult], at: Int, policy: Policy) -> Bool {
   not is_nearly_all(failures_in(history, round), round.size, policy)
 }
 
+// Whether the machine began a large working round at this position.
+pub spec fn is_recovery(history: [TestResult], machine: Str, at: Int, policy: Policy) -> Bool {
+  round = round_of(history, at, policy)
+  history.get(at) is some(run)
+    and run.machine == machine
+    and round.first() == at
+    and round.size >= policy.outage_tests
+    and is_working(history, at, policy)
+}
+
+// Whether this result is a failure in a failing round, and its machine hasn't recovered since one
+// of its confirmed outages began, or had a failure.
+pub spec fn failed_while_down(
+  history: [TestResult],
+  outages: [Outage],
+  at: Int,
+  policy: Policy,
+) -> Bool {
+  history.get(at) is some(run)
+    and run.outcome is :failed
+    and not is_working(history, at, policy)
+    and any outage in outages {
+      outage.blame is :confirmed
+        and outage.machine == run.machine
+        and any i, since in outage.positions {
+          since < at
+            and (i == 0 or history.get(since)?.outcome == :failed)
+            and every between in since..at {
+              not is_recovery(history, run.machine, between, policy)
+            }
+        }
+    }
+}
+
+// Whether each such failure is in an outage that's confirmed or not recovered.
+pub spec fn down_time_is_discounted(
+  history: [TestResult],
+  outages: [Outage],
+  policy: Policy,
+) -> Bool {
+  every at in 0..history.size {
+    if failed_while_down(history, outages, at, policy) {
+      any outage in outages { outage.blame is not :suspected and outage.positions.has(at) }
+    }
+  }
+}
+
 // Which other runs are asked about a failure.
 pub spec type Witnesses = working_rounds | those_and_other_machines
 

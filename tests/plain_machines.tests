@@ -18,6 +18,8 @@ data Round {
   elsewhere: Comparison = Comparison {},
   // None until enough of its failed tests have run elsewhere.
   is_reproduced: Bool? = none,
+  // The first of its moments at which a round like it would have begun as not recovered.
+  relapsed_at: Size? = none,
 }
 
 // The positions of one job's results that come after its cut, if it has one.
@@ -100,19 +102,36 @@ fn ask(witnesses: [Round], edit rounds: [Round], policy: Policy) {
   }
 }
 
-// Why a machine is down at position `now`: the blames of its large rounds that have begun, or had a
-// failure, since it last began one that counted.
-fn record_of(machine: Str, now: Int, rounds: [Round], blames: [Blame?]) -> List<Blame> {
-  large = List
-    .filled_by(blames.size, i => i)
-    .filter(i => rounds[i].machine == machine and rounds[i].is_large)
-  worked_at =
-    large.filter(i => blames[i] is none).map(i => Int(rounds[i].positions[0])).max() else -1
-  large
-    .filter(i => (rounds[i].failed_at + [rounds[i].positions[0]]).any(at => worked_at < at < now))
-    .filter_map(i => blames[i])
+// The positions of its first result and its failures.
+fn Round.moments(self) -> List<Size> { [@positions[0]] + @failed_at }
+
+// Its blame, going by what has happened up to this position.
+fn Round.blame_at(self, now: Int) -> Blame? {
+  if @relapsed_at is some(at) and at <= now { :not_recovered } else { blame_of(self, []) }
 }
 
+fn Round.blame(self) -> Blame? { @blame_at(Int.max_value()) }
+
+// Why a machine is down at position `now`: the blames that its large rounds had when they began, or
+// had a failure, since it last began one that counts.
+fn record_of(machine: Str, now: Int, rounds: [Round]) -> List<Blame> {
+  var worked_at = -1, record = List<Blame>()
+  for round in rounds {
+    if round.machine != machine or not round.is_large { continue }
+    if round.blame() is none and round.positions[0] < now { worked_at = round.positions[0] }
+  }
+
+  for round in rounds {
+    if round.machine != machine or not round.is_large { continue }
+    for at in round.moments() {
+      if worked_at < at < now and round.blame_at(at) is some(blame) { record.push(blame) }
+    }
+  }
+
+  record
+}
+
+// The blame of a round that begins when its machine has this record.
 fn blame_of(round: Round, record: [Blame]) -> Blame? {
   if not round.is_failing { return none }
   if not round.is_large {
@@ -124,13 +143,20 @@ fn blame_of(round: Round, record: [Blame]) -> Blame? {
   if round.is_reproduced == true { none } else { :suspected }
 }
 
-fn blames_of(rounds: [Round]) -> List<Blame?> {
-  var blames = List<Blame?>()
-  for round in rounds {
-    blames.push(blame_of(round, record_of(round.machine, round.positions[0], rounds, blames)))
-  }
+// Finds each round's `relapsed_at`. One relapse can lead to another, so it looks until none does.
+fn with_relapses(rounds: [Round]) -> List<Round> {
+  var known = copy rounds
+  loop {
+    next = known.map(round => Round {
+      ..round,
+      relapsed_at: round.moments().first_where(at => {
+        round.is_failing and blame_of(round, record_of(round.machine, at, known)) == :not_recovered
+      }),
+    })
 
-  blames
+    if next == known { return known }
+    known = next
+  }
 }
 
 // Whether a test that it failed has a pass on that revision in a round that mostly worked.
@@ -145,10 +171,11 @@ fn is_contradicted(round: Round, rounds: [Round]) -> Bool {
 // Asks every round that isn't known to be bad, and only keeps the answers that are `wanted`.
 fn after_asking_all(rounds: [Round], wanted: Bool, policy: Policy) -> List<Round> {
   var not_known_bad = List<Round>(), may_clear = List<Round>()
-  for i, blame in blames_of(rounds) {
-    if blame is none | some(:suspected) { not_known_bad.push(rounds[i]) }
-    if blame is none or (blame == :suspected and not is_contradicted(rounds[i], rounds)) {
-      may_clear.push(rounds[i])
+  for round in with_relapses(rounds) {
+    blame = round.blame()
+    if blame is none | some(:suspected) { not_known_bad.push(round) }
+    if blame is none or (blame == :suspected and not is_contradicted(round, rounds)) {
+      may_clear.push(round)
     }
   }
 
@@ -179,15 +206,15 @@ fn diagnose(history: [TestResult], policy: Policy) -> (List<Outage>, List<Text>)
     rounds = next
   }
 
-  blames = blames_of(rounds)
+  rounds = with_relapses(rounds)
   var outages = List<Outage>()
-  for i, round in rounds {
+  for round in rounds {
     outages.push(Outage {
       machine: round.machine,
       revision: round.revision,
       job: round.job,
       is_after_cut: round.is_after_cut,
-      blame: blames[i] else continue,
+      blame: round.blame() else continue,
       positions: round.positions,
       failures: round.failed.size,
       elsewhere: round.elsewhere,
@@ -195,10 +222,7 @@ fn diagnose(history: [TestResult], policy: Policy) -> (List<Outage>, List<Text>)
   }
 
   machines = Set.of(history.map(run => run.machine)).keys().sorted()
-  (
-    outages,
-    machines.filter(machine => not record_of(machine, history.size, rounds, blames).is_empty()),
-  )
+  (outages, machines.filter(machine => not record_of(machine, history.size, rounds).is_empty()))
 }
 
 test "the outages and the machines to avoid match a plain model" (seed: Int) {
