@@ -63,7 +63,7 @@ The list changes no verdict, evidence, outage or rerun. A listed test's finding 
 | `:not_run` | has no results |
 
 - **Findings.** `report.findings` has one for each test, most urgent first. `report.tests(:broken)` lists names, and `report.finding(name)` looks one up. A finding's `evidence` has its counts, its streak, its `chance_broken`, the revisions on which it was flaky and its background `failure_rate()`, which leaves out past breakages. `explanation()` puts that in a line. By default, a solid test is broken after 2 failures, a new one after 6, and one that fails half the time after 11.
-- **Bad machines.** `report.outages` lists the runs in which a machine failed nearly everything. Their results don't count. If other runs of those tests on that revision fail too, the machine is cleared and they do count. A few tests that were already failing aren't enough for that. Until there's such a comparison it's only `:suspected`, so a revision that breaks everything stays undecided until a second machine tries it. A run is *contradicted* if a test that it failed passed on that revision in a run that mostly worked. Then only runs that mostly worked can clear it, and while it's suspected it can't help to clear another.
+- **Bad machines.** `report.outages` lists the runs in which a machine failed nearly everything. Their results don't count. If other runs of those tests on that revision fail too, the machine is cleared and they do count. A few tests that were already failing aren't enough for that. Until there's such a comparison it's only `:suspected`, so a revision that breaks everything stays undecided until a second machine tries it. A run is *contradicted* if a test that it failed passed on that revision in a run that mostly worked. Then only runs that mostly worked can clear it, and while it's suspected it can't help to clear another. After an outage, a machine is *down* until it's seen to work. A failing run that begins or has any of its failures in that time is discounted whole, as `:not_recovered`, unless it's large and the outage was only suspected.
 - **Reruns** are chosen to settle the most undecided tests, on average, with less weight on those that only a bad machine ran. The plan is the best there is for a budget of up to 250, and within one test of the best above that. A test that passed only on a bad machine has `has_discounted_pass` set, and stays undecided however often it fails. It's rerun like any other until its failures would have made it broken, and then gets no more.
 - **Quarantine.** `report.advised_to(:enter)` and `report.advised_to(:leave)` list the changes to make.
 
@@ -98,6 +98,7 @@ A real breakage stays undecided in these cases:
 - It broke enough tests at a job's end for the job to be cut. They stay undecided, and their machine suspected, until they fail elsewhere.
 - It made machines fail nearly everything, but one of those tests passed in a run that mostly worked. Those runs stay discounted unless runs that mostly worked clear them.
 - The test passed on that revision on a bad machine, even if that pass was false.
+- It failed in a run that failed nearly everything, and began while its machine was down. That run stays discounted, even if the machine is mended before it ends.
 
 Only a failure that counts on the revision keeps a listed test out of quarantine. So one that's really broken is advised to enter if it wasn't run there, or only ran in an outage, even a suspected one. It still gets its verdicts and reruns.
 
@@ -128,7 +129,8 @@ The rules:
 - A cut never costs a job its good part. If a job's first round, taken whole, mostly worked, then every first attempt up to its last pass counts, pass or fail.
 - A round that's vouched for is never an outage, unless it's `:not_recovered`.
 - A large contradicted round is an outage unless it's vouched for. Until it is, its failures don't help to reproduce another round's.
-- An outage is `:not_recovered`, or a machine is to be avoided, only if that machine had a confirmed or suspected outage before. When a machine is down, and when it has recovered, is only tested.
+- A failing round is a confirmed or `:not_recovered` outage if any of its failures came while its machine was down after a confirmed outage. Here that's from the outage's first result, and from each of its failures, until the machine begins a large round that mostly worked. That suspected and `:not_recovered` outages take a machine down too, and that it comes back, is only tested.
+- An outage is `:not_recovered` only if another on its machine began before it ended. That one is confirmed, or else it's large and this one is small. A machine is to be avoided only if it had a confirmed or suspected outage.
 
 These rules still let an outage help to clear another machine's round, whose failures then count. It's only tested that the failures which clear a round are never in a `:confirmed` or `:not_recovered` outage. Even a confirmed outage can get a round cleared indirectly, which is a bug that REVIEWS.md describes.
 

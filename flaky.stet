@@ -215,7 +215,7 @@ pub fn triage(
     outage_rules.down_time_is_discounted(history, result.outages, policy)
   }
 
-  claim if succeeds { outage_rules.relapses_have_causes(result.outages) }
+  claim if succeeds { outage_rules.relapses_have_causes(result.outages, policy) }
   claim if succeeds {
     every machine in result.machines_to_avoid { outage_rules.went_down(machine, result.outages) }
   }

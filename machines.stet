@@ -4,7 +4,7 @@
 // broken everything, or the round may be a retry of just the tests that are broken. So it's
 // compared with other runs of the same tests on the same revision, and only counts if they fail
 // too.
-part proofs/machines
+part proofs/machines, proofs/recovery
 
 import ./outage_rules { Seen }
 import ./policy { Policy, is_nearly_all }
@@ -84,12 +84,15 @@ pub fn diagnose(history: [TestResult], policy: Policy) -> Diagnosis {
   }
 
   claim outage_rules.down_time_is_discounted(history, result.outages, policy)
-  claim outage_rules.relapses_have_causes(result.outages)
+  claim outage_rules.relapses_have_causes(result.outages, policy)
   claim every machine in result.still_down { outage_rules.went_down(machine, result.outages) }
 
   cases = examine_rounds(history, policy)
   (blames, still_down) = follow_machines(history, cases, policy)
-  Diagnosis { outages: outages_of(cases, blames), still_down }
+  outages = outages_of(cases, blames)
+  proof relapses_are_reported(history, cases, blames, outages, policy)
+  proof down_time_is_reported(history, cases, blames, outages, policy)
+  Diagnosis { outages, still_down }
 }
 
 // Gives each round its standing.
@@ -321,19 +324,7 @@ fn hear_failing_rounds(
 
 fn outages_of(cases: [Case], blames: [Blame?]) -> List<Outage> {
   require blames.size == cases.size
-  claim every outage in result {
-    any i, case in cases { blames[i] == outage.blame and case.is_reported_as(outage) }
-  }
-
-  claim every i, case in cases {
-    blames[i] is none or any outage in result { case.is_reported_as(outage) }
-  }
-
-  claim every machine: Text {
-    if took_down(machine, cases, blames, cases.size) { outage_rules.went_down(machine, result) }
-  }
-
-  claim if follow_outages(cases, blames) { outage_rules.relapses_have_causes(result) }
+  claim are_reported_as(cases, blames, result)
 
   var outages = List<Outage>()
   for i, case in cases {
@@ -520,63 +511,134 @@ fn hear(history: [TestResult], case: Case, edit testimonies: Map<(Str, Str), Tes
   }
 }
 
-// Goes through the rounds in order, and returns each one's blame and the machines left down. Only
-// a large round takes a machine down or brings it back.
+// Returns each round's blame, and the machines left down. Only a large round takes a machine down
+// or brings it back.
 fn follow_machines(
   history: [TestResult],
   cases: [Case],
   policy: Policy,
 ) -> (List<Blame?>, List<Text>) {
-  claim result.0.size == cases.size
-  claim every i, case in cases { may_get(case.standing, result.0[i]) }
-  claim follow_outages(cases, result.0)
-  claim every machine in result.1 { took_down(machine, cases, result.0, cases.size) }
+  proved require are_the_rounds(cases, history, policy)
+  claim are_explained(result.0, cases)
+  claim discounts_down_time(result.0, history, cases, policy)
+  claim every machine in result.1 {
+    any case in cases {
+      case.round.machine == machine and case.standing is :confirmed | :suspected
+    }
+  }
 
-  var blames = List<Blame?>(), down = Map<Text, Blame>()
+  events = events_of(history, cases, policy)
+  var blames = cases.map(case => own_blame(case.standing))
 
-  // A round can span other jobs, since an old retry may share it with a new job. So each failure in
-  // an outage takes its machine down again. This has the index of each such failure's round.
-  var outage_at = List<Size?>.filled(history.size, none)
-  for i, case in cases {
-    invariant blames.size == i and follow_outages(cases, blames)
-    invariant every machine, _ in down { took_down(machine, cases, blames, i) }
+  // Confirmed outages go first, since a round that they discount mustn't lift a suspicion.
+  known_bad = follow_confirmed(events, cases, edit blames, policy)
+  in_doubt = follow_suspected(events, cases, edit blames)
+  proof events_cover_down_time(blames, history, cases, events, policy)
+  (blames, known_bad.union(in_doubt).keys().sorted())
+}
 
-    blame = blame_for(case.standing, down.get(case.round.machine))
-    blames.push(blame)
-    Round { machine, positions, .. } = case.round
-    if is_large(case.round, policy) {
-      take_note(edit down, machine, blame)
-      for at in positions {
-        if blame is not none and history[at].outcome is :failed { outage_at[at] = i }
+table own_blame(standing: Standing) -> Blame? {
+  :confirmed                         => :confirmed
+  :suspected                         => :suspected
+  :working or :too_small or :cleared => none
+}
+
+// The position of a round's first result, or of a failure in a failing round, and that round's
+// index. A round can span others, so its machine may go down or recover between its events.
+data Event { at: Size, index: Size }
+
+// Returns the events in the history's order. A small working round changes nothing, and has none.
+fn events_of(history: [TestResult], cases: [Case], policy: Policy) -> List<Event> {
+  claim are_in_order(result, cases)
+  claim are_the_events(result, history, cases, policy)
+
+  var events = List<Event>()
+  for index, case in cases {
+    invariant are_the_events(events, history, cases[..index], policy)
+
+    positions = case.round.positions
+    if case.standing is :working {
+      if is_large(case.round, policy) { events.push(Event { at: positions[0], index }) }
+      continue
+    }
+
+    for i, at in positions {
+      if i == 0 or history[at].outcome is :failed { events.push(Event { at, index }) }
+    }
+  }
+
+  events.sort_by_int(event => event.at)
+  events
+}
+
+// Discounts each failing round that has an event while its machine is known to be bad, and returns
+// the machines that still are. Even a cleared round is discounted, since a bad machine would fail
+// the retries of broken tests too.
+fn follow_confirmed(
+  events: [Event],
+  cases: [Case],
+  edit blames: [Blame?],
+  policy: Policy,
+) -> Set<Text> {
+  proved require are_in_order(events, cases) and are_explained(blames, cases)
+  proved require not blames.has(:not_recovered)
+  proved require every case in cases { case.fits_its_round(policy) }
+  claim are_explained(blames, cases)
+  claim discounts_known_bad(blames, cases, events, events.size)
+  claim every machine in result { has_event(machine, :confirmed, cases, events, events.size) }
+
+  var down = Set<Text>()
+  for i, event in events {
+    invariant are_explained(blames, cases) and discounts_known_bad(blames, cases, events, i)
+    invariant every machine in down { has_event(machine, :confirmed, cases, events, i) }
+    invariant every j, case in cases {
+      blames[j] != :not_recovered or has_event(case.round.machine, :confirmed, cases, events, i)
+    }
+
+    invariant every machine: Text {
+      if is_known_bad(machine, cases, events, i) { down.has(machine) }
+    }
+
+    Case { round, standing, .. } = cases[event.index]
+    edit blame = blames[event.index]
+    if standing is :working {
+      down.swap_remove(round.machine)
+      continue
+    }
+
+    if standing is not :confirmed and down.has(round.machine) { blame = :not_recovered }
+    if is_large(round, policy) and blame is some(:confirmed | :not_recovered) {
+      down.add(round.machine)
+    }
+  }
+
+  down
+}
+
+// Discounts each small failing round that has an event while its machine is under suspicion, and
+// returns the machines that still are.
+fn follow_suspected(events: [Event], cases: [Case], edit blames: [Blame?]) -> Set<Text> {
+  proved require are_in_order(events, cases) and are_explained(blames, cases)
+  claim are_explained(blames, cases)
+  claim every i, blame in blames { blame == (old blames)[i] or blame == :not_recovered }
+  claim every machine in result { has_event(machine, :suspected, cases, events, events.size) }
+
+  var down = Set<Text>()
+  for i, event in events {
+    invariant are_explained(blames, cases)
+    invariant every machine in down { has_event(machine, :suspected, cases, events, i) }
+
+    Case { round, standing, .. } = cases[event.index]
+    edit blame = blames[event.index]
+    match standing {
+      :too_small => if down.has(round.machine) { blame = :not_recovered }
+      :suspected => down.add(round.machine)
+      :working | :cleared => if blame is none and event.at == round.positions[0] {
+        down.swap_remove(round.machine)
       }
-    }
-
-    next_start = if i + 1 < cases.size { cases[i + 1].round.positions[0] } else { history.size }
-    for at in positions[0]..next_start {
-      if outage_at[at] is some(j) { take_note(edit down, cases[j].round.machine, blames[j]) }
+      :confirmed => {}
     }
   }
 
-  (blames, down.keys().sorted())
-}
-
-// Takes a machine down for a large round that has this blame, or brings it back if there's none.
-fn take_note(edit down: Map<Text, Blame>, machine: Str, blame: Blame?) {
-  match blame {
-    none => down.swap_remove(machine)
-    some(:suspected) => _ = down.get_or_insert(machine, :suspected)
-    // Only a machine that was confirmed bad has a large round that's :not_recovered.
-    some(:confirmed | :not_recovered) => down[machine] = :confirmed
-  }
-}
-
-// A machine that's known to be bad isn't cleared by failing tests that had already failed
-// elsewhere, since a bad machine would fail those retries too.
-table blame_for(standing: Standing, down_as: Blame?) -> Blame? {
-  :working   | _                => none
-  :confirmed | _                => :confirmed
-  _          | some(:confirmed) => :not_recovered
-  :suspected | _                => :suspected
-  :too_small | some(_)          => :not_recovered
-  _          | _                => none
+  down
 }

@@ -24,10 +24,23 @@ pub spec fn went_down(machine: Str, outages: [Outage]) -> Bool {
   }
 }
 
-// Whether each outage that's blamed on an earlier one has an earlier one.
-pub spec fn relapses_have_causes(outages: [Outage]) -> Bool {
-  every i, outage in outages {
-    outage.blame is not :not_recovered or went_down(outage.machine, outages[..i])
+// Whether a round began by the time that another ended.
+pub spec fn began_by_end_of(round: [Size], other: [Size]) -> Bool {
+  any start in round {
+    any end in other { start <= end }
+  }
+}
+
+// Whether each outage that's blamed on another has one that began before it ended. That one is
+// confirmed, or else it's large and this one is small.
+pub spec fn relapses_have_causes(outages: [Outage], policy: Policy) -> Bool {
+  every outage in outages {
+    outage.blame is not :not_recovered or any cause in outages {
+      cause.machine == outage.machine
+        and began_by_end_of(cause.positions, outage.positions)
+        and (cause.blame is :confirmed
+          or outage.positions.size < policy.outage_tests <= cause.positions.size)
+    }
   }
 }
 
@@ -56,8 +69,23 @@ pub spec fn is_recovery(history: [TestResult], machine: Str, at: Int, policy: Po
     and is_working(history, at, policy)
 }
 
-// Whether this result is a failure in a failing round, and its machine hasn't recovered since one
-// of its confirmed outages began, or had a failure.
+// Whether the machine hasn't recovered by position `now` since this round began, or had a failure.
+pub spec fn is_unmended(
+  history: [TestResult],
+  machine: Str,
+  round: [Size],
+  now: Int,
+  policy: Policy,
+) -> Bool {
+  any i, since in round {
+    since < now
+      and (i == 0 or history.get(since)?.outcome == :failed)
+      and every at in since..now { not is_recovery(history, machine, at, policy) }
+  }
+}
+
+// Whether this result is a failure in a failing round, on a machine that was down after a confirmed
+// outage.
 pub spec fn failed_while_down(
   history: [TestResult],
   outages: [Outage],
@@ -70,13 +98,7 @@ pub spec fn failed_while_down(
     and any outage in outages {
       outage.blame is :confirmed
         and outage.machine == run.machine
-        and any i, since in outage.positions {
-          since < at
-            and (i == 0 or history.get(since)?.outcome == :failed)
-            and every between in since..at {
-              not is_recovery(history, run.machine, between, policy)
-            }
-        }
+        and is_unmended(history, run.machine, outage.positions, at, policy)
     }
 }
 

@@ -20,29 +20,6 @@ spec fn Case.is_reported_as(self, outage: Outage) -> Bool {
     and outage.failures == @round.failures
 }
 
-spec fn may_get(standing: Standing, blame: Blame?) -> Bool {
-  match blame {
-    none => standing is :working | :too_small | :cleared
-    some(:confirmed) => standing is :confirmed
-    some(:suspected) => standing is :suspected
-    some(:not_recovered) => standing is not :working
-  }
-}
-
-// Whether one of the rounds before `end` is the machine's, and was blamed on its own evidence.
-spec fn took_down(machine: Str, cases: [Case], blames: [Blame?], end: Int) -> Bool {
-  any i in 0..min(end, min(cases.size, blames.size)) {
-    cases[i].round.machine == machine and blames[i] is some(:confirmed | :suspected)
-  }
-}
-
-// Whether each round that's blamed as not recovered comes after its machine went down.
-spec fn follow_outages(cases: [Case], blames: [Blame?]) -> Bool {
-  every i in 0..min(cases.size, blames.size) {
-    blames[i] is not some(:not_recovered) or took_down(cases[i].round.machine, cases, blames, i)
-  }
-}
-
 spec fn Case.speaks_about(self, machine: Str) -> Bool {
   @standing is :working or @round.machine != machine
 }
