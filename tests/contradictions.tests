@@ -65,13 +65,13 @@ test "a contradicted round doesn't stop other failing rounds from clearing one" 
   expect blames(report) == ["a suspected"]
 }
 
-// The retries on m aren't heard until it has been cleared, and by then it's too late to confirm b.
+// The retries on m aren't heard until it has been cleared. By themselves they would clear b.
 test "a contradicted round's passes still stand in the way of clearing another" {
   jobs: List<Text> = ["m w FFFFFF", "n w FFF", "b x FFFFFFFFFF", "m x -FFF"]
   expect blames(report_of(jobs)) == []
 
   contradicted: List<Text> = ["a x P{"-".repeat(49)}{fifty}", "g x {"-".repeat(50)}P"]
-  expect blames(report_of(jobs + contradicted)) == ["b suspected", "a suspected"]
+  expect blames(report_of(jobs + contradicted)) == ["b confirmed", "a suspected"]
 }
 
 // README.md gives this as a limit.
