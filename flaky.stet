@@ -210,6 +210,13 @@ pub fn triage(
     }
   }
 
+  // No round is left suspected when its comparison would confirm it.
+  claim if succeeds {
+    every outage in result.outages {
+      outage.blame is not :suspected or not outage_rules.has_grounds_to_confirm(outage, policy)
+    }
+  }
+
   // A failing round never counts if it had a failure while its machine was known to be bad.
   claim if succeeds {
     outage_rules.down_time_is_discounted(history, result.outages, policy)

@@ -83,6 +83,10 @@ pub fn diagnose(history: [TestResult], policy: Policy) -> Diagnosis {
       or not outage_rules.is_vouched_for(history, outage.positions, policy)
   }
 
+  claim every outage in result.outages {
+    outage.blame is not :suspected or not outage_rules.has_grounds_to_confirm(outage, policy)
+  }
+
   claim outage_rules.down_time_is_discounted(history, result.outages, policy)
   claim outage_rules.relapses_have_causes(result.outages, policy)
   claim every machine in result.still_down { outage_rules.went_down(machine, result.outages) }

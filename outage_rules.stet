@@ -44,6 +44,12 @@ pub spec fn relapses_have_causes(outages: [Outage], policy: Policy) -> Bool {
   }
 }
 
+// Whether enough of an outage's failed tests ran elsewhere, and few enough failed, to confirm it.
+pub spec fn has_grounds_to_confirm(outage: Outage, policy: Policy) -> Bool {
+  outage.elsewhere.compared >= min(3, outage.failures)
+    and not is_nearly_all(outage.elsewhere.reproduced, outage.elsewhere.compared, policy)
+}
+
 // What one run may have seen of a test.
 pub spec type Seen = any_run | failure
 

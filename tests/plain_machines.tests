@@ -1,7 +1,7 @@
 // Compares the outages with a slow, plain reading of NOTES.md, which shares no code with the
 // package.
 import flaky { Blame, Comparison, Outage, Policy, TestResult }
-import ./worlds { worlds }
+import ./worlds { crowded_worlds, worlds }
 
 data Round {
   machine: Text,
@@ -192,21 +192,33 @@ fn after_asking_all(rounds: [Round], wanted: Bool, policy: Policy) -> List<Round
   asked
 }
 
+fn when_settled(rounds: [Round], wanted: Bool, policy: Policy) -> List<Round> {
+  next = after_asking_all(rounds, wanted, policy)
+  if next == rounds { next } else { when_settled(next, wanted, policy) }
+}
+
+// Failing rounds are asked to confirm, and then to clear. If they can then confirm more, those are
+// taken as confirmed from the start.
+fn after_all_rulings(rounds: [Round], policy: Policy) -> List<Round> {
+  var confirmed = when_settled(rounds, false, policy)
+  cleared = when_settled(confirmed, true, policy)
+  asked_again = after_asking_all(cleared, false, policy)
+  if asked_again == cleared { return cleared }
+
+  for i, round in asked_again {
+    if round.is_reproduced == false { confirmed[i] = round }
+  }
+
+  after_all_rulings(confirmed, policy)
+}
+
 // Returns the outages, and the machines to avoid.
 fn diagnose(history: [TestResult], policy: Policy) -> (List<Outage>, List<Text>) {
   all = rounds_of(history, policy)
   var rounds = all.map(round => Round { ..round, newly_failed: newly_failed(round, all, history) })
   ask(rounds.filter(round => not round.is_failing), edit rounds, policy)
 
-  // Failing rounds are asked once to confirm, and then to clear, until that changes nothing.
-  rounds = after_asking_all(rounds, false, policy)
-  loop {
-    next = after_asking_all(rounds, true, policy)
-    if next == rounds { break }
-    rounds = next
-  }
-
-  rounds = with_relapses(rounds)
+  rounds = with_relapses(after_all_rulings(rounds, policy))
   var outages = List<Outage>()
   for round in rounds {
     outages.push(Outage {
@@ -228,8 +240,35 @@ fn diagnose(history: [TestResult], policy: Policy) -> (List<Outage>, List<Text>)
 test "the outages and the machines to avoid match a plain model" (seed: Int) {
   set_time_limit(120s)
 
-  for world in worlds(seed, 10) {
+  for world in worlds(seed, 10) + crowded_worlds(seed, 10) {
     report = world.report()
     expect (report.outages, report.machines_to_avoid) == diagnose(world.history, world.policy)
+  }
+}
+
+// This only looks at the report, and not at the order in which its rulings were made.
+test "each suspected or cleared round is borne out by the runs that aren't known to be bad" (
+  seed: Int,
+) {
+  set_time_limit(120s)
+
+  for world in crowded_worlds(seed, 40) {
+    outages = world.report().outages
+    rounds = rounds_of(world.history, world.policy)
+    blames =
+      rounds.map(round => outages.first_where(outage => outage.positions == round.positions)?.blame)
+    var witnesses = List<Round>()
+    for i, round in rounds {
+      if blames[i] is none | some(:suspected) { witnesses.push(round) }
+    }
+
+    var asked = copy rounds
+    ask(witnesses, edit asked, world.policy)
+    for i, round in asked {
+      if blames[i] == :suspected { expect round.is_reproduced != false }
+      if blames[i] is none and round.is_large and round.is_failing {
+        expect round.elsewhere.reproduced >= 3
+      }
+    }
   }
 }

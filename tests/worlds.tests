@@ -29,6 +29,34 @@ pub fn World.with_list(self, seed: Int) -> World {
   World { ..self, known_flaky: List.filled_by(rng.between(1, 12), _ => "t{rng.below(13)}") }
 }
 
+// Worlds in which many machines fail most of what they run, so that their rounds have little but
+// each other to go by. One ruling then often leads to another.
+pub fn crowded_worlds(seed: Int, count: Size) -> List<World> {
+  var rng = random.new(seed)
+  List.filled_by(count, _ => crowded_world(edit rng))
+}
+
+fn crowded_world(edit rng: Rng) -> World {
+  names = List.filled_by(pick(edit rng, [8, 12, 16]), i => "t{i}")
+  var history = List<TestResult>()
+  for n in 0..rng.between(6, 14) {
+    revision = "r{rng.below(2)}"
+    machine = "m{rng.below(5)}"
+    job = if rng.chance(0.7) { "j{n}" } else { "" }
+    for i, name in rng.sample(names, rng.between(2, 7)) {
+      outcome: flaky.Outcome = if i == 3 and rng.chance(0.7) { :passed } else { :failed }
+      history.push(TestResult { test: name, revision, machine, outcome, job })
+    }
+  }
+
+  World {
+    revision: history[0].revision,
+    history,
+    quarantined: [],
+    policy: Policy { outage_percent: 75, outage_tests: rng.between(4, 5) },
+  }
+}
+
 fn world(edit rng: Rng, job_names: [Text]) -> World {
   names = List.filled_by(pick(edit rng, [1, 3, 6, 12]), i => "t{i}")
   revision_count = pick(edit rng, [1, 2, 4, 12])
