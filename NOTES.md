@@ -17,6 +17,7 @@
 10. A test that's listed as known flaky is never advised to leave quarantine.
 11. That list changes no verdict, evidence, outage or rerun, and no advice for a test that isn't on it.
 12. A failing round never counts if any of its failures came while its machine was down after a confirmed outage.
+13. No round is left suspected when the runs that it's compared with would confirm it.
 
 ## Other rules
 - Names of tests, revisions, machines and jobs are compared exactly, with no trimming or case folding.
@@ -31,6 +32,7 @@
 - An outage holds only its own round's results. It gives its job, which is empty if there's none, and whether it came after a cut. Its summary line names the job, and says "went bad partway" if it came after a cut.
 - A machine that failed nearly everything, where no other has tried those tests, is only suspected. Its run is discounted, and reruns are requested.
 - A round that failed nearly everything can be confirmed or cleared once three of its failed tests, or all of them if it has fewer, have run elsewhere on that revision. It's confirmed unless nearly all of those failed there too. Rounds that mostly worked are asked first, and then failing rounds on other machines. A round that's confirmed or not recovered never clears another.
+- Once a round is confirmed, those still suspected are judged without it, until no more are confirmed. Only then do failing rounds clear any. If a cleared machine's small rounds then confirm another, the clearing is done again without that one. A confirmation is never withdrawn, and its `elsewhere` is the comparison that it was made on.
 - A round that failed nearly everything is contradicted if any test that it failed has a pass on that revision in a round that mostly worked, even if that test failed in such a round too. Only rounds that mostly worked can clear it, though failing rounds can help to confirm it. A contradiction doesn't carry over to the machine's other rounds, or its other jobs.
 - While a contradicted round is suspected, another round is only cleared if it would be both with that round's results and without them. They can still help to confirm another, and they're in its `elsewhere`.
 - A test that was already failing would fail anywhere, so it can't clear a machine alone. A round stays suspected until nearly all of its failures, or three of its new ones (all, if it has fewer), have failed elsewhere. That's enough to clear it, and then all of its failures count. A failure is new unless the test also failed the last time that it ran in a round that mostly worked.

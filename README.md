@@ -63,7 +63,7 @@ The list changes no verdict, evidence, outage or rerun. A listed test's finding 
 | `:not_run` | has no results |
 
 - **Findings.** `report.findings` has one for each test, most urgent first. `report.tests(:broken)` lists names, and `report.finding(name)` looks one up. A finding's `evidence` has its counts, its streak, its `chance_broken`, the revisions on which it was flaky and its background `failure_rate()`, which leaves out past breakages. `explanation()` puts that in a line. By default, a solid test is broken after 2 failures, a new one after 6, and one that fails half the time after 11.
-- **Bad machines.** `report.outages` lists the runs in which a machine failed nearly everything. Their results don't count. If other runs of those tests on that revision fail too, the machine is cleared and they do count. A few tests that were already failing aren't enough for that. Until there's such a comparison it's only `:suspected`, so a revision that breaks everything stays undecided until a second machine tries it. A run is *contradicted* if a test that it failed passed on that revision in a run that mostly worked. Then only runs that mostly worked can clear it, and while it's suspected it can't help to clear another. After an outage, a machine is *down* until it's seen to work. A failing run that begins or has any of its failures in that time is discounted whole, as `:not_recovered`, unless it's large and the outage was only suspected.
+- **Bad machines.** `report.outages` lists the runs in which a machine failed nearly everything. Their results don't count. If other runs of those tests on that revision fail too, the machine is cleared and they do count. A few tests that were already failing aren't enough for that. If enough of them pass, it's `:confirmed`, and the other runs are judged without it. Until one of those happens it's only `:suspected`, so a revision that breaks everything stays undecided until a second machine tries it. A run is *contradicted* if a test that it failed passed on that revision in a run that mostly worked. Then only runs that mostly worked can clear it, and while it's suspected it can't help to clear another. After an outage, a machine is *down* until it's seen to work. A failing run that begins or has any of its failures in that time is discounted whole, as `:not_recovered`, unless it's large and the outage was only suspected.
 - **Reruns** are chosen to settle the most undecided tests, on average, with less weight on those that only a bad machine ran. The plan is the best there is for a budget of up to 250, and within one test of the best above that. A test that passed only on a bad machine has `has_discounted_pass` set, and stays undecided however often it fails. It's rerun like any other until its failures would have made it broken, and then gets no more.
 - **Quarantine.** `report.advised_to(:enter)` and `report.advised_to(:leave)` list the changes to make.
 
@@ -129,10 +129,11 @@ The rules:
 - A cut never costs a job its good part. If a job's first round, taken whole, mostly worked, then every first attempt up to its last pass counts, pass or fail.
 - A round that's vouched for is never an outage, unless it's `:not_recovered`.
 - A large contradicted round is an outage unless it's vouched for. Until it is, its failures don't help to reproduce another round's.
+- No outage is left suspected if its `elsewhere` would confirm it, by having compared three of its failed tests without nearly all of those failing too. That those counts are right, and leave out the rounds that are confirmed, is only tested.
 - A failing round is a confirmed or `:not_recovered` outage if any of its failures came while its machine was down after a confirmed outage. Here that's from the outage's first result, and from each of its failures, until the machine begins a large round that mostly worked. That suspected and `:not_recovered` outages take a machine down too, and that it comes back, is only tested.
 - An outage is `:not_recovered` only if another on its machine began before it ended. That one is confirmed, or else it's large and this one is small. A machine is to be avoided only if it had a confirmed or suspected outage.
 
-These rules still let an outage help to clear another machine's round, whose failures then count. It's only tested that the failures which clear a round are never in a `:confirmed` or `:not_recovered` outage. Even a confirmed outage can get a round cleared indirectly, which is a bug that REVIEWS.md describes.
+These rules still let an outage help to clear another machine's round, whose failures then count. It's only tested that the failures which clear a round are never in a `:confirmed` or `:not_recovered` outage.
 
 **Quarantine.** A test has *only failed* if it has a failure that counts on the revision, and no pass that does. So one whose failures there are all in outages hasn't, even if it's really broken. Its *flips* are the recent revisions on which it was flaky.
 - No test that has only failed is advised to enter, whether it's listed as known flaky or not.

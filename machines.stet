@@ -104,6 +104,7 @@ fn examine_rounds(history: [TestResult], policy: Policy) -> List<Case> {
   claim are_the_rounds(result, history, policy)
   claim every case in result { case.is_judged_fairly(history, policy) }
   claim every case in result { case.is_backed_if_cleared(history, policy) }
+  claim every case in result { not case.should_be_confirmed(policy) }
 
   var cases = open_cases(history, policy)
 
@@ -116,14 +117,41 @@ fn examine_rounds(history: [TestResult], policy: Policy) -> List<Case> {
     contradictions_are_in_cases(history, heard, policy)
   }
 
-  // Of those, the bad ones are found before any is cleared, or they could be what clears it.
-  hear_failing_rounds(history, edit cases, [:confirmed], policy)
+  loop {
+    invariant are_the_rounds(cases, history, policy)
+    invariant every case in cases { case.is_well_heard(history, policy) }
 
-  // Clearing a machine lets its later small rounds be heard, and they may clear another.
+    // Of those, the bad ones are found before any is cleared, or they could be what clears it.
+    hear_until_settled(history, edit cases, :confirmed, policy)
+    uncleared = cases.map(case => case.standing)
+    hear_until_settled(history, edit cases, :cleared, policy)
+    if not cases.any(case => case.should_be_confirmed(policy)) { return cases }
+
+    // A cleared machine's small rounds have shown up another bad one. It may have helped to clear
+    // others, so they're heard again without it.
+    for i, edit case in cases {
+      case.standing = if case.should_be_confirmed(policy) { :confirmed } else { uncleared[i] }
+    }
+  }
+}
+
+// Whether it's still suspected, though its comparison would confirm it.
+fn Case.should_be_confirmed(self, policy: Policy) -> Bool {
+  @standing is :suspected and is_refuted(@elsewhere, @round.failures, policy)
+}
+
+// Makes one kind of ruling until there's none left to make. Each can lead to another, since a
+// confirmed round is no longer heard, and a cleared machine's later small rounds are.
+fn hear_until_settled(history: [TestResult], edit cases: [Case], ruling: Standing, policy: Policy) {
+  proved require are_the_rounds(cases, history, policy)
+  proved require every case in cases { case.is_well_heard(history, policy) }
+  claim are_the_rounds(cases, history, policy) and are_same_rounds(cases, old cases)
+  claim every case in cases { case.is_well_heard(history, policy) }
+
   loop {
     suspects = count_suspects(cases)
-    hear_failing_rounds(history, edit cases, [:cleared], policy)
-    if count_suspects(cases) == suspects { return cases }
+    hear_failing_rounds(history, edit cases, [ruling], policy)
+    if count_suspects(cases) == suspects { return }
   }
 }
 
@@ -294,22 +322,9 @@ fn hear_failing_rounds(
   policy: Policy,
 ) {
   proved require are_the_rounds(cases, history, policy)
-  proved require every case in cases {
-    case.is_judged_fairly(history, policy) and case.is_confirmed_if_refuted(history, policy)
-  }
-
-  proved require every case in cases {
-    case.is_backed_if_cleared(history, policy) and case.is_marked_if_discredited(history, policy)
-  }
-
-  claim are_the_rounds(cases, history, policy)
-  claim every case in cases {
-    case.is_judged_fairly(history, policy) and case.is_confirmed_if_refuted(history, policy)
-  }
-
-  claim every case in cases {
-    case.is_backed_if_cleared(history, policy) and case.is_marked_if_discredited(history, policy)
-  }
+  proved require every case in cases { case.is_well_heard(history, policy) }
+  claim are_the_rounds(cases, history, policy) and are_same_rounds(cases, old cases)
+  claim every case in cases { case.is_well_heard(history, policy) }
 
   (blames, _) = follow_machines(history, cases, policy)
   is_witness = blames.map(blame => blame is none or blame == :suspected)
@@ -443,15 +458,25 @@ fn rule_on(
 ) -> (Standing, Comparison) {
   elsewhere = compare(history, case.round.positions, testimonies)
   of_new = compare(history, case.new_failures, testimonies)
-  Comparison { compared, reproduced } = elsewhere
-  if compared < min(tests_to_compare, case.round.failures) { return (:suspected, elsewhere) }
-  if not is_nearly_all(reproduced, compared, policy) { return (:confirmed, elsewhere) }
+  if not is_enough_to_judge(elsewhere, case.round.failures) { return (:suspected, elsewhere) }
+  if is_refuted(elsewhere, case.round.failures, policy) { return (:confirmed, elsewhere) }
 
   // A test that was already failing would fail anywhere, and is often rerun first. So it can't
   // speak for the failures that haven't been compared.
-  is_fair_sample = is_nearly_all(reproduced, case.round.failures, policy)
+  is_fair_sample = is_nearly_all(elsewhere.reproduced, case.round.failures, policy)
     or of_new.reproduced >= min(tests_to_compare, case.new_failures.size)
   (if is_fair_sample { :cleared } else { :suspected }, elsewhere)
+}
+
+// Whether enough of a round's failed tests have run elsewhere to say whose fault they are.
+fn is_enough_to_judge(elsewhere: Comparison, failures: Size) -> Bool {
+  elsewhere.compared >= min(tests_to_compare, failures)
+}
+
+// Whether a comparison shows that a round's failures were its machine's fault.
+fn is_refuted(elsewhere: Comparison, failures: Size, policy: Policy) -> Bool {
+  is_enough_to_judge(elsewhere, failures)
+    and not is_nearly_all(elsewhere.reproduced, elsewhere.compared, policy)
 }
 
 // Looks up what the witnesses saw of each test that failed at these positions.

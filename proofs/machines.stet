@@ -18,6 +18,7 @@ spec fn Case.is_reported_as(self, outage: Outage) -> Bool {
     and outage.is_after_cut == @round.is_after_cut
     and outage.positions == @round.positions
     and outage.failures == @round.failures
+    and outage.elsewhere == @elsewhere
 }
 
 spec fn Case.speaks_about(self, machine: Str) -> Bool {
@@ -235,6 +236,21 @@ spec fn Case.is_marked_if_discredited(self, history: [TestResult], policy: Polic
   @standing is not :suspected
     or @is_contradicted
     or not outage_rules.is_discredited(history, @round.positions, policy)
+}
+
+// What holds of a round from the time that working rounds have been heard.
+spec fn Case.is_well_heard(self, history: [TestResult], policy: Policy) -> Bool {
+  @is_judged_fairly(history, policy)
+    and @is_confirmed_if_refuted(history, policy)
+    and @is_backed_if_cleared(history, policy)
+    and @is_marked_if_discredited(history, policy)
+}
+
+// Whether the cases differ from the earlier ones only in their standings and comparisons.
+spec fn are_same_rounds(cases: [Case], earlier: [Case]) -> Bool {
+  cases.size == earlier.size and every i, case in cases {
+    case.round == earlier[i].round and case.is_contradicted == earlier[i].is_contradicted
+  }
 }
 
 spec fn passed_in_working_case(

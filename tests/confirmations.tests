@@ -1,6 +1,6 @@
 // Once a round is confirmed, the others are judged without it, which can confirm them in turn.
 import flaky { Comparison, Report, triage }
-import ./helpers { after_solid_past, blames, only }
+import ./helpers { after_solid_past, blames, finding_of, only }
 
 fn report_of(jobs: [Text]) -> Report { triage(after_solid_past(jobs), "x", budget: 20) }
 
@@ -43,5 +43,8 @@ test "a round that's confirmed by a cleared machine's retries doesn't clear anot
   report = report_of(jobs + ["m x -FFF"])
   expect blames(report) == ["a suspected", "b confirmed", "c suspected"]
   expect report.outages[1].elsewhere == Comparison { compared: 5, reproduced: 4 }
-  expect report.tests(:broken) == []
+
+  // Only the tests that failed on m, on both revisions, are broken. The failures on c don't count.
+  expect report.tests(:broken) == ["t1", "t2", "t3"]
+  expect finding_of(report, "t12").evidence.on_revision.failures == 0
 }
