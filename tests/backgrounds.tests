@@ -1,0 +1,63 @@
+// A past run of failures is left out of the background rate if it was probably a breakage.
+import flaky { Policy, Report, Rerun, Tally, triage }
+import ./helpers { after_solid_past, finding_of, timeline }
+
+// Each word has t0's results on a new revision, of which the last is x. The others pass once there.
+fn report_of(words: Str) -> Report {
+  revisions = words.words().list()
+  var jobs = List<Text>()
+  for i, word in revisions {
+    revision = if i == revisions.size - 1 { "x" } else { "n{i}" }
+    jobs.push("g {revision} -{"P".repeat(99)}")
+    for letter in word.chars { jobs.push("g {revision} {letter}") }
+  }
+
+  triage(after_solid_past(jobs), "x", budget: 20)
+}
+
+test "one flake doesn't put past breakages into the rate" {
+  past = "FF P ".repeat(10) + "FP "
+  finding = finding_of(report_of(past + "FFF"), "t0")
+  expect finding.evidence.background == Tally { passes: 61, failures: 1 }
+  expect finding.explanation().contains("background rate 1.9%") and finding.verdict == :broken
+}
+
+test "a verdict still needs the full confidence" {
+  report = report_of("FF P ".repeat(10) + "FP FF")
+  finding = finding_of(report, "t0")
+  expect finding.evidence.background == Tally { passes: 61, failures: 1 }
+  expect finding.explanation().contains("98.8% likely broken") and finding.verdict == :undecided
+  expect report.reruns == [Rerun { test: "t0", times: 1 }]
+}
+
+// README.md gives this as a limit.
+test "a very flaky test's short breakage counts in its rate" {
+  report = report_of("FP ".repeat(10) + "FF P FFF")
+  finding = finding_of(report, "t0")
+  expect finding.evidence.background == Tally { passes: 61, failures: 12 }
+  expect finding.explanation().contains("background rate 15.7%") and finding.verdict == :undecided
+  expect report.reruns == [Rerun { test: "t0", times: 2 }]
+}
+
+fn background_of(words: Str, policy: Policy) -> Tally {
+  finding_of(triage(timeline("a", words), "head", 0, policy: policy), "a").evidence.background
+}
+
+// The failures in the rate of a test that has 61 passes, these flakes and one past run of failures.
+fn failures_in_rate(flakes: Size, run: Size, confidence: flaky.Chance) -> Size {
+  words = "{"F".repeat(flakes)}{"P".repeat(60)} {"F".repeat(run)} P"
+  background_of(words, Policy { confidence }).failures
+}
+
+test failures_in_rate {
+  // A run of two is 92.1% likely to have been a breakage after four flakes, and 89.1% after five.
+  4, 2, 0.99  => 4
+  4, 2, 0.999 => 4
+  5, 2, 0.99  => 7
+
+  // A lower confidence applies instead.
+  5, 2, 0.88  => 5
+
+  // One failure always counts.
+  0, 1, 0.5   => 1
+}
