@@ -1,6 +1,8 @@
 // A past run of failures is left out of the background rate if it was probably a breakage.
-import flaky { Policy, Report, Rerun, Tally, triage }
+import flaky { Policy, Report, Rerun, Streak, Tally, triage }
+import random
 import ./helpers { after_solid_past, finding_of, timeline }
+import ./odds { chance_broken }
 
 // Each word has t0's results on a new revision, of which the last is x. The others pass once there.
 fn report_of(words: Str) -> Report {
@@ -60,4 +62,28 @@ test failures_in_rate {
 
   // One failure always counts.
   0, 1, 0.5   => 1
+}
+
+test "however often a test was probably broken, its rate is that of its flakes" (seed: Int) {
+  var rng = random.new(seed)
+  policy = Policy { confidence: [0.5, 0.8, 0.9, 0.99, 0.999][rng.below(5)], window: 1_000 }
+  flakes = List<Text>.filled_by(rng.between(0, 8), _ => if rng.chance(0.5) { "FP" } else { "F P" })
+  passes = List<Text>.filled(rng.between(10, 150), "P")
+
+  // Each breakage below is followed by one more pass.
+  count = rng.between(1, 12)
+  own = Tally { passes: passes.size + flakes.size + count, failures: flakes.size }
+  var shortest: Size = 2
+  while chance_broken(own, Streak { here: shortest }, policy) < min(0.9, policy.confidence) {
+    shortest += 1
+  }
+
+  breakages = List.filled_by(count, _ => {
+    failure = if rng.chance(0.5) { "F" } else { "F " }
+    failure.repeat(shortest + rng.below(3)) + " P"
+  })
+
+  var past = flakes + breakages + passes
+  rng.shuffle(edit past)
+  expect background_of(past.join(" ") + " F", policy) == own
 }

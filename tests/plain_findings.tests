@@ -37,11 +37,15 @@ fn stretches(revisions: [Text], runs: [TestResult]) -> List<List<Text>> {
   revisions.split_where(revision => has_pass(revision, runs)).map(stretch => copy stretch)
 }
 
+fn is_left_out(background: Tally, failures: Size, policy: Policy) -> Bool {
+  chance = chance_broken(background, Streak { here: failures }, policy)
+  failures >= 2 and (chance >= 0.9 or chance >= policy.confidence)
+}
+
 fn background_of(revisions: [Text], runs: [TestResult], policy: Policy) -> Tally {
   var background = tally_of(on(revisions.filter(revision => has_pass(revision, runs)), runs))
   var lengths = stretches(revisions, runs).map(stretch => on(stretch, runs).size)
-  while lengths.min() is some(shortest)
-      and not is_breakage(background, Streak { here: shortest }, policy) {
+  while lengths.min() is some(shortest) and not is_left_out(background, shortest, policy) {
     background.failures += shortest
     lengths.remove(lengths.find(shortest) else panic("the shortest is in the list"))
   }
