@@ -62,7 +62,8 @@ The list changes no verdict, evidence, outage or rerun. A listed test's finding 
 | `:passing` | only passed |
 | `:not_run` | has no results |
 
-- **Findings.** `report.findings` has one for each test, most urgent first. `report.tests(:broken)` lists names, and `report.finding(name)` looks one up. A finding's `evidence` has its counts, its streak, its `chance_broken`, the revisions on which it was flaky and its background `failure_rate()`, which leaves out past breakages. `explanation()` puts that in a line. By default, a solid test is broken after 2 failures, a new one after 6, and one that fails half the time after 11.
+- **Findings.** `report.findings` has one for each test, most urgent first. `report.tests(:broken)` lists names, and `report.finding(name)` looks one up. A finding's `evidence` has its counts, its streak, its `chance_broken`, the revisions on which it was flaky and its background `failure_rate()`. `explanation()` puts that in a line. By default, a solid test is broken after 2 failures, a new one after 6, and one that fails half the time after 11.
+- **Background rates** leave out what were probably past breakages. A past run of two or more failures with no pass is left out if it's at least 90% likely to have been a breakage, or reaches the policy's `confidence` if that's lower. The shortest runs are judged first, each against the rate so far. A verdict still needs the full confidence.
 - **Bad machines.** `report.outages` lists the runs in which a machine failed nearly everything. Their results don't count. If other runs of those tests on that revision fail too, the machine is cleared and they do count. A few tests that were already failing aren't enough for that. If enough of them pass, it's `:confirmed`, and the other runs are judged without it. Until one of those happens it's only `:suspected`, so a revision that breaks everything stays undecided until a second machine tries it. A run is *contradicted* if a test that it failed passed on that revision in a run that mostly worked. Then only runs that mostly worked can clear it, and while it's suspected it can't help to clear another. After an outage, a machine is *down* until it's seen to work. A failing run that begins or has any of its failures in that time is discounted whole, as `:not_recovered`, unless it's large and the outage was only suspected.
 - **Reruns** are chosen to settle the most undecided tests, on average, with less weight on those that only a bad machine ran. The plan is the best there is for a budget of up to 250, and within one test of the best above that. A test that passed only on a bad machine has `has_discounted_pass` set, and stays undecided however often it fails. It's rerun like any other until its failures would have made it broken, and then gets no more.
 - **Quarantine.** `report.advised_to(:enter)` and `report.advised_to(:leave)` list the changes to make.
@@ -82,6 +83,8 @@ To change a threshold, pass something like `policy: flaky.Policy { confidence: 0
 
 ## Limits
 The chances assume that a test's runs fail independently. An earlier flake doesn't excuse today's failure, so a flaky test with a long enough run of bad luck is called broken.
+
+A history can't prove what an old run of failures was. A very flaky test's short breakages look like luck, so they still count in its rate.
 
 A bad machine is missed, and its failures count, so that healthy tests can be called flaky or broken, in these cases:
 - Its results name no job, and it went bad partway, or also ran a good job on that revision. The good and the bad can then be judged as one.
@@ -151,10 +154,10 @@ These rules still let an outage help to clear another machine's round, whose fai
 The tests/plain_*.tests files hold slow, plain models that share no code with the package. It's compared with them on generated histories and policies, with job names and without. The findings are compared with a list of known flaky tests too.
 - Which failing rounds may clear another, beyond what's above, whether an outage is confirmed or suspected, its `elsewhere`, and when a machine is down (tests/plain_machines.tests).
 - That a bad machine's failures stay discounted whichever tests are rerun on a good one, if none is flaky and the broken ones were already failing. Also that it's avoided until it has had a large round that counts, though for a suspected machine that can be one in which it failed every test (tests/known_faults.tests and tests/outages.tests).
-- Streaks, background rates, chances, flips, and the order of the findings (tests/plain_findings.tests).
+- Streaks, background rates, chances, flips, and the order of the findings (tests/plain_findings.tests and tests/backgrounds.tests).
 - That the plan for reruns is the best for budgets up to 250, and within one test of the best above that (tests/plain_reruns.tests and budget.tests).
 - That the list of known flaky tests changes no rerun, nor the order of the findings (tests/known_flaky.tests).
 - The wording of `summary()` and `explanation()`, and that no name can forge a line, by examples.
 - That generated policies and budgets cause no panic. Indexes and sums that the compiler can't show to be safe are checked at run time.
-- Accuracy, on a simulated CI (tests/season.tests). It found all 92 outages and blamed no other machine, called 97% of the breakages broken after one round of reruns, and was wrong in 1.3% of its broken verdicts. The test fails below 90% or above 2%.
+- Accuracy, on a simulated CI (tests/season.tests). It found all 92 outages and blamed no other machine, called 98% of the breakages broken after one round of reruns, and was wrong in 1.4% of its broken verdicts. The test fails below 90% or above 2%.
 - Size: test/large.stet triages a million results, with job names and without, and with every test listed. Each takes up to about a second, though the script doesn't fail if it's slower. One shape is slow: a series of revisions that each break everything, and are each settled by just three or four reruns on the machine that ran the one before. Each of those costs another pass over the history, about 0.3 s for a million results, or two passes if a contradicted round anywhere in the history is still suspected.

@@ -13,6 +13,10 @@ const assumed_passes = 4.75
 // One revision in five is taken to fix a test that was broken on the one before.
 const odds_of_fix = 0.25
 
+// A past streak is left out of the background rate if it's this likely to have been a breakage. If
+// it took as much as a verdict, each short one that counted would make the next look like luck.
+const past_confidence = 0.9
+
 // A test's failures on one revision, and on those around it as far as one where it passed.
 pub data Streak { here: Size = 0, nearby: Size = 0 }
 
@@ -52,7 +56,7 @@ pub fn is_breakage(background: Tally, streak: Streak, policy: Policy) -> Bool {
   streak.total() >= 2 and chance_broken(background, streak, policy) >= policy.confidence
 }
 
-// Adds up a test's results on these consecutive revisions, apart from where it was really broken.
+// Adds up a test's results on these consecutive revisions, apart from where it was likely broken.
 // Otherwise a week of breakage would make a solid test look unreliable, and excuse its next one.
 pub fn background_of(revisions: [Tally], policy: Policy) -> Tally {
   var background = Tally {}, streaks = List<Size>(), streak: Size = 0
@@ -68,10 +72,11 @@ pub fn background_of(revisions: [Tally], policy: Policy) -> Tally {
   }
 
   streaks.push(streak)
+  for_past = Policy { ..policy, confidence: min(policy.confidence, past_confidence) }
 
   // The shortest are judged first, so that two long breakages can't make each other look normal.
   for length in streaks.sorted() {
-    if is_breakage(background, Streak { here: length }, policy) { break }
+    if is_breakage(background, Streak { here: length }, for_past) { break }
     background.failures += length
   }
 
