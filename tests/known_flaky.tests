@@ -1,6 +1,6 @@
 // A caller can list the tests that it knows to be flaky, which then belong in quarantine.
 import flaky { Advice, Finding, Report, triage }
-import ./helpers { after_solid_past, finding_of }
+import ./helpers { after_solid_past, blames, finding_of }
 import ./worlds { worlds }
 
 fn report_of(jobs: [Text], known_flaky: [Text], quarantined: [Text] = []) -> Report {
@@ -87,13 +87,49 @@ test advice_for_listed_t0 {
   ["g w F", "g w F", "g x -P"]         => :enter
   ["g x F", "g y P"]                   => :stay_out
 
-  // Results in an outage make no difference, whether it's suspected or confirmed.
-  ["a x FFFFF"]                        => :enter
+  // A failure in a suspected outage holds it back too, but no other result in an outage does.
+  ["a x FFFFF"]                        => :stay_out
+  ["a x PFFFFFFFFF"]                   => :enter
+  ["a x PFFFFFFFFF", "a x FFFFF"]      => :stay_out
+  ["a w FFFFF", "g x -P"]              => :enter
+  ["a w FFFFF", "a x F"]               => :enter
   ["a x FFFFF", "g x -PPPP"]           => :enter
   ["a x PFFFFFFFFF", "g x FPPPPPPPPP"] => :stay_out
 
   // Once the machine is cleared, its failures count.
   ["a x FFFFF", "g x FFFFF"]           => :stay_out
+}
+
+const all_fail = "F".repeat(100)
+
+test "a listed test stays out while the revision may have broken everything" {
+  g: Str = each("g", "g/j")
+  report = report_of(["{g} x {all_fail}"], ["t0"])
+  finding = finding_of(report, "t0")
+  expect blames(report) == ["g suspected"]
+  expect finding.verdict == :undecided and finding.advice == :stay_out
+  expect finding.evidence.on_revision.failures == 0 and finding.discounted == 1
+  expect not report.summary().contains("quarantine")
+
+  settled = finding_of(report_of(["{g} x {all_fail}", "h x {all_fail}"], ["t0"]), "t0")
+  expect settled.verdict == :broken and settled.advice == :stay_out
+}
+
+test "it enters if the machine is known to be bad, or it has a pass that counts" {
+  confirmed = report_of(["g x {all_fail}", "h x -PPP"], ["t0"])
+  expect blames(confirmed) == ["g confirmed"] and confirmed.advised_to(:enter) == ["t0"]
+
+  passing = report_of(["g x {all_fail}", "h x P"], ["t0"])
+  expect blames(passing) == ["g suspected"] and passing.advised_to(:enter) == ["t0"]
+  expect passing.tests(:passing) == ["t0"]
+
+  down = report_of(["a w {all_fail}", suite("w"), "a x {all_fail}"], ["t0"])
+  expect blames(down) == ["a confirmed", "a not_recovered"] and down.advised_to(:enter) == ["t0"]
+}
+
+test "a suspected outage keeps no test in quarantine" {
+  report = report_of(["g x {all_fail}"], ["t0"], quarantined: ["t0", "t1"])
+  expect report.advised_to(:stay_in) == ["t0"] and report.advised_to(:leave) == ["t1"]
 }
 
 test "the list changes nothing but the advice for the tests on it" (seed: Int, budget: u8) {
