@@ -133,7 +133,7 @@ pub fn triage(
   claim if succeeds {
     every finding in result.findings {
       finding.advice is not :enter
-        or not rules.has_only_failed(history, result.outages, finding.test, revision)
+        or not rules.may_be_broken(history, result.outages, finding.test, revision)
     }
   }
 

@@ -37,14 +37,16 @@ spec fn had(
   }
 }
 
-// Whether the test has a failure that counts on this revision, and no pass that does.
-pub spec fn has_only_failed(
+// Whether the test has no pass that counts on this revision, and a failure there that counts or is
+// in a suspected outage.
+pub spec fn may_be_broken(
   history: [TestResult],
   outages: [Outage],
   name: Str,
   revision: Str,
 ) -> Bool {
-  had(history, outages, name, revision, :failed)
+  (had(history, outages, name, revision, :failed)
+      or failed_in_suspected_outage(history, outages, name, revision))
     and not had(history, outages, name, revision, :passed)
 }
 
@@ -59,6 +61,25 @@ pub spec fn passed_in_outage(
       and run.revision == revision
       and run.outcome is :passed
       and is_in_outage(outages, at)
+  }
+}
+
+// Whether the result at this position is in an outage that may yet be the revision's fault.
+pub spec fn is_in_suspected_outage(outages: [Outage], at: Int) -> Bool {
+  any outage in outages { outage.blame is :suspected and outage.positions.has(at) }
+}
+
+pub spec fn failed_in_suspected_outage(
+  history: [TestResult],
+  outages: [Outage],
+  name: Str,
+  revision: Str,
+) -> Bool {
+  any at, run in history {
+    run.test == name
+      and run.revision == revision
+      and run.outcome is :failed
+      and is_in_suspected_outage(outages, at)
   }
 }
 

@@ -75,20 +75,21 @@ table verdict_of(has_run: Bool, has_passed: Bool, has_failed: Bool, is_sure: Boo
   _     | _     | _     | _    => :undecided
 }
 
-fn advice_of(name: Text, world: World, here: Tally, conduct: Conduct) -> Advice {
+// `in_doubt` is the test's tally on the revision in suspected outages.
+fn advice_of(name: Text, world: World, here: Tally, in_doubt: Tally, conduct: Conduct) -> Advice {
   if world.quarantined.has(name) {
     if world.known_flaky.has(name) { return :stay_in }
     if here.failures > 0 and here.passes == 0 { return :stay_in }
     if conduct.clean_runs < world.policy.passes_to_leave { :stay_in } else { :leave }
   } else if world.known_flaky.has(name) {
-    if here.failures > 0 and here.passes == 0 { :stay_out } else { :enter }
+    if here.failures + in_doubt.failures > 0 and here.passes == 0 { :stay_out } else { :enter }
   } else {
     if here.passes == 0 or conduct.flips < world.policy.flips_to_enter { :stay_out } else { :enter }
   }
 }
 
-// `runs` are the test's results that count.
-fn check_finding(finding: Finding, runs: [TestResult], world: World) {
+// `runs` are the test's results that count, and `suspected` are all those in suspected outages.
+fn check_finding(finding: Finding, runs: [TestResult], suspected: [TestResult], world: World) {
   World { revision, policy, .. } = world
   here = tally_of(on([revision], runs))
   var revisions = revisions_of(runs)
@@ -120,7 +121,8 @@ fn check_finding(finding: Finding, runs: [TestResult], world: World) {
   conduct = conduct_of(runs, policy)
   expect finding.conduct == conduct
   expect finding.is_known_flaky == world.known_flaky.has(finding.test)
-  expect finding.advice == advice_of(finding.test, world, here, conduct)
+  in_doubt = tally_of(on([revision], suspected).filter(run => run.test == finding.test))
+  expect finding.advice == advice_of(finding.test, world, here, in_doubt, conduct)
 }
 
 test "each test has one finding, which matches a plain model" (seed: Int) {
@@ -131,8 +133,11 @@ test "each test has one finding, which matches a plain model" (seed: Int) {
       if not report.outages.any(outage => outage.positions.has(at)) { counted.push(run) }
     }
 
+    suspected = report.outages
+      .filter(outage => outage.blame is :suspected)
+      .flat_map(outage => outage.positions.map(at => world.history[at]))
     for finding in report.findings {
-      check_finding(finding, counted.filter(run => run.test == finding.test), world)
+      check_finding(finding, counted.filter(run => run.test == finding.test), suspected, world)
     }
 
     names = Set.of(world.history.map(run => run.test)).keys().sorted()
