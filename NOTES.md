@@ -1,15 +1,14 @@
 # Notes
 
 ## Open questions about the spec
-- Should a test that's listed as known flaky enter quarantine on a revision where it has only failed? The ticket says that it enters straight away, but rule 5 forbids that, since the failure may be a real breakage. Rule 5 is kept: the test stays out, whether it's broken or undecided, until it passes there or another revision is triaged.
-- Should a listed test also wait if its only failures on the revision are in an outage? Those never count against it (rule 2), so it enters, like one that wasn't run. But an outage that's only suspected can turn out to be a real breakage.
+None.
 
 ## Rules that must always hold
 1. A test is called flaky only after it both passed and failed on the same revision.
 2. Runs attributed to a bad machine never count against a test.
 3. The requested reruns never exceed the budget.
 4. A case that isn't settled is labeled undecided. No failure is dropped, and a test that passed on a revision, on any machine, is never called broken there.
-5. Quarantine never hides a real breakage: a test that has only failed on this revision is never sent there, even if it's listed as known flaky.
+5. Quarantine never hides a real breakage: a test is never sent there, even if it's listed as known flaky, while it has no pass that counts on this revision, and a failure there that counts or is in a suspected outage.
 6. A failing round that a working machine has contradicted is never cleared by another failing round.
 7. The first round after a cut is an outage, unless its failures were reproduced in a round that mostly worked or on another machine.
 8. A cut never costs a job its good part: every first attempt before the cut counts, pass or fail.
@@ -41,8 +40,8 @@
 - A rerun names no machine. When every machine is to be avoided, the caller swaps the shards.
 - A pass in an outage makes no test flaky or passing, and changes no count, streak, chance or quarantine advice. It only keeps its test from being called broken on that revision, so an undecided test can be over 99% "likely broken". The explanation mentions it unless the test has a pass that counts there.
 - A flip is forgotten once `passes_to_leave` passes in a row have followed its last failure, so that the test isn't sent straight back to quarantine.
-- A quarantined test gets verdicts and reruns like any other, and stays in quarantine if it has only failed on this revision, whether it's broken or undecided. A quarantined name with no results gets no finding.
-- A listed test that isn't in quarantine is advised to enter with no flips, even if it wasn't run on the revision, unless it has only failed there. "Only failed" goes by the results that count, as it does for leaving.
+- A quarantined test gets verdicts and reruns like any other, and stays in quarantine if it has only failed on this revision, whether it's broken or undecided. That goes by the results that count. A quarantined name with no results gets no finding.
+- A listed test that isn't in quarantine is advised to enter with no flips, even if it wasn't run on the revision, unless rule 5 holds it back. Waiting doesn't count a failure in a suspected outage against it. A failure in a confirmed or not-recovered outage doesn't hold it back.
 - A listed test's quarantine line says "listed as known flaky", even if it would have entered anyway. One that stays in or out has no such line.
 - Passes that a test had while it was listed count toward leaving once it's off the list.
 - Repeating a name in the list makes no difference, and a listed name with no results gets no finding.

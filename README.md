@@ -49,7 +49,7 @@ report = flaky.triage(history, "b2", budget: 3, known_flaky: ["upload"])
 ```
 quarantine  upload  listed as known flaky
 ```
-A listed test is advised to enter quarantine straight away, even if it wasn't run on the revision. The exception is one that has only failed there, which stays out for now, since it may be really broken. Once it's in, it stays in however often it passes. When you take it off the list the usual rule for leaving applies, and the passes that it had while listed count.
+A listed test is advised to enter quarantine straight away, even if it wasn't run on the revision. The exception is one that has no pass that counts there, and a failure that counts or is in a suspected outage. It stays out for now, since it may be really broken. Once it's in, it stays in however often it passes. When you take it off the list the usual rule for leaving applies, and the passes that it had while listed count.
 
 The list changes no verdict, evidence, outage or rerun. A listed test's finding has `is_known_flaky` set, and a listed name with no results gets no finding.
 
@@ -103,7 +103,7 @@ A real breakage stays undecided in these cases:
 - The test passed on that revision on a bad machine, even if that pass was false.
 - It failed in a run that failed nearly everything, and began while its machine was down. That run stays discounted, even if the machine is mended before it ends.
 
-Only a failure that counts on the revision keeps a listed test out of quarantine. So one that's really broken is advised to enter if it wasn't run there, or only ran in an outage, even a suspected one. It still gets its verdicts and reruns.
+A listed test that's really broken is advised to enter quarantine if it wasn't run on the revision, or only ran in outages that are confirmed or not recovered. It still gets its verdicts and reruns.
 
 ## What's proved
 These are claims of `triage`, for every history, budget, policy and list of known flaky tests. The proofs cover calls that return, so they don't rule out a panic or an endless loop.
@@ -126,7 +126,7 @@ A result *counts* if it's in none of the report's outages, not even a suspected 
 - A round is *vouched for* if rounds that mostly worked ran three of its failed tests, and reproduced its failures by themselves.
 
 The rules:
-- A result in an outage leaves no trace in its test's counts, streak, background, chance, clean runs or flips, from which the verdict and the advice follow. It changes the verdict in just two ways: a test whose only results on the revision are in outages is undecided, and not `:not_run`, and one that passed in an outage there is never broken.
+- A result in an outage leaves no trace in its test's counts, streak, background, chance, clean runs or flips. It changes the verdict in just two ways: a test whose only results on the revision are in outages is undecided, and not `:not_run`, and one that passed in an outage there is never broken. It changes the advice in just one: a failure in a suspected outage can keep a listed test out of quarantine.
 - Each outage is one whole failing round, and is large unless it's `:not_recovered`. Its job, machine, revision, `is_after_cut` and count of failures are right.
 - Every large failing round is an outage, unless its failures were reproduced. So is the first round after a cut.
 - A cut never costs a job its good part. If a job's first round, taken whole, mostly worked, then every first attempt up to its last pass counts, pass or fail.
@@ -138,9 +138,9 @@ The rules:
 
 These rules still let an outage help to clear another machine's round, whose failures then count. It's only tested that the failures which clear a round are never in a `:confirmed` or `:not_recovered` outage.
 
-**Quarantine.** A test has *only failed* if it has a failure that counts on the revision, and no pass that does. So one whose failures there are all in outages hasn't, even if it's really broken. Its *flips* are the recent revisions on which it was flaky.
-- No test that has only failed is advised to enter, whether it's listed as known flaky or not.
-- A listed test is advised to enter exactly when it isn't in quarantine and hasn't only failed.
+**Quarantine.** A test has *only failed* if it has a failure that counts on the revision, and no pass that does. It's *held back* if it has no pass that counts there, and a failure that counts or is in a suspected outage. So one whose failures there are all in confirmed or `:not_recovered` outages isn't, even if it's really broken. Its *flips* are the recent revisions on which it was flaky.
+- No test that's held back is advised to enter, whether it's listed as known flaky or not.
+- A listed test is advised to enter exactly when it isn't in quarantine and isn't held back.
 - Any other test is advised to enter exactly when it isn't in quarantine, has a pass that counts on the revision, and has at least `flips_to_enter` flips. It has then both passed and failed on at least that many revisions. That no recent flip is missed, and that old ones are forgotten, is only tested.
 - A test is advised to leave exactly when it's in quarantine, isn't listed, hasn't only failed, and its last `passes_to_leave` runs that count all passed. So a listed test is never advised to leave.
 - A finding has `is_known_flaky` exactly when its test is listed. The list changes nothing else in the findings but the advice for the tests on it, and doesn't change the outages or the machines to avoid. That it doesn't change the reruns, or the findings' order, is only tested.

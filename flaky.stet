@@ -75,7 +75,7 @@ UnknownRevision is Shown {
 
 // Judges each test on one revision. The history is oldest first, and includes that revision's
 // results. `quarantined` names the tests that are in quarantine now. `known_flaky` names those that
-// should be there even if they haven't flaked, though none is sent while it has only failed.
+// should be there even if they haven't flaked, though none is sent while it may be broken.
 pub fn triage(
   history: [TestResult],
   revision: Str,
@@ -113,8 +113,16 @@ pub fn triage(
   claim if succeeds {
     every finding in result.findings {
       runs = rules.counted_runs(history, result.outages, finding.test)
+      in_doubt = rules.failed_in_suspected_outage(history, result.outages, finding.test, revision)
       rules.is_broken_only_when_sure(finding, runs, revision, policy)
-        and rules.is_well_advised(finding, runs, revision, quarantined.has(finding.test), policy)
+        and rules.is_well_advised(
+          finding,
+          runs,
+          revision,
+          in_doubt,
+          quarantined.has(finding.test),
+          policy,
+        )
     }
   }
 
@@ -309,8 +317,16 @@ fn judge_all(
 
   claim every finding in result {
     runs = rules.counted_runs(history, outages, finding.test)
+    in_doubt = rules.failed_in_suspected_outage(history, outages, finding.test, revision)
     rules.is_broken_only_when_sure(finding, runs, revision, policy)
-      and rules.is_well_advised(finding, runs, revision, quarantined.has(finding.test), policy)
+      and rules.is_well_advised(
+        finding,
+        runs,
+        revision,
+        in_doubt,
+        quarantined.has(finding.test),
+        policy,
+      )
   }
 
   claim every finding in result { finding.is_known_flaky == known_flaky.has(finding.test) }
@@ -349,16 +365,20 @@ fn judge(
   claim result.is_known_flaky == is_known_flaky
   claim rules.fits_runs(result, record.runs, revision)
   claim rules.is_broken_only_when_sure(result, record.runs, revision, policy)
-  claim rules.is_well_advised(result, record.runs, revision, is_quarantined, policy)
+  claim rules.is_well_advised(
+    result, record.runs, revision, record.has_suspected_failure, is_quarantined, policy,
+  )
   claim identical(result.evidence, verdicts.gather(record.runs, revision, policy))
   claim result.conduct
     == quarantine.conduct_of(record.runs, result.evidence.flaky_revisions, policy)
 
-  Record { runs, discounted, has_discounted_pass } = record
+  Record { runs, discounted, has_discounted_pass, has_suspected_failure } = record
   evidence = verdicts.gather(runs, revision, policy)
   verdict = evidence.verdict(discounted, policy, has_discounted_pass)
   conduct = quarantine.conduct_of(runs, evidence.flaky_revisions, policy)
-  advice = quarantine.advise(is_quarantined, is_known_flaky, evidence.on_revision, conduct, policy)
+  advice = quarantine.advise(
+    is_quarantined, is_known_flaky, evidence.on_revision, has_suspected_failure, conduct, policy,
+  )
   Finding {
     test: name,
     verdict,
@@ -407,14 +427,21 @@ fn mark_outages(size: Size, outages: [Outage]) -> List<Bool> {
 }
 
 // One test's results that count, how many of its results on the revision don't, and whether one of
-// those is a pass.
-data Record { runs: List<Run> = [], discounted: Size = 0, has_discounted_pass: Bool = false }
+// those is a pass, or a failure in a suspected outage.
+data Record {
+  runs: List<Run> = [],
+  discounted: Size = 0,
+  has_discounted_pass: Bool = false,
+  has_suspected_failure: Bool = false,
+}
 
 fn records_by_test(history: [TestResult], outages: [Outage], revision: Str) -> Map<Text, Record> {
   claim every name, record in result {
     record.runs == rules.counted_runs(history, outages, name)
       and record.discounted == rules.discounted_count(history, outages, name, revision)
       and record.has_discounted_pass == rules.passed_in_outage(history, outages, name, revision)
+      and record.has_suspected_failure
+        == rules.failed_in_suspected_outage(history, outages, name, revision)
   }
 
   claim every run in history { result.has(run.test) }
@@ -423,6 +450,7 @@ fn records_by_test(history: [TestResult], outages: [Outage], revision: Str) -> M
   }
 
   is_discounted = mark_outages(history.size, outages)
+  is_suspected = mark_outages(history.size, outages.filter(outage => outage.blame is :suspected))
   var records = Map<Text, Record>()
   for at, run in history {
     invariant every name: Text {
@@ -439,12 +467,18 @@ fn records_by_test(history: [TestResult], outages: [Outage], revision: Str) -> M
         == rules.passed_in_outage(history[..at], outages, name, revision)
     }
 
+    invariant every name: Text {
+      (records.get(name) else Record {}).has_suspected_failure
+        == rules.failed_in_suspected_outage(history[..at], outages, name, revision)
+    }
+
     edit record = records.get_or_insert(run.test, Record {})
     if not is_discounted[at] {
       record.runs.push(Run { revision: run.revision, outcome: run.outcome })
     } else if run.revision == revision {
       record.discounted += 1
       if run.outcome is :passed { record.has_discounted_pass = true }
+      if run.outcome is :failed and is_suspected[at] { record.has_suspected_failure = true }
     }
   }
 

@@ -30,10 +30,12 @@ pub fn conduct_of(runs: [Run], flaky_revisions: [Text], policy: Policy) -> Condu
   Conduct { clean_runs, flips: flaky_revisions.count(revision => failed_lately.has(revision)) }
 }
 
+// `has_suspected_failure` says whether the test failed on the revision in a suspected outage.
 pub fn advise(
   is_quarantined: Bool,
   is_known_flaky: Bool,
   on_revision: Tally,
+  has_suspected_failure: Bool,
   conduct: Conduct,
   policy: Policy,
 ) -> Advice {
@@ -42,8 +44,10 @@ pub fn advise(
   if is_known_flaky {
     if is_quarantined { return :stay_in }
 
-    // A flaky test can really break too, and quarantine would hide that.
-    return if has_only_failed { :stay_out } else { :enter }
+    // A flaky test can really break too, and quarantine would hide that. A suspected outage may yet
+    // turn out to be such a breakage.
+    may_be_broken = has_only_failed or (has_suspected_failure and not has_passed)
+    return if may_be_broken { :stay_out } else { :enter }
   }
 
   // Without a pass on this revision the test may be really broken, and quarantine would hide that.

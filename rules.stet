@@ -170,6 +170,7 @@ pub spec fn is_well_advised(
   finding: Finding,
   runs: [Run],
   revision: Str,
+  has_suspected_failure: Bool,
   is_quarantined: Bool,
   policy: Policy,
 ) -> Bool {
@@ -180,7 +181,7 @@ pub spec fn is_well_advised(
   passed = has_run(runs, revision, :passed)
   only_failed = has_run(runs, revision, :failed) and not passed
   should_enter = (passed and conduct.flips >= policy.flips_to_enter)
-    or (finding.is_known_flaky and not only_failed)
+    or (finding.is_known_flaky and not only_failed and (passed or not has_suspected_failure))
   should_leave =
     conduct.clean_runs >= policy.passes_to_leave and not only_failed and not finding.is_known_flaky
   advice_fits = match finding.advice {
