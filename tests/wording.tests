@@ -1,5 +1,5 @@
 import flaky { Policy, triage }
-import ./helpers { finding_of, job, named, timeline }
+import ./helpers { after_solid_past, finding_of, job, named, timeline }
 
 test "a summary has a line for each thing that needs attention" {
   history = timeline("pay", "P ".repeat(50) + "F F F")
@@ -31,6 +31,34 @@ test "a summary says why a machine's runs were discounted" {
     avoid   m  not seen to work since its outage
 
     """
+}
+
+// Takes the jobs that follow the solid past, and returns what the outages' lines say.
+fn reasons(jobs: [Text], policy: Policy = Policy {}) -> List<Text> {
+  summary = triage(after_solid_past(jobs), "x", 20, policy: policy).summary()
+  summary.lines().filter(line => line.starts_with("outage")).map(line => {
+    copy line[(line.find_bytes("failed") else panic("an outage's line gives its failures"))..]
+  })
+}
+
+const all_fail = "F".repeat(100)
+const too_few_worked = "failed elsewhere too, but too few in runs that mostly worked"
+
+test "a suspected outage's line says if its tests did run elsewhere" {
+  expect reasons(["a x {all_fail}", "b x {all_fail}", "g x P"])
+    == List.filled(2, "failed 100 of 100; 100 of 100 {too_few_worked}")
+  expect reasons(["a/j x {all_fail}", "b x {"F".repeat(19)}", "g x {"-".repeat(50)}P"])[0]
+    == "failed 100 of 100 in job j; 19 of 20 {too_few_worked}"
+}
+
+test "that takes three of its failed tests, or all if it has fewer" {
+  new_test = "-".repeat(98) + "P"
+  expect reasons(["a x {all_fail}", "g x FF{new_test}"])
+    == ["failed 100 of 100; too few have run elsewhere to rule out the revision"]
+  expect reasons(["g w FFFPP", "a x {all_fail}", "h x FFF"])
+    == ["failed 100 of 100; 3 of 3 {too_few_worked}"]
+  expect reasons(["a x FF", "b x FF", "g x P"], Policy { outage_tests: 2 })
+    == List.filled(2, "failed 2 of 2; 2 of 2 {too_few_worked}")
 }
 
 test "an estimate is never shown as certain" {
