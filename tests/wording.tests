@@ -1,5 +1,6 @@
 import flaky { Policy, triage }
 import ./helpers { after_solid_past, finding_of, job, named, timeline }
+import ./worlds { crowded_worlds, worlds }
 
 test "a summary has a line for each thing that needs attention" {
   history = timeline("pay", "P ".repeat(50) + "F F F")
@@ -59,6 +60,28 @@ test "that takes three of its failed tests, or all if it has fewer" {
     == ["failed 100 of 100; 3 of 3 {too_few_worked}"]
   expect reasons(["a x FF", "b x FF", "g x P"], Policy { outage_tests: 2 })
     == List.filled(2, "failed 2 of 2; 2 of 2 {too_few_worked}")
+}
+
+test "each outage's line gives the reason that its counts bear out" (seed: Int) {
+  for world in worlds(seed, 10) + crowded_worlds(seed, 10) {
+    report = world.report()
+    summary = report.summary()
+    lines = summary.lines().filter(line => line.starts_with("outage"))
+    outages = report.outages.filter(outage => outage.revision == world.revision)
+    expect lines.size == outages.size
+    for i, outage in outages {
+      flaky.Comparison { compared, reproduced } = outage.elsewhere
+      reason = match outage.blame {
+        :confirmed => "{compared - reproduced} of {compared} passed elsewhere"
+        :not_recovered => "it hasn't recovered from an earlier outage"
+        :suspected if compared >= 3 or compared == outage.failures =>
+          "{reproduced} of {compared} {too_few_worked}"
+        :suspected => "too few have run elsewhere to rule out the revision"
+      }
+
+      expect lines[i].ends_with("; {reason}")
+    }
+  }
 }
 
 test "an estimate is never shown as certain" {
