@@ -29,6 +29,7 @@ None.
 - A job is cut just after its last pass if its first round, taken whole, mostly worked, and it then failed at least `cut_tests` different tests (10 by default), or `outage_tests` if that's more. Retries count among them. The two parts are judged as separate jobs, so attempts are counted afresh. Results with no job are never cut.
 - Suspecting, confirming, clearing, contradicting, going down and recovering go by machine and not by job, so a machine's failing jobs never clear each other.
 - An outage holds only its own round's results. It gives its job, which is empty if there's none, and whether it came after a cut. Its summary line names the job, and says "went bad partway" if it came after a cut.
+- A suspected outage's line says "R of C failed elsewhere too, but too few in runs that mostly worked" once three of its failed tests were compared, or all if it has fewer. Until then it says that too few have run elsewhere.
 - A machine that failed nearly everything, where no other has tried those tests, is only suspected. Its run is discounted, and reruns are requested.
 - A round that failed nearly everything can be confirmed or cleared once three of its failed tests, or all of them if it has fewer, have run elsewhere on that revision. It's confirmed unless nearly all of those failed there too. Rounds that mostly worked are asked first, and then failing rounds on other machines. A round that's confirmed or not recovered never clears another.
 - Once a round is confirmed, those still suspected are judged without it, until no more are confirmed. Only then do failing rounds clear any. If a cleared machine's small rounds then confirm another, the clearing is done again without that one. A confirmation is never withdrawn, and its `elsewhere` is the comparison that it was made on.

@@ -157,7 +157,7 @@ The tests/plain_*.tests files hold slow, plain models that share no code with th
 - Streaks, background rates, chances, flips, and the order of the findings (tests/plain_findings.tests and tests/backgrounds.tests).
 - That the plan for reruns is the best for budgets up to 250, and within one test of the best above that (tests/plain_reruns.tests and budget.tests).
 - That the list of known flaky tests changes no rerun, nor the order of the findings (tests/known_flaky.tests).
-- The wording of `summary()` and `explanation()`, and that no name can forge a line, by examples.
+- The wording of `summary()` and `explanation()`, and that no name can forge a line, by examples. An outage's reason is also checked against its counts on generated histories.
 - That generated policies and budgets cause no panic. Indexes and sums that the compiler can't show to be safe are checked at run time.
 - Accuracy, on a simulated CI (tests/season.tests). It found all 92 outages and blamed no other machine, called 98% of the breakages broken after one round of reruns, and was wrong in 1.4% of its broken verdicts. The test fails below 90% or above 2%.
 - Size: test/large.stet triages a million results, with job names and without, and with every test listed. Each takes up to about a second, though the script doesn't fail if it's slower. One shape is slow: a series of revisions that each break everything, and are each settled by just three or four reruns on the machine that ran the one before. Each of those costs another pass over the history, about 0.3 s for a million results, or two passes if a contradicted round anywhere in the history is still suspected.

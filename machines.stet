@@ -17,7 +17,7 @@ const tests_to_compare = 3
 // Why a round is discounted.
 pub type Blame =
   | confirmed      // Tests that it failed passed elsewhere.
-  | suspected      // Too little has run elsewhere to tell, so it may yet be the revision's fault.
+  | suspected      // Other runs haven't settled it, so it may yet be the revision's fault.
   | not_recovered  // The machine hasn't been seen to work since an earlier outage.
 
 // How many of a round's failed tests also ran elsewhere, and how many of those failed there too.
@@ -469,7 +469,7 @@ fn rule_on(
 }
 
 // Whether enough of a round's failed tests have run elsewhere to say whose fault they are.
-fn is_enough_to_judge(elsewhere: Comparison, failures: Size) -> Bool {
+pub fn is_enough_to_judge(elsewhere: Comparison, failures: Size) -> Bool {
   elsewhere.compared >= min(tests_to_compare, failures)
 }
 

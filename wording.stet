@@ -1,6 +1,7 @@
 // Puts a report into words.
 import unicode
 import ./flaky { Finding, Outage, Report }
+import ./machines { is_enough_to_judge }
 
 pub fn explain_finding(finding: Finding) -> Text {
   evidence = finding.evidence
@@ -36,6 +37,9 @@ fn explain_outage(outage: Outage) -> Text {
   reason = match outage.blame {
     :confirmed =>
       "{elsewhere.compared - elsewhere.reproduced} of {elsewhere.compared} passed elsewhere"
+    :suspected if is_enough_to_judge(elsewhere, outage.failures) =>
+      "{elsewhere.reproduced} of {elsewhere.compared} failed elsewhere too, "
+        + "but too few in runs that mostly worked"
     :suspected => "too few have run elsewhere to rule out the revision"
     :not_recovered => "it hasn't recovered from an earlier outage"
   }
