@@ -35,10 +35,11 @@ fn main() {
   var report = timed("a large project", history, 200)
   verify(report.outages.size == 10 and report.tests(:undecided).size == 550, "ten outages")
 
-  // The list has a million names, with each test's 100 times. The 50 that only failed stay out.
+  // The list has a million names, with each test's 100 times. The 550 undecided ones stay out,
+  // of which 500 failed in a suspected outage.
   report = timed("the same with every test listed", history, 200, history.map(run => run.test))
-  verify(report.advised_to(:enter).size == 9_950, "all but 50 tests to enter quarantine")
-  verify(report.summary().count("listed as known flaky") == 9_950, "a line for each")
+  verify(report.advised_to(:enter).size == 9_450, "all but 550 tests to enter quarantine")
+  verify(report.summary().count("listed as known flaky") == 9_450, "a line for each")
 
   for i, edit run in history { run.job = "build-{i / 10_000}/shard-{i % 20}" }
   report = timed("the same in named jobs", history, 200)
