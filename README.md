@@ -160,4 +160,6 @@ The tests/plain_*.tests files hold slow, plain models that share no code with th
 - The wording of `summary()` and `explanation()`, and that no name can forge a line, by examples. An outage's reason is also checked against its counts on generated histories.
 - That generated policies and budgets cause no panic. Indexes and sums that the compiler can't show to be safe are checked at run time.
 - Accuracy, on a simulated CI (tests/season.tests). It found all 92 outages and blamed no other machine, called 98% of the breakages broken after one round of reruns, and was wrong in 1.4% of its broken verdicts. The test fails below 90% or above 2%.
-- Size: test/large.stet triages a million results, with job names and without, and with every test listed. Each takes up to about a second, though the script doesn't fail if it's slower. One shape is slow: a series of revisions that each break everything, and are each settled by just three or four reruns on the machine that ran the one before. Each of those costs another pass over the history, about 0.3 s for a million results, or two passes if a contradicted round anywhere in the history is still suspected.
+- Size: test/large.stet triages a million results, with job names and without, and with every test listed. Each takes one to four seconds, the longer if nearly every result is in an outage, though the script doesn't fail if it's slower. A chain of rulings is slow, since each link costs another pass over the history, which is up to about 0.7 s for a million results:
+  - A series of revisions each break everything, and are each settled by just three or four reruns on the machine that ran the one before. Each link costs two passes if a contradicted round anywhere in the history is still suspected.
+  - A series of rounds can each only be confirmed once the one before has been. If that takes a cleared machine's reruns, all of the clearing is done again too.

@@ -82,6 +82,25 @@ fn main() {
   report = timed("two bad machines against one pass", history, 200)
   verify(report.outages.size == 100 and report.tests(:undecided).size == 4_999, "100 outages")
 
+  // On each of 100 revisions m0 fails 1,000 tests, of which m1 fails 200 and m2 the rest. Once m1
+  // is confirmed by m2's passes, so is m0.
+  history = List.filled_by(100, revision => revision).flat_map(revision => {
+    m = revision * 3
+    List.filled_by(1_000, n => run_of(n, revision, m, false))
+      + List.filled_by(400, n => run_of(800 + n, revision, m + 1, false))
+      + List.filled_by(8_600, n => run_of(n, revision, m + 2, 800 <= n < 1_200))
+  })
+
+  report = timed("one confirmation leads to another", history, 200)
+  verify(report.outages.count(outage => outage.blame is :confirmed) == 200, "200 confirmed")
+  verify(report.tests(:undecided).size == 8_600, "every failure to be discounted")
+
+  // Each of 20 machines runs its 500 tests on 100 revisions by turns. Only r0 also runs elsewhere.
+  history = List.filled_by(1_000_000, i => run_of(i / 100, 99 - i % 100, i / 50_000, false))
+    + List.filled_by(10_000, name => run_of(name, 0, 20, true))
+  report = timed("every round spans an outage", history, 200)
+  verify(report.outages.count(outage => outage.blame is :not_recovered) == 1_980, "1,980 relapses")
+
   history = List.filled_by(200_000, i => run_of(0, i / 199_999, 0, i == 0))
   report = timed("one test that almost never passes", history, 10_000_000)
   verify(report.reruns.size == 1, "one test to be rerun")
