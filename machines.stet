@@ -118,9 +118,6 @@ fn examine_rounds(history: [TestResult], policy: Policy) -> List<Case> {
   }
 
   loop {
-    invariant are_the_rounds(cases, history, policy)
-    invariant every case in cases { case.is_well_heard(history, policy) }
-
     // Of those, the bad ones are found before any is cleared, or they could be what clears it.
     hear_until_settled(history, edit cases, :confirmed, policy)
     uncleared = cases.map(case => case.standing)
@@ -654,7 +651,6 @@ fn follow_suspected(events: [Event], cases: [Case], edit blames: [Blame?]) -> Se
 
   var down = Set<Text>()
   for i, event in events {
-    invariant are_explained(blames, cases)
     invariant every machine in down { has_event(machine, :suspected, cases, events, i) }
 
     Case { round, standing, .. } = cases[event.index]

@@ -259,9 +259,9 @@ pub proof fn fair_to_history(
 
   name = finding.test
 
-  // The runs have a pass, or a failure, just when the history has one that's in no outage.
+  // The runs have a pass just when the history has one that's in no outage.
   counted_runs_match(history, outages, name, revision, :passed)
-  counted_runs_match(history, outages, name, revision, :failed)
+  counted_runs_match(history, outages, name, revision, :failed)  // The same goes for a failure.
 
   // A test that ran and has neither must have had its results discounted.
   each_run_is_counted_or_discounted(history, outages, name, revision)
