@@ -12,7 +12,7 @@ None.
 6. A failing round that a working machine has contradicted is never cleared by another failing round.
 7. The first round after a cut is an outage, unless its failures were reproduced in a round that mostly worked or on another machine.
 8. A cut never costs a job its good part: every first attempt before the cut counts, pass or fail.
-9. A history that names no job gets the same answers and summary as it did before jobs could be named.
+9. Naming jobs is optional: a history that names none is judged by each machine's attempts on a revision, is never cut, and has no job in its outages or summary.
 10. A test that's listed as known flaky is never advised to leave quarantine.
 11. That list changes no verdict, evidence, outage or rerun, and no advice for a test that isn't on it.
 12. A failing round never counts if any of its failures came while its machine was down after a confirmed outage.
@@ -37,7 +37,7 @@ None.
 - While a contradicted round is suspected, another round is only cleared if it would be both with that round's results and without them. They can still help to confirm another, and they're in its `elsewhere`.
 - A test that was already failing would fail anywhere, so it can't clear a machine alone. A round stays suspected until nearly all of its failures, or three of its new ones (all, if it has fewer), have failed elsewhere. That's enough to clear it, and then all of its failures count. A failure is new unless the test also failed the last time that it ran in a round that mostly worked.
 - A machine goes down when an outage of at least `outage_tests` tests begins, and again at each failure in it. It's down until it begins a round of that size that counts. Until then its small failing rounds are discounted too, and so are its large ones if the outage was confirmed. A small round that mostly worked is believed, failures and all.
-- A failing round is discounted whole as not recovered if it began while its machine was down, or would be had it begun at any one of its failures. If it's large, it takes its machine down from then on, as a confirmed outage does. Before then it keeps its machine under suspicion unless other runs cleared it, and it never brings its machine back.
+- A failing round is discounted whole as not recovered if that rule applies at its first result, or at any one of its failures. If it's large, it takes its machine down from then on, as a confirmed outage does. Before then it keeps its machine under suspicion unless other runs cleared it, and it never brings its machine back.
 - A rerun names no machine. When every machine is to be avoided, the caller swaps the shards.
 - A pass in an outage makes no test flaky or passing, and changes no count, streak, chance or quarantine advice. It only keeps its test from being called broken on that revision, so an undecided test can be over 99% "likely broken". The explanation mentions it unless the test has a pass that counts there.
 - A flip is forgotten once `passes_to_leave` passes in a row have followed its last failure, so that the test isn't sent straight back to quarantine.

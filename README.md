@@ -64,7 +64,8 @@ The list changes no verdict, evidence, outage or rerun. A listed test's finding 
 
 - **Findings.** `report.findings` has one for each test, most urgent first. `report.tests(:broken)` lists names, and `report.finding(name)` looks one up. A finding's `evidence` has its counts, its streak, its `chance_broken`, the revisions on which it was flaky and its background `failure_rate()`. `explanation()` puts that in a line. By default, a solid test is broken after 2 failures, a new one after 6, and one that fails half the time after 11.
 - **Background rates** leave out what were probably past breakages. A past run of two or more failures with no pass is left out if it's at least 90% likely to have been a breakage, or reaches the policy's `confidence` if that's lower. The shortest runs are judged first, each against the rate so far. A verdict still needs the full confidence.
-- **Bad machines.** `report.outages` lists the runs in which a machine failed nearly everything. Their results don't count. If other runs of those tests on that revision fail too, the machine is cleared and they do count. A few tests that were already failing aren't enough for that. If enough of them pass, it's `:confirmed`, and the other runs are judged without it. Until one of those happens it's only `:suspected`, so a revision that breaks everything stays undecided until a second machine tries it. A run is *contradicted* if a test that it failed passed on that revision in a run that mostly worked. Then only runs that mostly worked can clear it, and while it's suspected it can't help to clear another. After an outage, a machine is *down* until it's seen to work. A failing run that begins or has any of its failures in that time is discounted whole, as `:not_recovered`, unless it's large and the outage was only suspected.
+- **Bad machines.** `report.outages` lists the runs in which a machine failed nearly everything. Their results don't count. If other runs of those tests on that revision fail too, the machine is cleared and they do count. A few tests that were already failing aren't enough for that. If enough of them pass, it's `:confirmed`, and the other runs are judged without it. Until one of those happens it's only `:suspected`, so a revision that breaks everything stays undecided until a second machine tries it. A run is *contradicted* if a test that it failed passed on that revision in a run that mostly worked. Then only runs that mostly worked can clear it, and while it's suspected it can't help to clear another.
+- **Machines that are down.** After an outage, a machine is *down* until it's seen to work. If a run that failed nearly everything began in that time, or had any of its failures then, it's discounted whole as `:not_recovered`. A large one is judged as usual if it's confirmed itself, or if the outage was only suspected.
 - **Reruns** are chosen to settle the most undecided tests, on average, with less weight on those that only a bad machine ran. The plan is the best there is for a budget of up to 250, and within one test of the best above that. A test that passed only on a bad machine has `has_discounted_pass` set, and stays undecided however often it fails. It's rerun like any other until its failures would have made it broken, and then gets no more.
 - **Quarantine.** `report.advised_to(:enter)` and `report.advised_to(:leave)` list the changes to make.
 
@@ -160,6 +161,6 @@ The tests/plain_*.tests files hold slow, plain models that share no code with th
 - The wording of `summary()` and `explanation()`, and that no name can forge a line, by examples. An outage's reason is also checked against its counts on generated histories.
 - That generated policies and budgets cause no panic. Indexes and sums that the compiler can't show to be safe are checked at run time.
 - Accuracy, on a simulated CI (tests/season.tests). It found all 92 outages and blamed no other machine, called 98% of the breakages broken after one round of reruns, and was wrong in 1.4% of its broken verdicts. The test fails below 90% or above 2%.
-- Size: test/large.stet triages a million results, with job names and without, and with every test listed. Each takes one to four seconds, the longer if nearly every result is in an outage, though the script doesn't fail if it's slower. A chain of rulings is slow, since each link costs another pass over the history, which is up to about 0.7 s for a million results:
+- Size: test/large.stet triages a million results, with job names and without, and with every test listed. Each takes a second or two, or up to four if nearly every result is in an outage, though the script doesn't fail if it's slower. A chain of rulings is slow, since each link costs another pass over the history, which is up to about 0.7 s for a million results:
   - A series of revisions each break everything, and are each settled by just three or four reruns on the machine that ran the one before. Each link costs two passes if a contradicted round anywhere in the history is still suspected.
   - A series of rounds can each only be confirmed once the one before has been. If that takes a cleared machine's reruns, all of the clearing is done again too.

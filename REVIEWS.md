@@ -1,4 +1,5 @@
 # Reviews
+Each review describes the commit that it names. The three bugs below have since been fixed, and so have gap 5 and the suspected outage in gap 6.
 
 ## 2027-01-07, of bde1829
 One bug was found. I called the package from a separate program, and tried: README.md's example and thresholds; the list of known flaky tests; rounds at the edges of confirming, clearing, contradicting, cutting and recovering; each limit that README.md gives; empty, Unicode and control-character names; extreme policies and budgets; and up to a million results, with many ties, machines, revisions or retries. Nothing panicked, and no rerun plan went over its budget.
