@@ -1,11 +1,11 @@
 // A past run of failures is left out of the background rate if it was probably a breakage.
-import flaky { Policy, Report, Rerun, Streak, Tally, triage }
+import flaky { Policy, Rerun, Streak, Tally, triage }
 import random
-import ./helpers { after_solid_past, finding_of, timeline }
+import ./helpers { finding_of, report_of, timeline }
 import ./odds { chance_broken }
 
 // Each word has t0's results on a new revision, of which the last is x. The others pass once there.
-fn report_of(words: Str) -> Report {
+fn jobs_for_t0(words: Str) -> List<Text> {
   revisions = words.words().list()
   var jobs = List<Text>()
   for i, word in revisions {
@@ -14,18 +14,18 @@ fn report_of(words: Str) -> Report {
     for letter in word.chars { jobs.push("g {revision} {letter}") }
   }
 
-  triage(after_solid_past(jobs), "x", budget: 20)
+  jobs
 }
 
 test "one flake doesn't put past breakages into the rate" {
   past = "FF P ".repeat(10) + "FP "
-  finding = finding_of(report_of(past + "FFF"), "t0")
+  finding = finding_of(report_of(jobs_for_t0(past + "FFF")), "t0")
   expect finding.evidence.background == Tally { passes: 61, failures: 1 }
   expect finding.explanation().contains("background rate 1.9%") and finding.verdict == :broken
 }
 
 test "a verdict still needs the full confidence" {
-  report = report_of("FF P ".repeat(10) + "FP FF")
+  report = report_of(jobs_for_t0("FF P ".repeat(10) + "FP FF"))
   finding = finding_of(report, "t0")
   expect finding.evidence.background == Tally { passes: 61, failures: 1 }
   expect finding.explanation().contains("98.8% likely broken") and finding.verdict == :undecided
@@ -34,7 +34,7 @@ test "a verdict still needs the full confidence" {
 
 // README.md gives this as a limit.
 test "a very flaky test's short breakage counts in its rate" {
-  report = report_of("FP ".repeat(10) + "FF P FFF")
+  report = report_of(jobs_for_t0("FP ".repeat(10) + "FF P FFF"))
   finding = finding_of(report, "t0")
   expect finding.evidence.background == Tally { passes: 61, failures: 12 }
   expect finding.explanation().contains("background rate 15.7%") and finding.verdict == :undecided

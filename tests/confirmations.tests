@@ -1,8 +1,6 @@
 // Once a round is confirmed, the others are judged without it, which can confirm them in turn.
-import flaky { Comparison, Report, triage }
-import ./helpers { after_solid_past, blames, finding_of, only }
-
-fn report_of(jobs: [Text]) -> Report { triage(after_solid_past(jobs), "x", budget: 20) }
+import flaky { Comparison }
+import ./helpers { blames, finding_of, only, report_of }
 
 // Only b's failures of t0 and t1 stand in the way of confirming a. Then c fails 96 tests twice.
 fn three_failing(revision: Str, job: Str = "") -> List<Text> {

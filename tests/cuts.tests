@@ -1,10 +1,6 @@
 // A job whose machine went bad partway is cut after its last pass, and judged as two.
-import flaky { Policy, Report, triage }
-import ./helpers { after_solid_past, finding_of, only }
-
-fn report_of(jobs: [Text], policy: Policy = Policy {}) -> Report {
-  triage(after_solid_past(jobs), "x", budget: 20, policy: policy)
-}
+import flaky { Policy, Report }
+import ./helpers { finding_of, only, report_of }
 
 // The letters for a job that passes this many of the 100 tests, and then fails the rest.
 fn dies_at(passes: Size) -> Text { "P".repeat(passes) + "F".repeat(100 - passes) }
@@ -100,8 +96,9 @@ test "one late pass hides the failures before it" {
 
 test "a cut takes at least as many tests as an outage" {
   policy = Policy { cut_tests: 1 }
-  expect outages(report_of(["a/j x {dies_at(95)}"], policy)) == ["j after a cut: 5 of 5, suspected"]
-  expect report_of(["a/j x {dies_at(96)}"], policy).outages == []
+  expect outages(report_of(["a/j x {dies_at(95)}"], policy: policy))
+    == ["j after a cut: 5 of 5, suspected"]
+  expect report_of(["a/j x {dies_at(96)}"], policy: policy).outages == []
 }
 
 test "a job whose first round failed nearly everything isn't cut" {

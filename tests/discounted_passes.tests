@@ -1,6 +1,6 @@
 // A pass in an outage doesn't count, but it does show that the revision can pass the test.
 import flaky { Report, Rerun, Tally, triage }
-import ./helpers { after_solid_past, blames, finding_of }
+import ./helpers { after_solid_past, blames, finding_of, report_of }
 
 const t9_fails = "---------F"
 
@@ -36,7 +36,7 @@ test "after that it leaves the budget to the others" {
 }
 
 test "it's rerun if it has yet to fail here, however it did on the revision before" {
-  report = triage(after_solid_past(List.filled(9, "g w {t9_fails}") + ["a x FFFFFFFFFP"]), "x", 20)
+  report = report_of(List.filled(9, "g w {t9_fails}") + ["a x FFFFFFFFFP"])
   expect finding_of(report, "t9").verdict == :undecided
   expect report.reruns.any(rerun => rerun.test == "t9")
 }
@@ -55,7 +55,7 @@ test "the pass says nothing about another revision" {
 }
 
 test "a discounted failure doesn't keep a test from being broken" {
-  report = triage(after_solid_past(["a x FFFFFFFFFF", "g x PPPPPPPPPF", "g x {t9_fails}"]), "x", 20)
+  report = report_of(["a x FFFFFFFFFF", "g x PPPPPPPPPF", "g x {t9_fails}"])
   expect report.tests(:broken) == ["t9"]
   expect not finding_of(report, "t9").explanation().contains("passed on a machine")
 }

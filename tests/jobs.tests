@@ -1,15 +1,11 @@
 // Each job that's named has rounds of its own.
-import flaky { Report, triage }
-import ./helpers { after_solid_past, blames, job, named }
-
-const fifty = "F".repeat(50)
-
-fn report_of(jobs: [Text]) -> Report { triage(after_solid_past(jobs), "x", budget: 20) }
+import flaky { triage }
+import ./helpers { blames, fifty_fail, named, report_of, results_on }
 
 test "a good job doesn't hide a bad one of other tests, and shows that the machine recovered" {
   good: Str = each("a/i", "a")
   report = report_of([
-    "a/j x {fifty}",
+    "a/j x {fifty_fail}",
     "{good} x {"-".repeat(50)}{"P".repeat(50)}",
     "g/k x {"P".repeat(50)}",
   ])
@@ -22,7 +18,8 @@ test "a good job doesn't hide a bad one of other tests, and shows that the machi
 
 test "job names are compared exactly" {
   other: Str = each("J", "j ", " ")
-  history = named("j", job("a", "x", "-----PPPPP")) + named(other, job("a", "x", "FFFFF"))
+  history =
+    named("j", results_on("a", "x", "-----PPPPP")) + named(other, results_on("a", "x", "FFFFF"))
   expect triage(history, "x", 0).outages.map(outage => outage.job) == [other]
 }
 
@@ -37,7 +34,7 @@ test "other results may come between a job's own" {
 }
 
 test "a machine's failing jobs never clear each other" {
-  report = report_of(["a/j x {fifty}", "a/k x {fifty}", "a x {fifty}"])
+  report = report_of(["a/j x {fifty_fail}", "a/k x {fifty_fail}", "a x {fifty_fail}"])
   expect blames(report) == ["a suspected", "a suspected", "a suspected"]
   expect report.tests(:undecided).size == 50
 }
@@ -45,7 +42,8 @@ test "a machine's failing jobs never clear each other" {
 // README.md gives the next two as limits.
 test "a contradiction doesn't carry over to a machine's other jobs" {
   rest = "-" + "F".repeat(49)
-  report = report_of(["a/j x {fifty}", "b/j x {fifty}", "g x P", "a/k x {rest}", "b/k x {rest}"])
+  report =
+    report_of(["a/j x {fifty_fail}", "b/j x {fifty_fail}", "g x P", "a/k x {rest}", "b/k x {rest}"])
   expect blames(report) == ["a suspected", "b suspected"] and report.tests(:broken).size == 49
 }
 

@@ -1,17 +1,7 @@
 // A caller can list the tests that it knows to be flaky, which then belong in quarantine.
-import flaky { Advice, Finding, Report, triage }
-import ./helpers { after_solid_past, blames, finding_of }
+import flaky { Advice, Finding, triage }
+import ./helpers { after_solid_past, all_fail, blames, finding_of, report_of }
 import ./worlds { worlds }
-
-fn report_of(jobs: [Text], known_flaky: [Text], quarantined: [Text] = []) -> Report {
-  triage(
-    after_solid_past(jobs),
-    "x",
-    budget: 20,
-    quarantined: quarantined,
-    known_flaky: known_flaky,
-  )
-}
 
 // A job on g that begins with these letters, and passes the rest of the 100 tests.
 fn suite(revision: Str, letters: Str = "") -> Text { "g {revision} {letters.pad_end(100, 'P')}" }
@@ -99,8 +89,6 @@ test advice_for_listed_t0 {
   // Once the machine is cleared, its failures count.
   ["a x FFFFF", "g x FFFFF"]           => :stay_out
 }
-
-const all_fail = "F".repeat(100)
 
 test "a listed test stays out while the revision may have broken everything" {
   g: Str = each("g", "g/j")

@@ -1,7 +1,7 @@
 // Checks on generated histories that an outage leaves no trace on any test's record.
 import flaky { Policy, TestResult, triage }
 import random { Rng }
-import ./helpers { job }
+import ./helpers { results_on, results_that_count }
 import ./worlds { worlds }
 
 type Machine = m | n | o
@@ -20,7 +20,7 @@ fn history_of(jobs: Jobs) -> List<TestResult> {
       :mixed(letters) => letters.map(letter => ["P", "F", "-"][Int(letter)]).join("")
     }
 
-    job(machine.name, revision.name, letters)
+    results_on(machine.name, revision.name, letters)
   })
 }
 
@@ -40,11 +40,7 @@ test "each test is judged as if the runs in outages had never happened" (
   policy = Policy { confidence: 0.9, flips_to_enter: 1, passes_to_leave: 2 }
   report = triage(history, revision.name, 5, ["t0", "t1"], policy)
 
-  var without = List<TestResult>()
-  for at, run in history {
-    if not report.outages.any(outage => outage.positions.has(at)) { without.push(run) }
-  }
-
+  without = results_that_count(history, report)
   plain = triage(without, revision.name, 5, ["t0", "t1"], Policy { ..policy, outage_tests: 999 })
   for finding in report.findings {
     if plain.finding(finding.test) is some(expected) {
@@ -66,9 +62,9 @@ test "each test is judged as if the runs in outages had never happened" (
 test "one machine that fails everything gets no healthy test blamed" (
   jobs: List<(Machine, Revision)>,
 ) {
-  healthy = ["r0", "r1", "r2"].flat_map(revision => job("spare", revision, "P"))
+  healthy = ["r0", "r1", "r2"].flat_map(revision => results_on("spare", revision, "P"))
   history = healthy + jobs.flat_map(((machine, revision)) => {
-    job(machine.name, revision.name, if machine is :m { "FFFFF" } else { "PPPPP" })
+    results_on(machine.name, revision.name, if machine is :m { "FFFFF" } else { "PPPPP" })
   })
 
   report = triage(history, each("r0", "r1", "r2"), 5, policy: Policy { flips_to_enter: 1 })
@@ -102,14 +98,14 @@ test "a machine is avoided unless it has done enough that counts since its outag
 fn failing_jobs(edit rng: Rng) -> List<TestResult> {
   List.filled_by(rng.between(2, 6), n => n).flat_map(_ => {
     letters = List.filled_by(8, _ => ["F", "F", "F", "F", "-", "-", "P"][rng.below(7)])
-    job("m{rng.below(4)}", "r{rng.below(2)}", letters.join(""))
+    results_on("m{rng.below(4)}", "r{rng.below(2)}", letters.join(""))
   })
 }
 
 test "a round is only cleared by failures that aren't blamed on a known bad machine" (seed: Int) {
   var rng = random.new(seed)
   for _ in 0..10 {
-    history = job("spare", "head", "P") + failing_jobs(edit rng)
+    history = results_on("spare", "head", "P") + failing_jobs(edit rng)
     report = triage(history, "head", 0, policy: Policy { outage_percent: 75, outage_tests: 4 })
     known_bad = report.outages
       .filter(outage => outage.blame is not :suspected)
@@ -141,11 +137,7 @@ test "a round that's only suspected was compared with every run elsewhere that c
   for world in worlds(seed, 10) {
     report = world.report()
     history = world.history
-    var counted = List<TestResult>()
-    for at, run in history {
-      if not report.outages.any(outage => outage.positions.has(at)) { counted.push(run) }
-    }
-
+    counted = results_that_count(history, report)
     for outage in report.outages.filter(outage => outage.blame is :suspected) {
       others =
         counted.filter(run => run.revision == outage.revision and run.machine != outage.machine)

@@ -1,6 +1,7 @@
 // Compares the findings with a slow, plain reading of README.md and NOTES.md, which shares no code
 // with the package.
 import flaky { Advice, Conduct, Finding, Policy, Streak, Tally, TestResult, Verdict }
+import ./helpers { results_that_count }
 import ./odds { chance_broken }
 import ./worlds { World, worlds }
 
@@ -128,11 +129,7 @@ fn check_finding(finding: Finding, runs: [TestResult], suspected: [TestResult], 
 test "each test has one finding, which matches a plain model" (seed: Int) {
   for world in worlds(seed, 10).flat_map(world => [world, world.with_list(seed)]) {
     report = world.report()
-    var counted = List<TestResult>()
-    for at, run in world.history {
-      if not report.outages.any(outage => outage.positions.has(at)) { counted.push(run) }
-    }
-
+    counted = results_that_count(world.history, report)
     suspected = report.outages
       .filter(outage => outage.blame is :suspected)
       .flat_map(outage => outage.positions.map(at => world.history[at]))

@@ -1,5 +1,5 @@
 import flaky { Advice, Conduct, Policy, TestResult, triage }
-import ./helpers { finding_of, job, timeline }
+import ./helpers { finding_of, results_on, timeline }
 import ./worlds { worlds }
 
 fn advice_for(words: Str, is_quarantined: Bool) -> Advice {
@@ -44,8 +44,9 @@ test "passes on later revisions don't release a test on one where it only failed
 }
 
 test "a bad machine neither sends a test to quarantine nor keeps it there" {
-  history = ["r1", "r2"].flat_map(r => job("good", r, "PPPPP") + job("bad", r, "FFFFF"))
-    + job("bad", "head", "FFFFF")
+  history = ["r1", "r2"].flat_map(
+    r => results_on("good", r, "PPPPP") + results_on("bad", r, "FFFFF")
+  ) + results_on("bad", "head", "FFFFF")
   report = triage(history, each("r2", "head"), 0, ["t0"], Policy { passes_to_leave: 2 })
   expect report.advised_to(:enter) == [] and report.advised_to(:leave) == ["t0"]
   expect finding_of(report, "t0").conduct == Conduct { clean_runs: 2, flips: 0 }
@@ -69,7 +70,8 @@ test "advice that's followed isn't reversed by the same history" (past: Past, is
 }
 
 test "a flake counts when it's the rerun of an earlier revision that fails" {
-  history = timeline("t0", "P ".repeat(60)) + job("ci", "r57", "F") + job("ci", "r58", "F")
+  history =
+    timeline("t0", "P ".repeat(60)) + results_on("ci", "r57", "F") + results_on("ci", "r58", "F")
   report = triage(history, "r58", 0)
   expect finding_of(report, "t0").conduct == Conduct { clean_runs: 0, flips: 2 }
   expect report.advised_to(:enter) == ["t0"]

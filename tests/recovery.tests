@@ -1,17 +1,12 @@
 // A machine that works on several revisions by turns can go down, or recover, during a round.
-import flaky { Report, Rerun, triage }
-import ./helpers { after_solid_past, blames, finding_of, only }
-
-const all_fail = "F".repeat(100)
-const all_pass = "P".repeat(100)
+import flaky { Rerun }
+import ./helpers { all_fail, all_pass, blames, finding_of, only, report_of }
 
 // Machine a is confirmed bad on w.
 const a_goes_down: List<Text> = ["a w {all_fail}", "g w {all_pass}"]
 
 // A round on x that mostly worked, and clears any that fails just t0 to t5.
 const six_fail = "g x FFFFFF{"P".repeat(94)}"
-
-fn report_of(jobs: [Text]) -> Report { triage(after_solid_past(jobs), "x", budget: 20) }
 
 test "a round that began before its machine went down doesn't count, or clear another" {
   a: Str = each("a", "a/j")

@@ -1,5 +1,5 @@
 import flaky { Budget, Policy, Rerun, TestResult, triage }
-import ./helpers { job, timeline }
+import ./helpers { results_on, timeline }
 import ./worlds { worlds }
 
 fn plan(history: [TestResult], budget: Size, policy: Policy = Policy {}) -> List<Text> {
@@ -40,14 +40,14 @@ test "the last rerun that's requested is the one that settles a test" (past: Lis
 }
 
 test "a lost shard gets what real failures can't use" {
-  history = job("bad", "head", "F".repeat(50)) + timeline("shaky", "FP ".repeat(50) + "F")
+  history = results_on("bad", "head", "F".repeat(50)) + timeline("shaky", "FP ".repeat(50) + "F")
   expect plan(history, 2) == ["shaky 2"]
   expect plan(history, 5) == ["shaky 3", "t0 1", "t1 1"]
   expect plan(history, 2, Policy { unrun_worth: 1.0 }) == ["t0 1", "t1 1"]
 }
 
 test "a solid test that was already broken is settled by one rerun after an outage" {
-  outage = job("bad", "head", "FFFFF")
+  outage = results_on("bad", "head", "FFFFF")
   was_broken = "F".repeat(5_000) + " -"
   expect plan(timeline("t0", "P ".repeat(50) + was_broken) + outage, 1) == ["t0 1"]
 

@@ -1,5 +1,5 @@
 import flaky { Policy, triage }
-import ./helpers { after_solid_past, finding_of, job, named, timeline }
+import ./helpers { all_fail, finding_of, named, report_of, results_on, timeline }
 import ./worlds { crowded_worlds, worlds }
 
 test "a summary has a line for each thing that needs attention" {
@@ -19,13 +19,15 @@ test "a summary has a line for each thing that needs attention" {
 }
 
 test "a summary says why a machine's runs were discounted" {
-  suspected = triage(job("m", "r0", "FFFFF") + job("m", "head", "FFFFF"), "head", 0)
+  suspected = triage(results_on("m", "r0", "FFFFF") + results_on("m", "head", "FFFFF"), "head", 0)
   expect suspected.summary().count("outage ") == 1
   expect suspected.summary().contains("failed 5 of 5; too few have run elsewhere")
   expect finding_of(suspected, "t0").explanation()
     == "passed 0, failed 0; 1 discounted; background rate 5.0%"
 
-  history = job("m", "head", "FFFFF") + job("n", "head", "PPPPP") + job("m", "head", "F")
+  history = results_on("m", "head", "FFFFF")
+    + results_on("n", "head", "PPPPP")
+    + results_on("m", "head", "F")
   expect triage(history, "head", 0).summary() == """
     outage  m  failed 5 of 5; 5 of 5 passed elsewhere
     outage  m  failed 1 of 1; it hasn't recovered from an earlier outage
@@ -36,13 +38,12 @@ test "a summary says why a machine's runs were discounted" {
 
 // Takes the jobs that follow the solid past, and returns what the outages' lines say.
 fn reasons(jobs: [Text], policy: Policy = Policy {}) -> List<Text> {
-  summary = triage(after_solid_past(jobs), "x", 20, policy: policy).summary()
+  summary = report_of(jobs, policy: policy).summary()
   summary.lines().filter(line => line.starts_with("outage")).map(line => {
     copy line[(line.find_bytes("failed") else panic("an outage's line gives its failures"))..]
   })
 }
 
-const all_fail = "F".repeat(100)
 const too_few_worked = "failed elsewhere too, but too few in runs that mostly worked"
 
 test "a suspected outage's line says if its tests did run elsewhere" {
@@ -99,7 +100,7 @@ test "a name can't forge a line of the summary" {
 }
 
 test "a summary tells an outage's failures from its size, and from those that were reproduced" {
-  history = job("m", "head", "FFFFFFFFFP") + job("n", "head", "FPPP")
+  history = results_on("m", "head", "FFFFFFFFFP") + results_on("n", "head", "FPPP")
   expect triage(history, "head", 0).summary().contains("failed 9 of 10; 3 of 4 passed elsewhere")
 }
 
@@ -110,7 +111,7 @@ test "a summary leaves out tests that didn't run, and flips that have been forgo
 }
 
 test "an outage's line names its job" {
-  history = named("unit", job("m", "head", "FFFFF")) + job("n", "head", "PPPPP")
+  history = named("unit", results_on("m", "head", "FFFFF")) + results_on("n", "head", "PPPPP")
   expect triage(history, "head", 0).summary() == """
     outage  m  failed 5 of 5 in job unit; 5 of 5 passed elsewhere
     avoid   m  not seen to work since its outage
@@ -120,7 +121,8 @@ test "an outage's line names its job" {
 
 test "a job's name can't forge a line of the summary" {
   control: Str = each("\n", "\r", "\u{1b}")
-  history = named("j{control}broken b", job("m", "head", "FFFFF")) + job("n", "head", "PPPPP")
+  history =
+    named("j{control}broken b", results_on("m", "head", "FFFFF")) + results_on("n", "head", "PPPPP")
   summary = triage(history, "head", 0).summary()
   expect summary.count("\n") == 2 and summary.contains("in job j\u{fffd}broken b;")
 }
