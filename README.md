@@ -154,7 +154,7 @@ These rules still let an outage help to clear another machine's round, whose fai
 ## What's only tested
 The tests/plain_*.tests files hold slow, plain models that share no code with the package. It's compared with them on generated histories and policies, with job names and without. The findings are compared with a list of known flaky tests too.
 - Which failing rounds may clear another, beyond what's above, whether an outage is confirmed or suspected, its `elsewhere`, and when a machine is down (tests/plain_machines.tests).
-- That a bad machine's failures stay discounted whichever tests are rerun on a good one, if none is flaky and the broken ones were already failing. Also that it's avoided until it has had a large round that counts, though for a suspected machine that can be one in which it failed every test (tests/known_faults.tests and tests/outages.tests).
+- That a bad machine's failures stay discounted whichever tests are rerun on a good one, if none is flaky and the broken ones were already failing. Also that it's avoided until it has had a large round that counts, though for a suspected machine that can be one in which it failed every test (tests/generated_outages.tests).
 - Streaks, background rates, chances, flips, and the order of the findings (tests/plain_findings.tests and tests/backgrounds.tests).
 - That the plan for reruns is the best for budgets up to 250, and within one test of the best above that (tests/plain_reruns.tests and budget.tests).
 - That the list of known flaky tests changes no rerun, nor the order of the findings (tests/known_flaky.tests).

@@ -1,149 +1,50 @@
-// Checks on generated histories that an outage leaves no trace on any test's record.
-import flaky { Policy, TestResult, triage }
-import random { Rng }
-import ./helpers { results_on, results_that_count }
-import ./worlds { worlds }
+// Which rounds look like an outage, and what the report then holds. Whether other runs confirm or
+// clear one is in rulings.tests, and how long its machine stays down is in recovery.tests.
+import flaky { Comparison, Policy, Tally }
+import ./helpers { blames, finding_of, report_without_past }
 
-type Machine = m | n | o
-type Revision = r0 | r1 | r2
-type Letter = pass | failure | skip
+test "failures on a bad machine don't make tests flaky" {
+  report = report_without_past(["bad head FFFFFFFFFP", "good head PPPPPPPP-F"])
+  expect blames(report) == ["bad confirmed"] and report.machines_to_avoid == ["bad"]
+  expect report.outages[0].positions == [0, 1, 2, 3, 4, 5, 6, 7, 8, 9]
+  expect report.outages[0].failures == 9
+  expect report.outages[0].elsewhere == Comparison { compared: 8, reproduced: 0 }
+  expect report.tests(:passing).size == 8 and report.tests(:undecided) == ["t8", "t9"]
 
-// Random letters would seldom all be failures.
-type Results = all_fail | all_pass | mixed([Letter; 5])
-type Jobs = List<(Machine, Revision, Results)> where it.size <= 12
-
-fn history_of(jobs: Jobs) -> List<TestResult> {
-  jobs.flat_map(((machine, revision, results)) => {
-    letters = match results {
-      :all_fail => "FFFFF"
-      :all_pass => "PPPPP"
-      :mixed(letters) => letters.map(letter => ["P", "F", "-"][Int(letter)]).join("")
-    }
-
-    results_on(machine.name, revision.name, letters)
-  })
+  // The bad machine's one pass doesn't make a test flaky either.
+  finding = finding_of(report, "t9")
+  expect finding.evidence.on_revision == Tally { failures: 1 } and finding.discounted == 1
 }
 
-test "each test is judged as if the runs in outages had never happened" (
-  jobs: Jobs,
-  revision: Revision,
-) {
-  // This result makes sure that the revision is known in both histories.
-  anchor = TestResult {
-    test: "anchor",
-    revision: revision.name,
-    machine: "spare",
-    outcome: :passed,
+test "an old outage isn't in a background rate or a streak" {
+  report = report_without_past(["good r1 PPPPP", "bad r2 FFFFF", "good head F"])
+  finding = finding_of(report, "t0")
+  expect finding.evidence.background == Tally { passes: 1 } and finding.evidence.streak.total() == 1
+  expect finding.discounted == 0 and report.tests(:not_run).size == 4
+}
+
+test "nearly everything is nine in ten, of at least five tests" {
+  expect blames(report_without_past(["m head FFFFFFFFPP"])) == []
+  expect blames(report_without_past(["m head FFFF"])) == []
+  expect blames(report_without_past(["m head FFFFF"])) == ["m suspected"]
+  expect blames(report_without_past(["m head FFFFP"], Policy { outage_percent: 80 }))
+    == ["m suspected"]
+  expect blames(report_without_past(["m head FF", "n head PP"], Policy { outage_tests: 2 }))
+    == ["m confirmed"]
+}
+
+test "a healthy job doesn't hide a bad one on the same machine and revision" {
+  broke = report_without_past(["m head PPPPP", "m head FFFFF"])
+  mended = report_without_past(["m head FFFFF", "m head PPPPP"])
+  for report in [broke, mended] {
+    expect blames(report) == ["m confirmed"] and report.tests(:passing).size == 5
   }
 
-  history = history_of(jobs) + [anchor]
-  policy = Policy { confidence: 0.9, flips_to_enter: 1, passes_to_leave: 2 }
-  report = triage(history, revision.name, 5, ["t0", "t1"], policy)
-
-  without = results_that_count(history, report)
-  plain = triage(without, revision.name, 5, ["t0", "t1"], Policy { ..policy, outage_tests: 999 })
-  for finding in report.findings {
-    if plain.finding(finding.test) is some(expected) {
-      expect finding.evidence == expected.evidence and finding.conduct == expected.conduct
-      expect finding.advice == expected.advice
-      was_lost = expected.verdict is :not_run and finding.discounted > 0
-      has_passed = history.any(
-        run => run.test == finding.test and run.revision == revision.name and run.outcome is :passed
-      )
-      was_spared = expected.verdict is :broken and has_passed
-      expect finding.verdict == if was_lost or was_spared { :undecided } else { expected.verdict }
-    } else {
-      expect finding.verdict is :undecided | :not_run and finding.advice is :stay_in | :stay_out
-      expect finding.evidence.background.failures == 0 and finding.evidence.streak.total() == 0
-    }
-  }
+  expect broke.machines_to_avoid == ["m"] and mended.machines_to_avoid == []
 }
 
-test "one machine that fails everything gets no healthy test blamed" (
-  jobs: List<(Machine, Revision)>,
-) {
-  healthy = ["r0", "r1", "r2"].flat_map(revision => results_on("spare", revision, "P"))
-  history = healthy + jobs.flat_map(((machine, revision)) => {
-    results_on(machine.name, revision.name, if machine is :m { "FFFFF" } else { "PPPPP" })
-  })
-
-  report = triage(history, each("r0", "r1", "r2"), 5, policy: Policy { flips_to_enter: 1 })
-  expect report.outages.all(outage => outage.machine == "m")
-  expect report.outages.size == jobs.count(((machine, _)) => machine is :m)
-  expect report.tests(:broken) == [] and report.tests(:flaky) == []
-  expect report.advised_to(:enter) == []
-}
-
-test "a machine is avoided unless it has done enough that counts since its outage" (seed: Int) {
-  for world in worlds(seed, 10) {
-    report = world.report()
-    history = world.history
-    for outage in report.outages {
-      if outage.positions.size < world.policy.outage_tests { continue }
-      last_failure = outage.positions.last_where(at => history[at].outcome is :failed)
-        else panic("an outage has a failure")
-      var counted_since = 0
-      for at in last_failure..history.size {
-        is_counted = not report.outages.any(other => other.positions.has(at))
-        if is_counted and history[at].machine == outage.machine { counted_since += 1 }
-      }
-
-      expect report.machines_to_avoid.has(outage.machine)
-        or counted_since >= world.policy.outage_tests
-    }
-  }
-}
-
-// Each machine fails most of what it runs, so the rounds have little but each other to go by.
-fn failing_jobs(edit rng: Rng) -> List<TestResult> {
-  List.filled_by(rng.between(2, 6), n => n).flat_map(_ => {
-    letters = List.filled_by(8, _ => ["F", "F", "F", "F", "-", "-", "P"][rng.below(7)])
-    results_on("m{rng.below(4)}", "r{rng.below(2)}", letters.join(""))
-  })
-}
-
-test "a round is only cleared by failures that aren't blamed on a known bad machine" (seed: Int) {
-  var rng = random.new(seed)
-  for _ in 0..10 {
-    history = results_on("spare", "head", "P") + failing_jobs(edit rng)
-    report = triage(history, "head", 0, policy: Policy { outage_percent: 75, outage_tests: 4 })
-    known_bad = report.outages
-      .filter(outage => outage.blame is not :suspected)
-      .flat_map(outage => outage.positions)
-    all = List.filled_by(history.size, at => Size(at))
-
-    // A machine's first attempts on a revision are one round.
-    firsts = all.filter(at => not history[..at].any(run => {
-      TestResult { ..run, outcome: history[at].outcome } == history[at]
-    }))
-
-    for _, round in firsts.group_by(at => (copy history[at].machine, copy history[at].revision)) {
-      failed = round.filter(at => history[at].outcome is :failed)
-      is_outage = report.outages.any(outage => outage.positions == round)
-      if is_outage or round.size < 4 or failed.size * 4 < round.size * 3 { continue }
-
-      repeated = failed.count(at => all.any(other => {
-        other != at
-          and not known_bad.has(other)
-          and TestResult { ..history[other], machine: history[at].machine } == history[at]
-      }))
-
-      expect repeated >= 3
-    }
-  }
-}
-
-test "a round that's only suspected was compared with every run elsewhere that counts" (seed: Int) {
-  for world in worlds(seed, 10) {
-    report = world.report()
-    history = world.history
-    counted = results_that_count(history, report)
-    for outage in report.outages.filter(outage => outage.blame is :suspected) {
-      others =
-        counted.filter(run => run.revision == outage.revision and run.machine != outage.machine)
-      failed = outage.positions.map(at => history[at]).filter(run => run.outcome is :failed)
-      expect outage.elsewhere.compared
-        >= failed.count(run => others.any(other => other.test == run.test))
-    }
-  }
+test "the machines to avoid are in order of name, and outages in order of time" {
+  report = report_without_past(["c r1 FFFFF", "a r2 FFFFF", "b head FFFFF"])
+  expect report.machines_to_avoid == ["a", "b", "c"]
+  expect blames(report) == ["c suspected", "a suspected", "b suspected"]
 }

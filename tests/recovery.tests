@@ -1,8 +1,37 @@
-// A machine that works on several revisions by turns can go down, or recover, during a round.
-import flaky { Rerun }
-import ./helpers { all_fail, all_pass, blames, finding_of, only, report_of }
+// When a machine goes down, which of its rounds are then discounted, and what brings it back.
+import flaky { Rerun, Tally }
+import ./helpers { all_fail, all_pass, blames, finding_of, only, report_of, report_without_past }
 
-// Machine a is confirmed bad on w.
+test "retries on a bad machine don't count until it has been seen to work" {
+  before: List<Text> = ["bad r1 FFFFFFFFFF", "good r1 PPPPPPPPPP", "good head FFFFFPPPPP"]
+  retry: Text = each("bad head F", "bad head FFFFF")
+  down = report_without_past(before + ["bad r2 P", retry])
+  expect blames(down) == ["bad confirmed", "bad not_recovered"]
+  expect finding_of(down, "t0").evidence.on_revision == Tally { failures: 1 }
+
+  mended = report_without_past(before + ["bad r2 PPPPP", retry])
+  expect blames(mended) == ["bad confirmed"] and mended.machines_to_avoid == []
+  expect finding_of(mended, "t0").evidence.on_revision == Tally { failures: 2 }
+}
+
+test "a confirmed machine stays down however often it fails tests that are broken" {
+  before: List<Text> = ["bad r1 FFFFF", "good r1 PPPPP", "good head FFFFFPPPPP"]
+  report = report_without_past(before + ["bad head FFFFF", "bad head FFFFF"])
+  expect blames(report) == ["bad confirmed", "bad not_recovered", "bad not_recovered"]
+  expect report.machines_to_avoid == ["bad"]
+  expect finding_of(report, "t0").evidence.on_revision == Tally { failures: 1 }
+}
+
+// Its one early retry makes the bad job's round start before the good job on r2.
+test "a machine isn't brought back by work that it did before it went bad" {
+  jobs: List<Text> = ["m head FPPPPPPPPP", "m head P", "m r2 PPPPPPPPPP", "m head FFFFFFFFFF"]
+  expect report_without_past(jobs).machines_to_avoid == ["m"]
+  expect blames(report_without_past(jobs + ["m r3 F"])) == ["m confirmed", "m not_recovered"]
+  expect report_without_past(jobs + ["m r3 PPPPP"]).machines_to_avoid == []
+}
+
+// A machine that works on several revisions by turns can go down, or recover, during a round. In
+// the tests below, machine a is confirmed bad on w.
 const a_goes_down: List<Text> = ["a w {all_fail}", "g w {all_pass}"]
 
 // A round on x that mostly worked, and clears any that fails just t0 to t5.

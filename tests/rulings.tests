@@ -1,35 +1,7 @@
-import flaky { Comparison, Policy, Tally, triage }
-import ./helpers { blames, finding_of, report_without_past, results_on }
-
-test "failures on a bad machine don't make tests flaky" {
-  report = report_without_past(["bad head FFFFFFFFFP", "good head PPPPPPPP-F"])
-  expect blames(report) == ["bad confirmed"] and report.machines_to_avoid == ["bad"]
-  expect report.outages[0].positions == [0, 1, 2, 3, 4, 5, 6, 7, 8, 9]
-  expect report.outages[0].failures == 9
-  expect report.outages[0].elsewhere == Comparison { compared: 8, reproduced: 0 }
-  expect report.tests(:passing).size == 8 and report.tests(:undecided) == ["t8", "t9"]
-
-  // The bad machine's one pass doesn't make a test flaky either.
-  finding = finding_of(report, "t9")
-  expect finding.evidence.on_revision == Tally { failures: 1 } and finding.discounted == 1
-}
-
-test "an old outage isn't in a background rate or a streak" {
-  report = report_without_past(["good r1 PPPPP", "bad r2 FFFFF", "good head F"])
-  finding = finding_of(report, "t0")
-  expect finding.evidence.background == Tally { passes: 1 } and finding.evidence.streak.total() == 1
-  expect finding.discounted == 0 and report.tests(:not_run).size == 4
-}
-
-test "nearly everything is nine in ten, of at least five tests" {
-  expect blames(report_without_past(["m head FFFFFFFFPP"])) == []
-  expect blames(report_without_past(["m head FFFF"])) == []
-  expect blames(report_without_past(["m head FFFFF"])) == ["m suspected"]
-  expect blames(report_without_past(["m head FFFFP"], Policy { outage_percent: 80 }))
-    == ["m suspected"]
-  expect blames(report_without_past(["m head FF", "n head PP"], Policy { outage_tests: 2 }))
-    == ["m confirmed"]
-}
+// Other runs of its tests confirm or clear a round that failed nearly everything, or leave it
+// suspected. What a single pass against it changes is in contradictions.tests.
+import flaky { Comparison, Policy, triage }
+import ./helpers { blames, finding_of, only, report_of, report_without_past, results_on }
 
 test "three reruns elsewhere tell a bad machine from a bad revision" {
   expect blames(report_without_past(["m head FFFFFF", each("n head PP", "n head FF")]))
@@ -49,10 +21,8 @@ test "a retry of just the broken tests isn't an outage" {
 }
 
 test "a machine can't clear itself by failing again" {
-  report = report_without_past(["m head FFFFFF", "m head FFFFFF", "m head FFF"], Policy {
-    confidence: 0.5,
-  })
-
+  policy = Policy { confidence: 0.5 }
+  report = report_without_past(["m head FFFFFF", "m head FFFFFF", "m head FFF"], policy)
   expect blames(report) == ["m suspected", "m suspected", "m not_recovered"]
   expect report.tests(:undecided).size == 6
 }
@@ -73,28 +43,6 @@ test "a bad machine isn't cleared because some of the tests are broken too" {
     == ["bad confirmed"]
 }
 
-test "a healthy job doesn't hide a bad one on the same machine and revision" {
-  broke = report_without_past(["m head PPPPP", "m head FFFFF"])
-  mended = report_without_past(["m head FFFFF", "m head PPPPP"])
-  for report in [broke, mended] {
-    expect blames(report) == ["m confirmed"] and report.tests(:passing).size == 5
-  }
-
-  expect broke.machines_to_avoid == ["m"] and mended.machines_to_avoid == []
-}
-
-test "retries on a bad machine don't count until it has been seen to work" {
-  before: List<Text> = ["bad r1 FFFFFFFFFF", "good r1 PPPPPPPPPP", "good head FFFFFPPPPP"]
-  retry: Text = each("bad head F", "bad head FFFFF")
-  down = report_without_past(before + ["bad r2 P", retry])
-  expect blames(down) == ["bad confirmed", "bad not_recovered"]
-  expect finding_of(down, "t0").evidence.on_revision == Tally { failures: 1 }
-
-  mended = report_without_past(before + ["bad r2 PPPPP", retry])
-  expect blames(mended) == ["bad confirmed"] and mended.machines_to_avoid == []
-  expect finding_of(mended, "t0").evidence.on_revision == Tally { failures: 2 }
-}
-
 test "a round is cleared if nearly all of its failures are reproduced, and not only if all are" {
   expect blames(report_without_past(["m head FFFFFFFFFF", "n head FFFFFFFFFPPPPP"])) == []
   expect blames(report_without_past(["m head FFFFFFFFFF", "n head FFFFFFFFPPPPPP"]))
@@ -106,20 +54,6 @@ test "a round with under three failures is settled once all of them have run els
   expect blames(report_without_past(["m head FFP", "n head P-P"], policy)) == ["m suspected"]
   expect blames(report_without_past(["m head FFP", "n head PP"], policy)) == ["m confirmed"]
   expect blames(report_without_past(["m head FFP", "n head FF"], policy)) == []
-}
-
-test "a confirmed machine stays down however often it fails tests that are broken" {
-  before: List<Text> = ["bad r1 FFFFF", "good r1 PPPPP", "good head FFFFFPPPPP"]
-  report = report_without_past(before + ["bad head FFFFF", "bad head FFFFF"])
-  expect blames(report) == ["bad confirmed", "bad not_recovered", "bad not_recovered"]
-  expect report.machines_to_avoid == ["bad"]
-  expect finding_of(report, "t0").evidence.on_revision == Tally { failures: 1 }
-}
-
-test "the machines to avoid are in order of name, and outages in order of time" {
-  report = report_without_past(["c r1 FFFFF", "a r2 FFFFF", "b head FFFFF"])
-  expect report.machines_to_avoid == ["a", "b", "c"]
-  expect blames(report) == ["c suspected", "a suspected", "b suspected"]
 }
 
 test "a bad machine isn't cleared by reruns of tests that were already broken" {
@@ -152,14 +86,6 @@ test "a shard of broken tests isn't suspected for good because of one flake" {
   ])) == []
 }
 
-// Its one early retry makes the bad job's round start before the good job on r2.
-test "a machine isn't brought back by work that it did before it went bad" {
-  jobs: List<Text> = ["m head FPPPPPPPPP", "m head P", "m r2 PPPPPPPPPP", "m head FFFFFFFFFF"]
-  expect report_without_past(jobs).machines_to_avoid == ["m"]
-  expect blames(report_without_past(jobs + ["m r3 F"])) == ["m confirmed", "m not_recovered"]
-  expect report_without_past(jobs + ["m r3 PPPPP"]).machines_to_avoid == []
-}
-
 test "a bad machine can't clear another even if it took a failing round to confirm it" {
   confirmed: List<Text> = ["m r1 FFFFF", "good r1 PP", "other r1 --F"]
   report = report_without_past(confirmed + ["n head FFFFF", "m head FFFFF"])
@@ -175,4 +101,49 @@ test "reruns on a machine that was cleared can clear another in turn" {
   expect blames(
     report_without_past(first + ["n r2 FFFFFF", "m r2 FFF", "m head FFFFFF", "n head FFF"])
   ) == []
+}
+
+// Only b's failures of t0 and t1 stand in the way of confirming a. Then c fails 96 tests twice.
+fn three_failing(revision: Str, job: Str = "") -> List<Text> {
+  [
+    "a{job} {revision} FFFFFFFFFF",
+    "b{job} {revision} FF--------FFF",
+    "c{job} {revision} PPFFFFFFFFPP{"F".repeat(88)}",
+    "c{job} {revision} --FFFFFFFF--{"F".repeat(88)}",
+  ]
+}
+
+test "a confirmed outage doesn't keep a second machine from being confirmed" {
+  report = report_of(three_failing("x", each("", "/j")))
+  expect blames(report) == ["a confirmed", "b confirmed", "c suspected", "c suspected"]
+  expect report.outages[0].elsewhere == Comparison { compared: 10, reproduced: 8 }
+  expect report.summary().contains("2 of 10 passed elsewhere")
+  expect report.machines_to_avoid == ["a", "b", "c"] and report.tests(:undecided).size == 100
+}
+
+test "the second machine is then down, and clears no round on another revision" {
+  report = report_of(three_failing("w") + ["d x FFFFF", "a x FFFFF"])
+  expect blames(report)[4..] == ["d suspected", "a not_recovered"]
+}
+
+// Machine m is suspected on w, so its retries on x are only heard once it has been cleared.
+test "a round that's confirmed by a cleared machine's retries doesn't clear another" {
+  jobs: List<Text> = [
+    "m w FFFFFF",
+    "n w FFF",
+    "a x P{"-".repeat(49)}{"F".repeat(50)}",
+    "b x FFFFFFFFFF",
+    "c x {only("F", 9, 13)}",
+    "d x {only("F", 10, 11)}",
+  ]
+
+  expect blames(report_of(jobs)) == ["a suspected", "b suspected"]
+
+  report = report_of(jobs + ["m x -FFF"])
+  expect blames(report) == ["a suspected", "b confirmed", "c suspected"]
+  expect report.outages[1].elsewhere == Comparison { compared: 5, reproduced: 4 }
+
+  // Only the tests that failed on m, on both revisions, are broken. The failures on c don't count.
+  expect report.tests(:broken) == ["t1", "t2", "t3"]
+  expect finding_of(report, "t12").evidence.on_revision.failures == 0
 }
