@@ -1,5 +1,5 @@
 import flaky { Policy, triage }
-import ./helpers { all_fail, finding_of, named, report_of, results_on, timeline }
+import ./helpers { all_fail, blames, finding_of, named, report_of, results_on, timeline }
 import ./worlds { crowded_worlds, worlds }
 
 test "a summary has a line for each thing that needs attention" {
@@ -61,6 +61,13 @@ test "that takes three of its failed tests, or all if it has fewer" {
     == ["failed 100 of 100; 3 of 3 {too_few_worked}"]
   expect reasons(["a x FF", "b x FF", "g x P"], Policy { outage_tests: 2 })
     == List.filled(2, "failed 2 of 2; 2 of 2 {too_few_worked}")
+}
+
+test "it's the round's failures, and not its size, that say how many are enough" {
+  lines: List<Text> = ["a x FFP", "b x FFP", "g x P"]
+  policy = Policy { outage_percent: 60, outage_tests: 3 }
+  expect blames(report_of(lines, policy: policy)) == ["a suspected", "b suspected"]
+  expect reasons(lines, policy) == List.filled(2, "failed 2 of 3; 2 of 2 {too_few_worked}")
 }
 
 test "each outage's line gives the reason that its counts bear out" (seed: Int) {
