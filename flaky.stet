@@ -4,6 +4,8 @@
 pub module
 
 import ./budget as budgets
+import ./cases
+import ./downtime
 import ./machines
 import ./outage_rules
 import ./policy as policies
@@ -28,8 +30,8 @@ pub type Verdict = verdicts.Verdict
 pub type Evidence = verdicts.Evidence
 pub type Streak = rates.Streak
 pub type Outage = machines.Outage
-pub type Blame = machines.Blame
-pub type Comparison = machines.Comparison
+pub type Blame = downtime.Blame
+pub type Comparison = cases.Comparison
 pub type Advice = quarantine.Advice
 pub type Conduct = quarantine.Conduct
 

@@ -4,8 +4,10 @@
 // broken everything, or the round may be a retry of just the tests that are broken. So it's
 // compared with other runs of the same tests on the same revision, and only counts if they fail
 // too.
-part proofs/machines, proofs/recovery
+part proofs/machines
 
+import ./cases { Case, Comparison, Standing, are_the_rounds, open_cases }
+import ./downtime { Blame, are_explained, discounts_down_time, follow_machines }
 import ./outage_rules { Seen }
 import ./policy { Policy, is_nearly_all }
 import ./results { TestResult }
@@ -13,15 +15,6 @@ import ./rounds as attempts { Round }
 
 // Fewer tests than this could agree or disagree by luck.
 const tests_to_compare = 3
-
-// Why a round is discounted.
-pub type Blame =
-  | confirmed      // Tests that it failed passed elsewhere.
-  | suspected      // Other runs haven't settled it, so it may yet be the revision's fault.
-  | not_recovered  // The machine hasn't been seen to work since an earlier outage.
-
-// How many of a round's failed tests also ran elsewhere, and how many of those failed there too.
-pub data Comparison { compared: Size = 0, reproduced: Size = 0 }
 
 // A round in which a machine failed nearly everything. None of its results count.
 pub data Outage {
@@ -42,24 +35,6 @@ pub data Diagnosis {
   outages: List<Outage>,
   // The machines that haven't been seen to work since their last outage, by name.
   still_down: List<Text>,
-}
-
-// What a round shows, leaving aside its machine's earlier rounds.
-type Standing =
-  | working    // It didn't fail nearly everything.
-  | too_small  // It did, but ran too few tests for that to point at the machine.
-  | suspected
-  | confirmed
-  | cleared  // Other runs reproduced its failures.
-
-data Case {
-  round: Round,
-  standing: Standing,
-  // The positions of its failures, apart from those of tests that were already failing.
-  new_failures: List<Size>,
-  elsewhere: Comparison = Comparison {},
-  // Whether working rounds left it suspected, and one of them passed a test that it failed.
-  is_contradicted: Bool = false,
 }
 
 pub fn diagnose(history: [TestResult], policy: Policy) -> Diagnosis {
@@ -102,9 +77,9 @@ pub fn diagnose(history: [TestResult], policy: Policy) -> Diagnosis {
 // Gives each round its standing.
 fn examine_rounds(history: [TestResult], policy: Policy) -> List<Case> {
   claim are_the_rounds(result, history, policy)
-  claim every case in result { case.is_judged_fairly(history, policy) }
-  claim every case in result { case.is_backed_if_cleared(history, policy) }
-  claim every case in result { not case.should_be_confirmed(policy) }
+  claim every case in result { is_judged_fairly(case, history, policy) }
+  claim every case in result { is_backed_if_cleared(case, history, policy) }
+  claim every case in result { not should_be_confirmed(case, policy) }
 
   var cases = open_cases(history, policy)
 
@@ -113,7 +88,7 @@ fn examine_rounds(history: [TestResult], policy: Policy) -> List<Case> {
   hear_working_rounds(history, edit cases, policy)
   spec heard = cases
   mark_contradicted(history, edit cases)
-  prove every case in cases { case.is_marked_if_discredited(history, policy) } by {
+  prove every case in cases { is_marked_if_discredited(case, history, policy) } by {
     contradictions_are_in_cases(history, heard, policy)
   }
 
@@ -122,28 +97,28 @@ fn examine_rounds(history: [TestResult], policy: Policy) -> List<Case> {
     hear_until_settled(history, edit cases, :confirmed, policy)
     uncleared = cases.map(case => case.standing)
     hear_until_settled(history, edit cases, :cleared, policy)
-    if not cases.any(case => case.should_be_confirmed(policy)) { return cases }
+    if not cases.any(case => should_be_confirmed(case, policy)) { return cases }
 
     // A cleared machine's small rounds have shown up another bad one. It may have helped to clear
     // others, so they're heard again without it.
     for i, edit case in cases {
-      case.standing = if case.should_be_confirmed(policy) { :confirmed } else { uncleared[i] }
+      case.standing = if should_be_confirmed(case, policy) { :confirmed } else { uncleared[i] }
     }
   }
 }
 
-// Whether it's still suspected, though its comparison would confirm it.
-fn Case.should_be_confirmed(self, policy: Policy) -> Bool {
-  @standing is :suspected and is_refuted(@elsewhere, @round.failures, policy)
+// Whether a round is still suspected, though its comparison would confirm it.
+fn should_be_confirmed(case: Case, policy: Policy) -> Bool {
+  case.standing is :suspected and is_refuted(case.elsewhere, case.round.failures, policy)
 }
 
 // Makes one kind of ruling until there's none left to make. Each can lead to another, since a
 // confirmed round is no longer heard, and a cleared machine's later small rounds are.
 fn hear_until_settled(history: [TestResult], edit cases: [Case], ruling: Standing, policy: Policy) {
   proved require are_the_rounds(cases, history, policy)
-  proved require every case in cases { case.is_well_heard(history, policy) }
+  proved require every case in cases { is_well_heard(case, history, policy) }
   claim are_the_rounds(cases, history, policy) and are_same_rounds(cases, old cases)
-  claim every case in cases { case.is_well_heard(history, policy) }
+  claim every case in cases { is_well_heard(case, history, policy) }
 
   loop {
     suspects = count_suspects(cases)
@@ -154,78 +129,20 @@ fn hear_until_settled(history: [TestResult], edit cases: [Case], ruling: Standin
 
 fn count_suspects(cases: [Case]) -> Size { cases.count(case => case.standing is :suspected) }
 
-fn open_cases(history: [TestResult], policy: Policy) -> List<Case> {
-  claim are_the_rounds(result, history, policy)
-  claim every case in result { case.is_unheard() }
-
-  rounds = attempts.split(history, policy)
-  is_new = mark_new_failures(history, mark_working(history.size, rounds, policy), policy)
-  rounds.map(round => Case {
-    round,
-    standing: first_look(round, policy),
-    new_failures: round.positions.filter(at => is_new[at]),
-  })
-}
-
-// Says for each position in a history of this size whether it's in a working round.
-fn mark_working(size: Size, rounds: [Round], policy: Policy) -> List<Bool> {
-  claim result.size == size
-  claim every at in 0..size {
-    result[at] == any round in rounds {
-      first_look(round, policy) is :working and round.positions.has(at)
-    }
-  }
-
-  var is_working = List.filled(size, false)
-  for round in rounds {
-    if first_look(round, policy) is not :working { continue }
-    for at in round.positions { is_working[at] = true }
-  }
-
-  is_working
-}
-
-// Says for each result whether it's a failure of a test that wasn't already failing. Only working
-// rounds are believed, or one outage would make every failure in the next look old.
-fn mark_new_failures(history: [TestResult], is_working: [Bool], policy: Policy) -> List<Bool> {
-  proved require is_working.size == history.size
-  proved require every at in 0..history.size {
-    is_working[at] == outage_rules.is_working(history, at, policy)
-  }
-
-  claim result.size == history.size
-  claim every at in 0..history.size {
-    result[at] == outage_rules.is_new_failure(history, at, policy)
-  }
-
-  var is_new = List<Bool>(), failing = Set<Str>()
-  for at, run in history {
-    invariant every name: Str {
-      failing.has(name) == outage_rules.was_failing(history, name, at, policy)
-    }
-
-    is_new.push(run.outcome is :failed and not failing.has(run.test))
-    if not is_working[at] { continue }
-    if run.outcome is :failed { failing.add(run.test) } else { failing.swap_remove(run.test) }
-  }
-
-  is_new
-}
-
 fn hear_working_rounds(history: [TestResult], edit cases: [Case], policy: Policy) {
   proved require are_the_rounds(cases, history, policy)
   proved require every case in cases { case.is_unheard() }
   claim are_the_rounds(cases, history, policy)
   claim every case in cases {
-    case.is_judged_fairly(history, policy) and case.is_confirmed_if_refuted(history, policy)
+    is_judged_fairly(case, history, policy) and is_confirmed_if_refuted(case, history, policy)
   }
 
-  claim every case in cases { case.is_backed_if_cleared(history, policy) }
+  claim every case in cases { is_backed_if_cleared(case, history, policy) }
 
   is_witness = cases.map(case => case.standing is :working)
   cross_check(history, edit cases, is_witness, is_witness, [:confirmed, :cleared], policy)
   prove every case in cases {
-    case.is_judged_fairly(history, policy) and case.is_confirmed_if_refuted(history, policy)
+    is_judged_fairly(case, history, policy) and is_confirmed_if_refuted(case, history, policy)
   } by {
     working_witnesses(history, old cases, is_witness, case.round.positions, :any_run, policy)
     working_witnesses(history, old cases, is_witness, case.round.positions, :failure, policy)
@@ -234,7 +151,7 @@ fn hear_working_rounds(history: [TestResult], edit cases: [Case], policy: Policy
     any_witnesses(history, old cases, is_witness, case.new_failures, policy)
   }
 
-  prove every case in cases { case.is_backed_if_cleared(history, policy) } by {
+  prove every case in cases { is_backed_if_cleared(case, history, policy) } by {
     working_witnesses(history, old cases, is_witness, case.round.positions, :any_run, policy)
     working_witnesses(history, old cases, is_witness, case.round.positions, :failure, policy)
     working_witnesses(history, old cases, is_witness, case.new_failures, :failure, policy)
@@ -319,20 +236,20 @@ fn hear_failing_rounds(
   policy: Policy,
 ) {
   proved require are_the_rounds(cases, history, policy)
-  proved require every case in cases { case.is_well_heard(history, policy) }
+  proved require every case in cases { is_well_heard(case, history, policy) }
   claim are_the_rounds(cases, history, policy) and are_same_rounds(cases, old cases)
-  claim every case in cases { case.is_well_heard(history, policy) }
+  claim every case in cases { is_well_heard(case, history, policy) }
 
   (blames, _) = follow_machines(history, cases, policy)
   is_witness = blames.map(blame => blame is none or blame == :suspected)
   is_credible = List.filled_by(cases.size, i => is_witness[i] and not cases[i].is_contradicted)
   cross_check(history, edit cases, is_witness, is_credible, rulings, policy)
-  prove every case in cases { case.is_judged_fairly(history, policy) } by {
+  prove every case in cases { is_judged_fairly(case, history, policy) } by {
     any_witnesses(history, old cases, is_witness, case.round.positions, policy)
     any_witnesses(history, old cases, is_witness, case.new_failures, policy)
   }
 
-  prove every case in cases { case.is_backed_if_cleared(history, policy) } by {
+  prove every case in cases { is_backed_if_cleared(case, history, policy) } by {
     credible_witnesses(history, old cases, is_credible, case.round.positions, policy)
     credible_witnesses(history, old cases, is_credible, case.new_failures, policy)
   }
@@ -361,13 +278,6 @@ fn outages_of(cases: [Case], blames: [Blame?]) -> List<Outage> {
   outages
 }
 
-fn is_large(round: Round, policy: Policy) -> Bool { round.positions.size >= policy.outage_tests }
-
-fn first_look(round: Round, policy: Policy) -> Standing {
-  if not is_nearly_all(round.failures, round.positions.size, policy) { return :working }
-  if is_large(round, policy) { :suspected } else { :too_small }
-}
-
 // Which machines a result can speak about. A machine that's failing everything can't vouch for
 // itself, so what it alone has seen only speaks about the others.
 type Reach = nobody | all_but(Str) | everybody
@@ -382,7 +292,7 @@ fn Reach.covers(self, machine: Str) -> Bool {
 
 fn Reach.with_witness(self, case: Case) -> Reach {
   claim every other: Str {
-    result.covers(other) == (@covers(other) or case.speaks_about(other))
+    result.covers(other) == (@covers(other) or speaks_about(case, other))
   }
 
   machine = case.round.machine
@@ -417,7 +327,7 @@ fn cross_check(
 
   claim every i, case in cases {
     (old cases)[i].standing is not :suspected
-      or case.was_ruled_on(history, old cases, is_witness, is_credible, rulings, policy)
+      or was_ruled_on(case, history, old cases, is_witness, is_credible, rulings, policy)
   }
 
   testimonies = hear_witnesses(history, cases, is_witness)
@@ -432,13 +342,13 @@ fn cross_check(
     case.elsewhere = elsewhere
     proof told_is_witnessed(testimonies, history, old cases, is_witness, case.round.positions)
     proof told_is_witnessed(testimonies, history, old cases, is_witness, case.new_failures)
-    prove ruling == case.ruling_of(history, old cases, is_witness, policy)
+    prove ruling == ruling_of(case, history, old cases, is_witness, policy)
     if not rulings.has(ruling) or (ruling is :cleared and case.is_contradicted) { continue }
     if ruling is :cleared and credible is some(told) {
       (unhelped, _) = rule_on(history, case, told, policy)
       proof told_is_witnessed(told, history, old cases, is_credible, case.round.positions)
       proof told_is_witnessed(told, history, old cases, is_credible, case.new_failures)
-      prove unhelped == case.ruling_of(history, old cases, is_credible, policy)
+      prove unhelped == ruling_of(case, history, old cases, is_credible, policy)
       if unhelped is not :cleared { continue }
     }
 
@@ -535,135 +445,4 @@ fn hear(history: [TestResult], case: Case, edit testimonies: Map<(Str, Str), Tes
     testimony.ran = testimony.ran.with_witness(case)
     if history[at].outcome is :failed { testimony.failed = testimony.failed.with_witness(case) }
   }
-}
-
-// Returns each round's blame, and the machines left down. Only a large round takes a machine down
-// or brings it back.
-fn follow_machines(
-  history: [TestResult],
-  cases: [Case],
-  policy: Policy,
-) -> (List<Blame?>, List<Text>) {
-  proved require are_the_rounds(cases, history, policy)
-  claim are_explained(result.0, cases)
-  claim discounts_down_time(result.0, history, cases, policy)
-  claim every machine in result.1 {
-    any case in cases {
-      case.round.machine == machine and case.standing is :confirmed | :suspected
-    }
-  }
-
-  events = events_of(history, cases, policy)
-  var blames = cases.map(case => own_blame(case.standing))
-
-  // Confirmed outages go first, since a round that they discount mustn't lift a suspicion.
-  known_bad = follow_confirmed(events, cases, edit blames, policy)
-  in_doubt = follow_suspected(events, cases, edit blames)
-  proof events_cover_down_time(blames, history, cases, events, policy)
-  (blames, known_bad.union(in_doubt).keys().sorted())
-}
-
-table own_blame(standing: Standing) -> Blame? {
-  :confirmed                         => :confirmed
-  :suspected                         => :suspected
-  :working or :too_small or :cleared => none
-}
-
-// The position of a round's first result, or of a failure in a failing round, and that round's
-// index. A round can span others, so its machine may go down or recover between its events.
-data Event { at: Size, index: Size }
-
-// Returns the events in the history's order. A small working round changes nothing, and has none.
-fn events_of(history: [TestResult], cases: [Case], policy: Policy) -> List<Event> {
-  claim are_in_order(result, cases)
-  claim are_the_events(result, history, cases, policy)
-
-  var events = List<Event>()
-  for index, case in cases {
-    invariant are_the_events(events, history, cases[..index], policy)
-
-    positions = case.round.positions
-    if case.standing is :working {
-      if is_large(case.round, policy) { events.push(Event { at: positions[0], index }) }
-      continue
-    }
-
-    for i, at in positions {
-      if i == 0 or history[at].outcome is :failed { events.push(Event { at, index }) }
-    }
-  }
-
-  events.sort_by_int(event => event.at)
-  events
-}
-
-// Discounts each failing round that has an event while its machine is known to be bad, and returns
-// the machines that still are. Even a cleared round is discounted, since a bad machine would fail
-// the retries of broken tests too.
-fn follow_confirmed(
-  events: [Event],
-  cases: [Case],
-  edit blames: [Blame?],
-  policy: Policy,
-) -> Set<Text> {
-  proved require are_in_order(events, cases) and are_explained(blames, cases)
-  proved require not blames.has(:not_recovered)
-  proved require every case in cases { case.fits_its_round(policy) }
-  claim are_explained(blames, cases)
-  claim discounts_known_bad(blames, cases, events, events.size)
-  claim every machine in result { has_event(machine, :confirmed, cases, events, events.size) }
-
-  var down = Set<Text>()
-  for i, event in events {
-    invariant are_explained(blames, cases) and discounts_known_bad(blames, cases, events, i)
-    invariant every machine in down { has_event(machine, :confirmed, cases, events, i) }
-    invariant every j, case in cases {
-      blames[j] != :not_recovered or has_event(case.round.machine, :confirmed, cases, events, i)
-    }
-
-    invariant every machine: Text {
-      if is_known_bad(machine, cases, events, i) { down.has(machine) }
-    }
-
-    Case { round, standing, .. } = cases[event.index]
-    edit blame = blames[event.index]
-    if standing is :working {
-      down.swap_remove(round.machine)
-      continue
-    }
-
-    if standing is not :confirmed and down.has(round.machine) { blame = :not_recovered }
-    if is_large(round, policy) and blame is some(:confirmed | :not_recovered) {
-      down.add(round.machine)
-    }
-  }
-
-  down
-}
-
-// Discounts each small failing round that has an event while its machine is under suspicion, and
-// returns the machines that still are.
-fn follow_suspected(events: [Event], cases: [Case], edit blames: [Blame?]) -> Set<Text> {
-  proved require are_in_order(events, cases) and are_explained(blames, cases)
-  claim are_explained(blames, cases)
-  claim every i, blame in blames { blame == (old blames)[i] or blame == :not_recovered }
-  claim every machine in result { has_event(machine, :suspected, cases, events, events.size) }
-
-  var down = Set<Text>()
-  for i, event in events {
-    invariant every machine in down { has_event(machine, :suspected, cases, events, i) }
-
-    Case { round, standing, .. } = cases[event.index]
-    edit blame = blames[event.index]
-    match standing {
-      :too_small => if down.has(round.machine) { blame = :not_recovered }
-      :suspected => down.add(round.machine)
-      :working | :cleared => if blame is none and event.at == round.positions[0] {
-        down.swap_remove(round.machine)
-      }
-      :confirmed => {}
-    }
-  }
-
-  down
 }

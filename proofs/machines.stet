@@ -1,34 +1,14 @@
 // The terms and lemmas that tie the steps of `diagnose` to the rules in outage_rules.stet.
 part of machines
 
-spec fn Case.fits_its_round(self, policy: Policy) -> Bool {
-  is_failing = outage_rules.is_nearly_all(@round.failures, @round.positions.size, policy)
-  match @standing {
-    :working => not is_failing
-    :too_small => is_failing and @round.positions.size < policy.outage_tests
-    :suspected | :confirmed | :cleared =>
-      is_failing and @round.positions.size >= policy.outage_tests
-  }
-}
-
-spec fn Case.is_reported_as(self, outage: Outage) -> Bool {
-  outage.machine == @round.machine
-    and outage.revision == @round.revision
-    and outage.job == @round.job
-    and outage.is_after_cut == @round.is_after_cut
-    and outage.positions == @round.positions
-    and outage.failures == @round.failures
-    and outage.elsewhere == @elsewhere
-}
-
-spec fn Case.speaks_about(self, machine: Str) -> Bool {
-  @standing is :working or @round.machine != machine
+spec fn speaks_about(case: Case, machine: Str) -> Bool {
+  case.standing is :working or case.round.machine != machine
 }
 
 // Whether the round, at one of these positions, saw something of a test that speaks about a
 // machine.
-spec fn Case.saw(
-  self,
+spec fn saw(
+  case: Case,
   history: [TestResult],
   positions: [Size],
   seen: Seen,
@@ -36,7 +16,7 @@ spec fn Case.saw(
   name: Str,
   machine: Str,
 ) -> Bool {
-  @speaks_about(machine) and @round.revision == revision and any at in positions {
+  speaks_about(case, machine) and case.round.revision == revision and any at in positions {
     history.get(at) is some(run) and run.test == name and outage_rules.shows(run, seen)
   }
 }
@@ -58,7 +38,7 @@ spec fn has_heard(
       every seen: Seen {
         testimony.tells(seen, machine)
           == (before.tells(seen, machine)
-            or case.saw(history, positions, seen, key.0, key.1, machine))
+            or saw(case, history, positions, seen, key.0, key.1, machine))
       }
     }
   }
@@ -75,7 +55,7 @@ spec fn witnesses_saw(
 ) -> Bool {
   any i, case in cases {
     is_witness.get(i) == true
-      and case.saw(history, case.round.positions, seen, revision, name, machine)
+      and saw(case, history, case.round.positions, seen, revision, name, machine)
   }
 }
 
@@ -140,27 +120,28 @@ spec fn witnessed(
 }
 
 // The standing that these witnesses give a suspected round.
-spec fn Case.ruling_of(
-  self,
+spec fn ruling_of(
+  case: Case,
   history: [TestResult],
   cases: [Case],
   is_witness: [Bool],
   policy: Policy,
 ) -> Standing {
-  compared = witnessed(history, cases, is_witness, @round.positions, :any_run)
-  reproduced = witnessed(history, cases, is_witness, @round.positions, :failure)
-  if compared < min(3, @round.failures) { return :suspected }
+  compared = witnessed(history, cases, is_witness, case.round.positions, :any_run)
+  reproduced = witnessed(history, cases, is_witness, case.round.positions, :failure)
+  if compared < min(3, case.round.failures) { return :suspected }
   if not outage_rules.is_nearly_all(reproduced, compared, policy) { return :confirmed }
 
-  is_fair_sample = outage_rules.is_nearly_all(reproduced, @round.failures, policy)
-    or witnessed(history, cases, is_witness, @new_failures, :failure) >= min(3, @new_failures.size)
+  is_fair_sample = outage_rules.is_nearly_all(reproduced, case.round.failures, policy)
+    or witnessed(history, cases, is_witness, case.new_failures, :failure)
+      >= min(3, case.new_failures.size)
   if is_fair_sample { :cleared } else { :suspected }
 }
 
 // Whether a round that was suspected has the standing that these witnesses give it, if that's one
 // of the rulings and nothing bars it.
-spec fn Case.was_ruled_on(
-  self,
+spec fn was_ruled_on(
+  case: Case,
   history: [TestResult],
   cases: [Case],
   is_witness: [Bool],
@@ -168,10 +149,11 @@ spec fn Case.was_ruled_on(
   rulings: [Standing],
   policy: Policy,
 ) -> Bool {
-  ruling = @ruling_of(history, cases, is_witness, policy)
+  ruling = ruling_of(case, history, cases, is_witness, policy)
   is_barred = ruling is :cleared
-    and (@is_contradicted or @ruling_of(history, cases, is_credible, policy) is not :cleared)
-  @standing == if rulings.has(ruling) and not is_barred { ruling } else { :suspected }
+    and (case.is_contradicted
+      or ruling_of(case, history, cases, is_credible, policy) is not :cleared)
+  case.standing == if rulings.has(ruling) and not is_barred { ruling } else { :suspected }
 }
 
 proof fn told_is_witnessed(
@@ -195,55 +177,42 @@ proof fn told_is_witnessed(
   }
 }
 
-// Whether the cases are the history's rounds, with no result left out.
-spec fn are_the_rounds(cases: [Case], history: [TestResult], policy: Policy) -> Bool {
-  (every case in cases {
-    case.round.is_of(history, policy)
-      and case.fits_its_round(policy)
-      and case.new_failures == outage_rules.new_failures_in(history, case.round.positions, policy)
-  })
-    and every at in 0..history.size {
-      any case in cases { case.round.positions.has(at) }
-    }
-}
-
-spec fn Case.is_unheard(self) -> Bool {
-  @standing is :working | :too_small | :suspected and not @is_contradicted
-}
-
-spec fn Case.is_judged_fairly(self, history: [TestResult], policy: Policy) -> Bool {
-  match @standing {
+spec fn is_judged_fairly(case: Case, history: [TestResult], policy: Policy) -> Bool {
+  match case.standing {
     :working | :too_small => true
-    :cleared => outage_rules.is_reproduced(history, @round.positions, policy)
-      and outage_rules.is_fair_sample(history, @round.positions, :those_and_other_machines, policy)
-    :suspected | :confirmed => not outage_rules.is_vouched_for(history, @round.positions, policy)
+    :cleared => outage_rules.is_reproduced(history, case.round.positions, policy)
+      and outage_rules.is_fair_sample(
+        history, case.round.positions, :those_and_other_machines, policy,
+      )
+    :suspected | :confirmed =>
+      not outage_rules.is_vouched_for(history, case.round.positions, policy)
   }
 }
 
-spec fn Case.is_confirmed_if_refuted(self, history: [TestResult], policy: Policy) -> Bool {
-  @standing is not :suspected
-    or not outage_rules.is_well_compared(history, @round.positions, policy)
-    or outage_rules.is_reproduced(history, @round.positions, policy)
+spec fn is_confirmed_if_refuted(case: Case, history: [TestResult], policy: Policy) -> Bool {
+  case.standing is not :suspected
+    or not outage_rules.is_well_compared(history, case.round.positions, policy)
+    or outage_rules.is_reproduced(history, case.round.positions, policy)
 }
 
-spec fn Case.is_backed_if_cleared(self, history: [TestResult], policy: Policy) -> Bool {
-  @standing is not :cleared
-    or not (outage_rules.is_discredited(history, @round.positions, policy)
-      or outage_rules.lacks_backing(history, @round.positions, policy))
+spec fn is_backed_if_cleared(case: Case, history: [TestResult], policy: Policy) -> Bool {
+  case.standing is not :cleared
+    or not (outage_rules.is_discredited(history, case.round.positions, policy)
+      or outage_rules.lacks_backing(history, case.round.positions, policy))
 }
 
-spec fn Case.is_marked_if_discredited(self, history: [TestResult], policy: Policy) -> Bool {
-  @standing is not :suspected
-    or @is_contradicted
-    or not outage_rules.is_discredited(history, @round.positions, policy)
+spec fn is_marked_if_discredited(case: Case, history: [TestResult], policy: Policy) -> Bool {
+  case.standing is not :suspected
+    or case.is_contradicted
+    or not outage_rules.is_discredited(history, case.round.positions, policy)
 }
 
 // What holds of a round from the time that working rounds have been heard.
-spec fn Case.is_well_heard(self, history: [TestResult], policy: Policy) -> Bool {
-  @is_judged_fairly(history, policy)
-    and @is_confirmed_if_refuted(history, policy)
-    and @is_backed_if_cleared(history, policy)
-    and @is_marked_if_discredited(history, policy)
+spec fn is_well_heard(case: Case, history: [TestResult], policy: Policy) -> Bool {
+  is_judged_fairly(case, history, policy)
+    and is_confirmed_if_refuted(case, history, policy)
+    and is_backed_if_cleared(case, history, policy)
+    and is_marked_if_discredited(case, history, policy)
 }
 
 // Whether the cases differ from the earlier ones only in their standings and comparisons.
@@ -332,11 +301,55 @@ proof fn credible_witnesses(
   prove every case in cases { case.holds_its_results(history, policy) }
 }
 
-spec fn Case.holds_its_results(self, history: [TestResult], policy: Policy) -> Bool {
-  every at in @round.positions {
-    at < history.size
-      and history[at].machine == @round.machine
-      and history[at].revision == @round.revision
-      and outage_rules.is_working(history, at, policy) == (@standing is :working)
+spec fn is_reported_as(case: Case, outage: Outage) -> Bool {
+  outage.machine == case.round.machine
+    and outage.revision == case.round.revision
+    and outage.job == case.round.job
+    and outage.is_after_cut == case.round.is_after_cut
+    and outage.positions == case.round.positions
+    and outage.failures == case.round.failures
+    and outage.elsewhere == case.elsewhere
+}
+
+// Whether the outages are just the rounds that have a blame.
+spec fn are_reported_as(cases: [Case], blames: [Blame?], outages: [Outage]) -> Bool {
+  blames.size == cases.size
+    and (every outage in outages {
+      any i, case in cases { blames[i] == outage.blame and is_reported_as(case, outage) }
+    })
+    and every i, case in cases {
+      blames[i] is none
+        or any outage in outages { blames[i] == outage.blame and is_reported_as(case, outage) }
+    }
+}
+
+proof fn relapses_are_reported(
+  history: [TestResult],
+  cases: [Case],
+  blames: [Blame?],
+  outages: [Outage],
+  policy: Policy,
+) {
+  require are_the_rounds(cases, history, policy)
+  require are_explained(blames, cases) and are_reported_as(cases, blames, outages)
+  claim outage_rules.relapses_have_causes(outages, policy)
+  claim every case in cases {
+    case.standing is not :confirmed | :suspected
+      or outage_rules.went_down(case.round.machine, outages)
   }
+}
+
+proof fn down_time_is_reported(
+  history: [TestResult],
+  cases: [Case],
+  blames: [Blame?],
+  outages: [Outage],
+  policy: Policy,
+) {
+  require are_the_rounds(cases, history, policy)
+  require are_explained(blames, cases) and are_reported_as(cases, blames, outages)
+  require discounts_down_time(blames, history, cases, policy)
+  claim outage_rules.down_time_is_discounted(history, outages, policy)
+
+  prove every case in cases { case.holds_its_results(history, policy) }
 }

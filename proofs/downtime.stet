@@ -1,11 +1,11 @@
 // The terms and lemmas that tie `follow_machines` to the rules about when a machine is down.
-part of machines
+part of downtime
 
-spec fn Case.has_event_at(self, history: [TestResult], at: Int, policy: Policy) -> Bool {
-  if @standing is :working {
-    @round.positions.size >= policy.outage_tests and @round.positions.first() == at
+spec fn has_event_at(case: Case, history: [TestResult], at: Int, policy: Policy) -> Bool {
+  if case.standing is :working {
+    case.round.positions.size >= policy.outage_tests and case.round.positions.first() == at
   } else {
-    any i, position in @round.positions {
+    any i, position in case.round.positions {
       position == at and (i == 0 or history.get(at)?.outcome == :failed)
     }
   }
@@ -19,18 +19,18 @@ spec fn are_the_events(
   policy: Policy,
 ) -> Bool {
   (every event in events {
-    cases.get(event.index) is some(case) and case.has_event_at(history, event.at, policy)
+    cases.get(event.index) is some(case) and has_event_at(case, history, event.at, policy)
   })
     and every index, case in cases {
       every at in case.round.positions {
-        if case.has_event_at(history, at, policy) {
+        if has_event_at(case, history, at, policy) {
           any event in events { event.at == at and event.index == index }
         }
       }
     }
 }
 
-spec fn are_in_order(events: [Event], cases: [Case]) -> Bool {
+spec fn are_events_in_order(events: [Event], cases: [Case]) -> Bool {
   every i, event in events {
     cases.get(event.index) is some(case)
       and case.round.positions.has(event.at)
@@ -82,43 +82,44 @@ spec fn discounts_known_bad(blames: [Blame?], cases: [Case], events: [Event], en
   }
 }
 
-// Whether an outage like this one can keep the other round from counting.
-spec fn Case.may_discount(self, other: Case) -> Bool {
-  @round.machine == other.round.machine
-    and outage_rules.began_by_end_of(@round.positions, other.round.positions)
-    and (@standing is :confirmed or (@standing is :suspected and other.standing is :too_small))
+// Whether an outage like the cause can keep the other round from counting.
+spec fn may_discount(cause: Case, other: Case) -> Bool {
+  cause.round.machine == other.round.machine
+    and outage_rules.began_by_end_of(cause.round.positions, other.round.positions)
+    and (cause.standing is :confirmed
+      or (cause.standing is :suspected and other.standing is :too_small))
 }
 
 // Whether each round's blame comes from its own standing, or from another round of its machine.
-spec fn are_explained(blames: [Blame?], cases: [Case]) -> Bool {
+pub spec fn are_explained(blames: [Blame?], cases: [Case]) -> Bool {
   blames.size == cases.size and every i, case in cases {
     match blames[i] {
       none => case.standing is :working | :too_small | :cleared
       some(:confirmed) => case.standing is :confirmed
       some(:suspected) => case.standing is :suspected
       some(:not_recovered) => case.standing is not :working | :confirmed
-        and any cause in cases { cause.may_discount(case) }
+        and any cause in cases { may_discount(cause, case) }
     }
   }
 }
 
 // Whether this result is a failure in the round, and came while the confirmed one had its machine
 // down.
-spec fn Case.failed_after(
-  self,
+spec fn failed_after(
+  case: Case,
   cause: Case,
   history: [TestResult],
   at: Int,
   policy: Policy,
 ) -> Bool {
-  @standing is not :working
+  case.standing is not :working
     and cause.standing is :confirmed
-    and cause.round.machine == @round.machine
+    and cause.round.machine == case.round.machine
     and history.get(at)?.outcome == :failed
-    and outage_rules.is_unmended(history, @round.machine, cause.round.positions, at, policy)
+    and outage_rules.is_unmended(history, case.round.machine, cause.round.positions, at, policy)
 }
 
-spec fn discounts_down_time(
+pub spec fn discounts_down_time(
   blames: [Blame?],
   history: [TestResult],
   cases: [Case],
@@ -129,7 +130,7 @@ spec fn discounts_down_time(
   every i, case in cases {
     every cause in cases {
       every at in case.round.positions {
-        if case.failed_after(cause, history, at, policy) {
+        if failed_after(case, cause, history, at, policy) {
           blames.get(i) is some(some(:confirmed | :not_recovered))
         }
       }
@@ -146,7 +147,7 @@ proof fn events_cover_down_time(
   policy: Policy,
 ) {
   require are_the_rounds(cases, history, policy)
-  require are_in_order(events, cases) and are_the_events(events, history, cases, policy)
+  require are_events_in_order(events, cases) and are_the_events(events, history, cases, policy)
   require discounts_known_bad(blames, cases, events, events.size)
   claim discounts_down_time(blames, history, cases, policy)
 
@@ -160,52 +161,9 @@ proof fn events_cover_down_time(
   prove every i, event in events {
     every cause in cases {
       case = cases[event.index]
-      if case.failed_after(cause, history, event.at, policy) {
+      if failed_after(case, cause, history, event.at, policy) {
         is_known_bad(case.round.machine, cases, events, i)
       }
     }
   }
-}
-
-// Whether the outages are just the rounds that have a blame.
-spec fn are_reported_as(cases: [Case], blames: [Blame?], outages: [Outage]) -> Bool {
-  blames.size == cases.size
-    and (every outage in outages {
-      any i, case in cases { blames[i] == outage.blame and case.is_reported_as(outage) }
-    })
-    and every i, case in cases {
-      blames[i] is none
-        or any outage in outages { blames[i] == outage.blame and case.is_reported_as(outage) }
-    }
-}
-
-proof fn relapses_are_reported(
-  history: [TestResult],
-  cases: [Case],
-  blames: [Blame?],
-  outages: [Outage],
-  policy: Policy,
-) {
-  require are_the_rounds(cases, history, policy)
-  require are_explained(blames, cases) and are_reported_as(cases, blames, outages)
-  claim outage_rules.relapses_have_causes(outages, policy)
-  claim every case in cases {
-    case.standing is not :confirmed | :suspected
-      or outage_rules.went_down(case.round.machine, outages)
-  }
-}
-
-proof fn down_time_is_reported(
-  history: [TestResult],
-  cases: [Case],
-  blames: [Blame?],
-  outages: [Outage],
-  policy: Policy,
-) {
-  require are_the_rounds(cases, history, policy)
-  require are_explained(blames, cases) and are_reported_as(cases, blames, outages)
-  require discounts_down_time(blames, history, cases, policy)
-  claim outage_rules.down_time_is_discounted(history, outages, policy)
-
-  prove every case in cases { case.holds_its_results(history, policy) }
 }
