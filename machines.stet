@@ -8,10 +8,11 @@ part proofs/machines
 
 import ./cases { Case, Comparison, Standing, are_the_rounds, open_cases }
 import ./downtime { Blame, are_explained, discounts_down_time, follow_machines }
-import ./outage_rules { Seen }
+import ./outage_rules
 import ./policy { Policy, is_nearly_all }
 import ./results { TestResult }
 import ./rounds as attempts { Round }
+import ./witnesses { Testimonies, witnessed }
 
 // Fewer tests than this could agree or disagree by luck.
 const tests_to_compare = 3
@@ -87,9 +88,9 @@ fn examine_rounds(history: [TestResult], policy: Policy) -> List<Case> {
   // revision broke everything, the only witnesses will be rounds that failed everything too.
   hear_working_rounds(history, edit cases, policy)
   spec heard = cases
-  mark_contradicted(history, edit cases)
+  witnesses.mark_contradicted(history, edit cases)
   prove every case in cases { is_marked_if_discredited(case, history, policy) } by {
-    contradictions_are_in_cases(history, heard, policy)
+    witnesses.contradictions_are_in_cases(history, heard, policy)
   }
 
   loop {
@@ -144,88 +145,48 @@ fn hear_working_rounds(history: [TestResult], edit cases: [Case], policy: Policy
   prove every case in cases {
     is_judged_fairly(case, history, policy) and is_confirmed_if_refuted(case, history, policy)
   } by {
-    working_witnesses(history, old cases, is_witness, case.round.positions, :any_run, policy)
-    working_witnesses(history, old cases, is_witness, case.round.positions, :failure, policy)
-    working_witnesses(history, old cases, is_witness, case.new_failures, :failure, policy)
-    any_witnesses(history, old cases, is_witness, case.round.positions, policy)
-    any_witnesses(history, old cases, is_witness, case.new_failures, policy)
+    witnesses.working_witnesses(
+      history,
+      old cases,
+      is_witness,
+      case.round.positions,
+      :any_run,
+      policy,
+    )
+    witnesses.working_witnesses(
+      history,
+      old cases,
+      is_witness,
+      case.round.positions,
+      :failure,
+      policy,
+    )
+    witnesses.working_witnesses(history, old cases, is_witness, case.new_failures, :failure, policy)
+    witnesses.any_witnesses(history, old cases, is_witness, case.round.positions, policy)
+    witnesses.any_witnesses(history, old cases, is_witness, case.new_failures, policy)
   }
 
   prove every case in cases { is_backed_if_cleared(case, history, policy) } by {
-    working_witnesses(history, old cases, is_witness, case.round.positions, :any_run, policy)
-    working_witnesses(history, old cases, is_witness, case.round.positions, :failure, policy)
-    working_witnesses(history, old cases, is_witness, case.new_failures, :failure, policy)
-    credible_witnesses(history, old cases, is_witness, case.round.positions, policy)
-    credible_witnesses(history, old cases, is_witness, case.new_failures, policy)
+    witnesses.working_witnesses(
+      history,
+      old cases,
+      is_witness,
+      case.round.positions,
+      :any_run,
+      policy,
+    )
+    witnesses.working_witnesses(
+      history,
+      old cases,
+      is_witness,
+      case.round.positions,
+      :failure,
+      policy,
+    )
+    witnesses.working_witnesses(history, old cases, is_witness, case.new_failures, :failure, policy)
+    witnesses.credible_witnesses(history, old cases, is_witness, case.round.positions, policy)
+    witnesses.credible_witnesses(history, old cases, is_witness, case.new_failures, policy)
   }
-}
-
-fn mark_contradicted(history: [TestResult], edit cases: [Case]) {
-  claim every i, case in cases {
-    before = (old cases)[i]
-    case.round == before.round
-      and case.standing == before.standing
-      and case.new_failures == before.new_failures
-  }
-
-  claim every case in cases {
-    case.standing is not :suspected or case.is_contradicted or every at in case.round.positions {
-      history.get(at) is some(run)
-        and (run.outcome is :passed
-          or not passed_in_working_case(history, old cases, case.round.revision, run.test))
-    }
-  }
-
-  passes = passes_beside_suspects(history, cases)
-  for edit case in cases {
-    case.is_contradicted = case.standing is :suspected and case.round.positions.any(at => {
-      history[at].outcome is :failed and passes.has((case.round.revision, history[at].test[..]))
-    })
-  }
-}
-
-// The revision and test of each pass in a working round, on the revisions that have a suspect.
-fn passes_beside_suspects(history: [TestResult], cases: [Case]) -> Set<(Str, Str)> {
-  claim every case in cases {
-    case.standing is not :suspected or every name: Str {
-      if passed_in_working_case(history, cases, case.round.revision, name) {
-        result.has((case.round.revision, name))
-      }
-    }
-  }
-
-  var revisions = Set<Str>(), passes = Set<(Str, Str)>()
-  for i, case in cases {
-    invariant every done in cases[..i] {
-      done.standing is not :suspected or revisions.has(done.round.revision)
-    }
-
-    if case.standing is :suspected { revisions.add(case.round.revision) }
-  }
-
-  for i, case in cases {
-    invariant every revision in revisions {
-      every name: Str {
-        if passed_in_working_case(history, cases[..i], revision, name) {
-          passes.has((revision, name))
-        }
-      }
-    }
-
-    if case.standing is not :working or not revisions.has(case.round.revision) { continue }
-    spec before = passes
-    for j, at in case.round.positions {
-      invariant every key in before { passes.has(key) }
-      invariant every done in case.round.positions[..j] {
-        history.get(done) is some(run)
-          and (run.outcome is :failed or passes.has((case.round.revision, run.test[..])))
-      }
-
-      if history[at].outcome is :passed { passes.add((case.round.revision, history[at].test[..])) }
-    }
-  }
-
-  passes
 }
 
 // Asks every round that isn't known to be bad about the ones that are still suspected.
@@ -245,13 +206,13 @@ fn hear_failing_rounds(
   is_credible = List.filled_by(cases.size, i => is_witness[i] and not cases[i].is_contradicted)
   cross_check(history, edit cases, is_witness, is_credible, rulings, policy)
   prove every case in cases { is_judged_fairly(case, history, policy) } by {
-    any_witnesses(history, old cases, is_witness, case.round.positions, policy)
-    any_witnesses(history, old cases, is_witness, case.new_failures, policy)
+    witnesses.any_witnesses(history, old cases, is_witness, case.round.positions, policy)
+    witnesses.any_witnesses(history, old cases, is_witness, case.new_failures, policy)
   }
 
   prove every case in cases { is_backed_if_cleared(case, history, policy) } by {
-    credible_witnesses(history, old cases, is_credible, case.round.positions, policy)
-    credible_witnesses(history, old cases, is_credible, case.new_failures, policy)
+    witnesses.credible_witnesses(history, old cases, is_credible, case.round.positions, policy)
+    witnesses.credible_witnesses(history, old cases, is_credible, case.new_failures, policy)
   }
 }
 
@@ -277,30 +238,6 @@ fn outages_of(cases: [Case], blames: [Blame?]) -> List<Outage> {
 
   outages
 }
-
-// Which machines a result can speak about. A machine that's failing everything can't vouch for
-// itself, so what it alone has seen only speaks about the others.
-type Reach = nobody | all_but(Str) | everybody
-
-fn Reach.covers(self, machine: Str) -> Bool {
-  match self {
-    :nobody => false
-    :all_but(witness) => witness != machine
-    :everybody => true
-  }
-}
-
-fn Reach.with_witness(self, case: Case) -> Reach {
-  claim every other: Str {
-    result.covers(other) == (@covers(other) or speaks_about(case, other))
-  }
-
-  machine = case.round.machine
-  if case.standing is :working or @covers(machine) { :everybody } else { :all_but(machine) }
-}
-
-// What the witnesses saw of one test on one revision.
-data Testimony { ran: Reach = :nobody, failed: Reach = :nobody }
 
 // Confirms or clears each suspected round that the witnesses have seen enough of, if that's one of
 // the rulings that may be made. A round is only cleared if it isn't contradicted, and the credible
@@ -330,24 +267,36 @@ fn cross_check(
       or was_ruled_on(case, history, old cases, is_witness, is_credible, rulings, policy)
   }
 
-  testimonies = hear_witnesses(history, cases, is_witness)
+  testimonies = witnesses.gather(history, cases, is_witness)
 
   // A second pass over the history is only made if it could change a ruling.
   could_differ = rulings.has(:cleared) and is_credible != is_witness
-  credible = if could_differ { some(hear_witnesses(history, cases, is_credible)) } else { none }
+  credible = if could_differ { some(witnesses.gather(history, cases, is_credible)) } else { none }
   for edit case in cases {
     if case.standing is not :suspected { continue }
 
     (ruling, elsewhere) = rule_on(history, case, testimonies, policy)
     case.elsewhere = elsewhere
-    proof told_is_witnessed(testimonies, history, old cases, is_witness, case.round.positions)
-    proof told_is_witnessed(testimonies, history, old cases, is_witness, case.new_failures)
+    proof witnesses.told_is_witnessed(
+      testimonies,
+      history,
+      old cases,
+      is_witness,
+      case.round.positions,
+    )
+    proof witnesses.told_is_witnessed(
+      testimonies,
+      history,
+      old cases,
+      is_witness,
+      case.new_failures,
+    )
     prove ruling == ruling_of(case, history, old cases, is_witness, policy)
     if not rulings.has(ruling) or (ruling is :cleared and case.is_contradicted) { continue }
     if ruling is :cleared and credible is some(told) {
       (unhelped, _) = rule_on(history, case, told, policy)
-      proof told_is_witnessed(told, history, old cases, is_credible, case.round.positions)
-      proof told_is_witnessed(told, history, old cases, is_credible, case.new_failures)
+      proof witnesses.told_is_witnessed(told, history, old cases, is_credible, case.round.positions)
+      proof witnesses.told_is_witnessed(told, history, old cases, is_credible, case.new_failures)
       prove unhelped == ruling_of(case, history, old cases, is_credible, policy)
       if unhelped is not :cleared { continue }
     }
@@ -360,11 +309,11 @@ fn cross_check(
 fn rule_on(
   history: [TestResult],
   case: Case,
-  testimonies: Map<(Str, Str), Testimony>,
+  testimonies: Testimonies,
   policy: Policy,
 ) -> (Standing, Comparison) {
-  elsewhere = compare(history, case.round.positions, testimonies)
-  of_new = compare(history, case.new_failures, testimonies)
+  elsewhere = witnesses.compare(history, case.round.positions, testimonies)
+  of_new = witnesses.compare(history, case.new_failures, testimonies)
   if not is_enough_to_judge(elsewhere, case.round.failures) { return (:suspected, elsewhere) }
   if is_refuted(elsewhere, case.round.failures, policy) { return (:confirmed, elsewhere) }
 
@@ -384,65 +333,4 @@ pub fn is_enough_to_judge(elsewhere: Comparison, failures: Size) -> Bool {
 fn is_refuted(elsewhere: Comparison, failures: Size, policy: Policy) -> Bool {
   is_enough_to_judge(elsewhere, failures)
     and not is_nearly_all(elsewhere.reproduced, elsewhere.compared, policy)
-}
-
-// Looks up what the witnesses saw of each test that failed at these positions.
-fn compare(
-  history: [TestResult],
-  positions: [Size],
-  testimonies: Map<(Str, Str), Testimony>,
-) -> Comparison {
-  claim result.compared == positions.count(at => is_told(testimonies, history, at, :any_run))
-  claim result.reproduced == positions.count(at => is_told(testimonies, history, at, :failure))
-  claim every at in positions { is_asked(testimonies, history, at) }
-
-  var elsewhere = Comparison {}
-  for at in positions {
-    run = history[at]
-    if run.outcome is :passed { continue }
-    testimony = testimonies[(run.revision[..], run.test[..])]
-    if testimony.ran.covers(run.machine) { elsewhere.compared += 1 }
-    if testimony.failed.covers(run.machine) { elsewhere.reproduced += 1 }
-  }
-
-  elsewhere
-}
-
-// Returns a testimony for each revision and test in the suspected rounds.
-fn hear_witnesses(
-  history: [TestResult],
-  cases: [Case],
-  is_witness: [Bool],
-) -> Map<(Str, Str), Testimony> {
-  claim is_faithful(result, history, cases, is_witness)
-
-  var testimonies = Map<(Str, Str), Testimony>()
-  for case in cases {
-    if case.standing is not :suspected { continue }
-    for at in case.round.positions {
-      testimonies.put((case.round.revision, history[at].test[..]), Testimony {})
-    }
-  }
-
-  for i, case in cases {
-    invariant is_faithful(testimonies, history, cases[..i], is_witness)
-
-    if is_witness[i] { hear(history, case, edit testimonies) }
-  }
-
-  testimonies
-}
-
-// Adds what one round saw of the tests that have testimonies.
-fn hear(history: [TestResult], case: Case, edit testimonies: Map<(Str, Str), Testimony>) {
-  from case
-  claim has_heard(testimonies, old testimonies, history, case, case.round.positions)
-
-  for i, at in case.round.positions {
-    invariant has_heard(testimonies, old testimonies, history, case, case.round.positions[..i])
-
-    edit testimony = testimonies.get((case.round.revision, history[at].test[..])) else continue
-    testimony.ran = testimony.ran.with_witness(case)
-    if history[at].outcome is :failed { testimony.failed = testimony.failed.with_witness(case) }
-  }
 }
