@@ -17,12 +17,17 @@ pub type Standing =
 // How many of a round's failed tests also ran elsewhere, and how many of those failed there too.
 pub data Comparison { compared: Size = 0, reproduced: Size = 0 }
 
+// What some witnesses saw of a round's failures, and of just the new ones.
+pub data Account { of_all: Comparison = Comparison {}, of_new: Comparison = Comparison {} }
+
 pub data Case {
   round: Round,
   standing: Standing,
   // The positions of its failures, apart from those of tests that were already failing.
   new_failures: List<Size>,
-  elsewhere: Comparison = Comparison {},
+  // What the witnesses said when they were last asked. They're only asked while it's suspected, so
+  // a confirmed round keeps the account that confirmed it.
+  account: Account = Account {},
   // Whether working rounds left it suspected, and one of them passed a test that it failed.
   is_contradicted: Bool = false,
 }
@@ -30,7 +35,7 @@ pub data Case {
 // Returns the cases in the order of their first results. Each large failing round is suspected.
 pub fn open_cases(history: [TestResult], policy: Policy) -> List<Case> {
   claim are_the_rounds(result, history, policy)
-  claim every case in result { case.is_unheard() }
+  claim every case in result { case.is_newly_opened() }
 
   rounds = attempts.split(history, policy)
   is_new = mark_new_failures(history, mark_working(history.size, rounds, policy), policy)

@@ -4,18 +4,28 @@
 // broken everything, or the round may be a retry of just the tests that are broken. So it's
 // compared with other runs of the same tests on the same revision, and only counts if they fail
 // too.
+//
+// The steps borrow their words from a court, and each has a module:
+// - rounds.stet splits the history into rounds.
+// - cases.stet opens a *case* for each. Its *standing* is what the round shows by itself. One that
+//   didn't fail nearly everything is *working*, and a large one that did is a *suspect*.
+// - witnesses.stet asks other rounds, the *witnesses*, about a suspect's failed tests. What they
+//   saw of one test is a *testimony*, and those add up to their *account* of the suspect. A suspect
+//   is
+//   *contradicted* if a working round passed a test that it failed, and is then not *credible*.
+// - rulings.stet chooses the witnesses, and makes a *ruling* from their account. The suspect is
+//   *confirmed* as its machine's fault, or *cleared*, or stays suspected.
+// - downtime.stet follows each machine as it goes down and recovers. That and a round's standing
+//   give its *blame*, and a round that has one is an outage.
 part proofs/machines
 
-import ./cases { Case, Comparison, Standing, are_the_rounds, open_cases }
+import ./cases { Case, Comparison, are_the_rounds }
 import ./downtime { Blame, are_explained, discounts_down_time, follow_machines }
 import ./outage_rules
-import ./policy { Policy, is_nearly_all }
+import ./policy { Policy }
 import ./results { TestResult }
 import ./rounds as attempts { Round }
-import ./witnesses { Testimonies, witnessed }
-
-// Fewer tests than this could agree or disagree by luck.
-const tests_to_compare = 3
+import ./rulings { rule_on_rounds }
 
 // A round in which a machine failed nearly everything. None of its results count.
 pub data Outage {
@@ -67,153 +77,12 @@ pub fn diagnose(history: [TestResult], policy: Policy) -> Diagnosis {
   claim outage_rules.relapses_have_causes(result.outages, policy)
   claim every machine in result.still_down { outage_rules.went_down(machine, result.outages) }
 
-  cases = examine_rounds(history, policy)
+  cases = rule_on_rounds(history, policy)
   (blames, still_down) = follow_machines(history, cases, policy)
   outages = outages_of(cases, blames)
   proof relapses_are_reported(history, cases, blames, outages, policy)
   proof down_time_is_reported(history, cases, blames, outages, policy)
   Diagnosis { outages, still_down }
-}
-
-// Gives each round its standing.
-fn examine_rounds(history: [TestResult], policy: Policy) -> List<Case> {
-  claim are_the_rounds(result, history, policy)
-  claim every case in result { is_judged_fairly(case, history, policy) }
-  claim every case in result { is_backed_if_cleared(case, history, policy) }
-  claim every case in result { not should_be_confirmed(case, policy) }
-
-  var cases = open_cases(history, policy)
-
-  // Working rounds are heard first, so that two bad machines can't vouch for each other. But if a
-  // revision broke everything, the only witnesses will be rounds that failed everything too.
-  hear_working_rounds(history, edit cases, policy)
-  spec heard = cases
-  witnesses.mark_contradicted(history, edit cases)
-  prove every case in cases { is_marked_if_discredited(case, history, policy) } by {
-    witnesses.contradictions_are_in_cases(history, heard, policy)
-  }
-
-  loop {
-    // Of those, the bad ones are found before any is cleared, or they could be what clears it.
-    hear_until_settled(history, edit cases, :confirmed, policy)
-    uncleared = cases.map(case => case.standing)
-    hear_until_settled(history, edit cases, :cleared, policy)
-    if not cases.any(case => should_be_confirmed(case, policy)) { return cases }
-
-    // A cleared machine's small rounds have shown up another bad one. It may have helped to clear
-    // others, so they're heard again without it.
-    for i, edit case in cases {
-      case.standing = if should_be_confirmed(case, policy) { :confirmed } else { uncleared[i] }
-    }
-  }
-}
-
-// Whether a round is still suspected, though its comparison would confirm it.
-fn should_be_confirmed(case: Case, policy: Policy) -> Bool {
-  case.standing is :suspected and is_refuted(case.elsewhere, case.round.failures, policy)
-}
-
-// Makes one kind of ruling until there's none left to make. Each can lead to another, since a
-// confirmed round is no longer heard, and a cleared machine's later small rounds are.
-fn hear_until_settled(history: [TestResult], edit cases: [Case], ruling: Standing, policy: Policy) {
-  proved require are_the_rounds(cases, history, policy)
-  proved require every case in cases { is_well_heard(case, history, policy) }
-  claim are_the_rounds(cases, history, policy) and are_same_rounds(cases, old cases)
-  claim every case in cases { is_well_heard(case, history, policy) }
-
-  loop {
-    suspects = count_suspects(cases)
-    hear_failing_rounds(history, edit cases, [ruling], policy)
-    if count_suspects(cases) == suspects { return }
-  }
-}
-
-fn count_suspects(cases: [Case]) -> Size { cases.count(case => case.standing is :suspected) }
-
-fn hear_working_rounds(history: [TestResult], edit cases: [Case], policy: Policy) {
-  proved require are_the_rounds(cases, history, policy)
-  proved require every case in cases { case.is_unheard() }
-  claim are_the_rounds(cases, history, policy)
-  claim every case in cases {
-    is_judged_fairly(case, history, policy) and is_confirmed_if_refuted(case, history, policy)
-  }
-
-  claim every case in cases { is_backed_if_cleared(case, history, policy) }
-
-  is_witness = cases.map(case => case.standing is :working)
-  cross_check(history, edit cases, is_witness, is_witness, [:confirmed, :cleared], policy)
-  prove every case in cases {
-    is_judged_fairly(case, history, policy) and is_confirmed_if_refuted(case, history, policy)
-  } by {
-    witnesses.working_witnesses(
-      history,
-      old cases,
-      is_witness,
-      case.round.positions,
-      :any_run,
-      policy,
-    )
-    witnesses.working_witnesses(
-      history,
-      old cases,
-      is_witness,
-      case.round.positions,
-      :failure,
-      policy,
-    )
-    witnesses.working_witnesses(history, old cases, is_witness, case.new_failures, :failure, policy)
-    witnesses.any_witnesses(history, old cases, is_witness, case.round.positions, policy)
-    witnesses.any_witnesses(history, old cases, is_witness, case.new_failures, policy)
-  }
-
-  prove every case in cases { is_backed_if_cleared(case, history, policy) } by {
-    witnesses.working_witnesses(
-      history,
-      old cases,
-      is_witness,
-      case.round.positions,
-      :any_run,
-      policy,
-    )
-    witnesses.working_witnesses(
-      history,
-      old cases,
-      is_witness,
-      case.round.positions,
-      :failure,
-      policy,
-    )
-    witnesses.working_witnesses(history, old cases, is_witness, case.new_failures, :failure, policy)
-    witnesses.credible_witnesses(history, old cases, is_witness, case.round.positions, policy)
-    witnesses.credible_witnesses(history, old cases, is_witness, case.new_failures, policy)
-  }
-}
-
-// Asks every round that isn't known to be bad about the ones that are still suspected.
-fn hear_failing_rounds(
-  history: [TestResult],
-  edit cases: [Case],
-  rulings: [Standing],
-  policy: Policy,
-) {
-  proved require are_the_rounds(cases, history, policy)
-  proved require every case in cases { is_well_heard(case, history, policy) }
-  claim are_the_rounds(cases, history, policy) and are_same_rounds(cases, old cases)
-  claim every case in cases { is_well_heard(case, history, policy) }
-
-  (blames, _) = follow_machines(history, cases, policy)
-  is_witness = blames.map(blame => blame is none or blame == :suspected)
-  is_credible = List.filled_by(cases.size, i => is_witness[i] and not cases[i].is_contradicted)
-  cross_check(history, edit cases, is_witness, is_credible, rulings, policy)
-  prove every case in cases { is_judged_fairly(case, history, policy) } by {
-    witnesses.any_witnesses(history, old cases, is_witness, case.round.positions, policy)
-    witnesses.any_witnesses(history, old cases, is_witness, case.new_failures, policy)
-  }
-
-  prove every case in cases { is_backed_if_cleared(case, history, policy) } by {
-    witnesses.credible_witnesses(history, old cases, is_credible, case.round.positions, policy)
-    witnesses.credible_witnesses(history, old cases, is_credible, case.new_failures, policy)
-  }
 }
 
 fn outages_of(cases: [Case], blames: [Blame?]) -> List<Outage> {
@@ -232,105 +101,9 @@ fn outages_of(cases: [Case], blames: [Blame?]) -> List<Outage> {
       blame,
       positions,
       failures,
-      elsewhere: case.elsewhere,
+      elsewhere: case.account.of_all,
     })
   }
 
   outages
-}
-
-// Confirms or clears each suspected round that the witnesses have seen enough of, if that's one of
-// the rulings that may be made. A round is only cleared if it isn't contradicted, and the credible
-// witnesses would clear it without the rest.
-fn cross_check(
-  history: [TestResult],
-  edit cases: [Case],
-  is_witness: [Bool],
-  is_credible: [Bool],
-  rulings: [Standing],
-  policy: Policy,
-) {
-  claim every i, case in cases {
-    before = (old cases)[i]
-    case.round == before.round
-      and case.new_failures == before.new_failures
-      and case.is_contradicted == before.is_contradicted
-      and if before.standing is :suspected {
-        case.standing is :suspected | :cleared | :confirmed
-      } else {
-        case == before
-      }
-  }
-
-  claim every i, case in cases {
-    (old cases)[i].standing is not :suspected
-      or was_ruled_on(case, history, old cases, is_witness, is_credible, rulings, policy)
-  }
-
-  testimonies = witnesses.gather(history, cases, is_witness)
-
-  // A second pass over the history is only made if it could change a ruling.
-  could_differ = rulings.has(:cleared) and is_credible != is_witness
-  credible = if could_differ { some(witnesses.gather(history, cases, is_credible)) } else { none }
-  for edit case in cases {
-    if case.standing is not :suspected { continue }
-
-    (ruling, elsewhere) = rule_on(history, case, testimonies, policy)
-    case.elsewhere = elsewhere
-    proof witnesses.told_is_witnessed(
-      testimonies,
-      history,
-      old cases,
-      is_witness,
-      case.round.positions,
-    )
-    proof witnesses.told_is_witnessed(
-      testimonies,
-      history,
-      old cases,
-      is_witness,
-      case.new_failures,
-    )
-    prove ruling == ruling_of(case, history, old cases, is_witness, policy)
-    if not rulings.has(ruling) or (ruling is :cleared and case.is_contradicted) { continue }
-    if ruling is :cleared and credible is some(told) {
-      (unhelped, _) = rule_on(history, case, told, policy)
-      proof witnesses.told_is_witnessed(told, history, old cases, is_credible, case.round.positions)
-      proof witnesses.told_is_witnessed(told, history, old cases, is_credible, case.new_failures)
-      prove unhelped == ruling_of(case, history, old cases, is_credible, policy)
-      if unhelped is not :cleared { continue }
-    }
-
-    case.standing = ruling
-  }
-}
-
-// The standing that these testimonies give a suspected round, and the comparison behind it.
-fn rule_on(
-  history: [TestResult],
-  case: Case,
-  testimonies: Testimonies,
-  policy: Policy,
-) -> (Standing, Comparison) {
-  elsewhere = witnesses.compare(history, case.round.positions, testimonies)
-  of_new = witnesses.compare(history, case.new_failures, testimonies)
-  if not is_enough_to_judge(elsewhere, case.round.failures) { return (:suspected, elsewhere) }
-  if is_refuted(elsewhere, case.round.failures, policy) { return (:confirmed, elsewhere) }
-
-  // A test that was already failing would fail anywhere, and is often rerun first. So it can't
-  // speak for the failures that haven't been compared.
-  is_fair_sample = is_nearly_all(elsewhere.reproduced, case.round.failures, policy)
-    or of_new.reproduced >= min(tests_to_compare, case.new_failures.size)
-  (if is_fair_sample { :cleared } else { :suspected }, elsewhere)
-}
-
-// Whether enough of a round's failed tests have run elsewhere to say whose fault they are.
-pub fn is_enough_to_judge(elsewhere: Comparison, failures: Size) -> Bool {
-  elsewhere.compared >= min(tests_to_compare, failures)
-}
-
-// Whether a comparison shows that a round's failures were its machine's fault.
-fn is_refuted(elsewhere: Comparison, failures: Size, policy: Policy) -> Bool {
-  is_enough_to_judge(elsewhere, failures)
-    and not is_nearly_all(elsewhere.reproduced, elsewhere.compared, policy)
 }

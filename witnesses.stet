@@ -3,10 +3,29 @@
 // chooses the witnesses, and decides what follows from them.
 part proofs/witnesses
 
-import ./cases { Case, Comparison, are_the_rounds }
+import ./cases { Account, Case, Comparison, are_the_rounds }
 import ./outage_rules { Seen }
 import ./policy { Policy }
 import ./results { TestResult }
+
+// Asks the witnesses about each suspected round, and keeps their account in its case. It makes no
+// ruling. `is_witness` says for each case whether its round is asked.
+pub fn compare_suspects(history: [TestResult], edit cases: [Case], is_witness: [Bool]) {
+  claim are_compared(cases, history, is_witness)
+  claim every i, before in old cases {
+    account = if before.standing is :suspected { cases[i].account } else { before.account }
+    cases[i] == Case { ..before, account }
+  }
+
+  testimonies = gather(history, cases, is_witness)
+  for edit case in cases {
+    if case.standing is not :suspected { continue }
+    case.account = account_of(history, case, testimonies)
+    proof told_is_witnessed(case.account, case, testimonies, history, old cases, is_witness)
+  }
+
+  proof accounts_still_hold(history, cases, old cases, is_witness)
+}
 
 // Which machines a result can speak about. A machine that's failing everything can't vouch for
 // itself, so what it alone has seen only speaks about the others.
@@ -35,8 +54,7 @@ pub data Testimony { ran: Reach = :nobody, failed: Reach = :nobody }
 // The testimonies, by revision and test.
 pub type Testimonies = Map<(Str, Str), Testimony>
 
-// Returns a testimony for each revision and test in the suspected rounds. `is_witness` says for
-// each case whether its round is asked.
+// Returns a testimony for each revision and test in the suspected rounds.
 pub fn gather(history: [TestResult], cases: [Case], is_witness: [Bool]) -> Testimonies {
   claim is_faithful(result, history, cases, is_witness)
 
@@ -71,11 +89,20 @@ fn testify(history: [TestResult], case: Case, edit testimonies: Testimonies) {
   }
 }
 
+// Takes one of the suspected rounds that the testimonies were gathered for.
+pub fn account_of(history: [TestResult], case: Case, testimonies: Testimonies) -> Account {
+  claim is_tallied(result.of_all, testimonies, history, case.round.positions)
+  claim is_tallied(result.of_new, testimonies, history, case.new_failures)
+
+  Account {
+    of_all: compare(history, case.round.positions, testimonies),
+    of_new: compare(history, case.new_failures, testimonies),
+  }
+}
+
 // Looks up what the witnesses saw of each test that failed at these positions.
-pub fn compare(history: [TestResult], positions: [Size], testimonies: Testimonies) -> Comparison {
-  claim result.compared == positions.count(at => is_told(testimonies, history, at, :any_run))
-  claim result.reproduced == positions.count(at => is_told(testimonies, history, at, :failure))
-  claim every at in positions { is_asked(testimonies, history, at) }
+fn compare(history: [TestResult], positions: [Size], testimonies: Testimonies) -> Comparison {
+  claim is_tallied(result, testimonies, history, positions)
 
   var elsewhere = Comparison {}
   for at in positions {

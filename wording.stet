@@ -1,7 +1,7 @@
 // Puts a report into words.
 import unicode
 import ./flaky { Finding, Outage, Report }
-import ./machines { is_enough_to_judge }
+import ./rulings { is_enough_to_judge }
 
 pub fn explain_finding(finding: Finding) -> Text {
   evidence = finding.evidence

@@ -32,6 +32,6 @@ pub spec fn Case.holds_its_results(self, history: [TestResult], policy: Policy) 
   }
 }
 
-pub spec fn Case.is_unheard(self) -> Bool {
+pub spec fn Case.is_newly_opened(self) -> Bool {
   @standing is :working | :too_small | :suspected and not @is_contradicted
 }

@@ -89,6 +89,18 @@ spec fn is_told(testimonies: Testimonies, history: [TestResult], at: Int, seen: 
     and testimony.tells(seen, run.machine)
 }
 
+// Whether a comparison counts what the testimonies tell of the failures at these positions.
+spec fn is_tallied(
+  comparison: Comparison,
+  testimonies: Testimonies,
+  history: [TestResult],
+  positions: [Size],
+) -> Bool {
+  comparison.compared == positions.count(at => is_told(testimonies, history, at, :any_run))
+    and comparison.reproduced == positions.count(at => is_told(testimonies, history, at, :failure))
+    and every at in positions { is_asked(testimonies, history, at) }
+}
+
 spec fn is_witnessed(
   history: [TestResult],
   cases: [Case],
@@ -114,7 +126,47 @@ pub spec fn witnessed(
   positions.count(at => is_witnessed(history, cases, is_witness, at, seen))
 }
 
+// Whether an account counts just what these witnesses saw of the round's failures.
+spec fn is_account_of(
+  account: Account,
+  case: Case,
+  history: [TestResult],
+  cases: [Case],
+  is_witness: [Bool],
+) -> Bool {
+  positions = case.round.positions
+  account.of_all.compared == witnessed(history, cases, is_witness, positions, :any_run)
+    and account.of_all.reproduced == witnessed(history, cases, is_witness, positions, :failure)
+    and account.of_new.reproduced
+      == witnessed(history, cases, is_witness, case.new_failures, :failure)
+}
+
+// Whether each suspected round has these witnesses' account.
+pub spec fn are_compared(cases: [Case], history: [TestResult], is_witness: [Bool]) -> Bool {
+  every case in cases {
+    case.standing is not :suspected or is_account_of(case.account, case, history, cases, is_witness)
+  }
+}
+
+// An account that's taken from faithful testimonies is the witnesses' own.
 pub proof fn told_is_witnessed(
+  account: Account,
+  case: Case,
+  testimonies: Testimonies,
+  history: [TestResult],
+  cases: [Case],
+  is_witness: [Bool],
+) {
+  require is_faithful(testimonies, history, cases, is_witness)
+  require is_tallied(account.of_all, testimonies, history, case.round.positions)
+  require is_tallied(account.of_new, testimonies, history, case.new_failures)
+  claim is_account_of(account, case, history, cases, is_witness)
+
+  counts_agree(testimonies, history, cases, is_witness, case.round.positions)
+  counts_agree(testimonies, history, cases, is_witness, case.new_failures)
+}
+
+proof fn counts_agree(
   testimonies: Testimonies,
   history: [TestResult],
   cases: [Case],
@@ -132,6 +184,33 @@ pub proof fn told_is_witnessed(
       at => is_told(testimonies, history, at, seen),
       at => is_witnessed(history, cases, is_witness, at, seen),
     )
+  }
+}
+
+// What a witness saw doesn't depend on its own account.
+proof fn accounts_still_hold(
+  history: [TestResult],
+  cases: [Case],
+  earlier: [Case],
+  is_witness: [Bool],
+) {
+  require cases.size == earlier.size
+  require every i, case in cases {
+    case.round == earlier[i].round and case.standing == earlier[i].standing
+  }
+
+  require every case in cases {
+    case.standing is not :suspected
+      or is_account_of(case.account, case, history, earlier, is_witness)
+  }
+
+  claim are_compared(cases, history, is_witness)
+
+  prove every positions: [Size] {
+    every seen: Seen {
+      witnessed(history, cases, is_witness, positions, seen)
+        == witnessed(history, earlier, is_witness, positions, seen)
+    }
   }
 }
 
