@@ -9,10 +9,10 @@ import ./downtime
 import ./machines
 import ./outage_rules
 import ./policy as policies
-import ./quarantine
+import ./quarantine { Status }
 import ./rates
 import ./reruns as rerun_gains
-import ./results { Run }
+import ./results { InOutages, Run }
 import ./rounds
 import ./rules
 import ./verdicts
@@ -115,13 +115,14 @@ pub fn triage(
   claim if succeeds {
     every finding in result.findings {
       runs = rules.counted_runs(history, result.outages, finding.test)
-      in_doubt = rules.failed_in_suspected_outage(history, result.outages, finding.test, revision)
+      has_suspected_failure =
+        rules.has_suspected_failure(history, result.outages, finding.test, revision)
       rules.is_broken_only_when_sure(finding, runs, revision, policy)
         and rules.is_well_advised(
           finding,
           runs,
           revision,
-          in_doubt,
+          has_suspected_failure,
           quarantined.has(finding.test),
           policy,
         )
@@ -143,7 +144,7 @@ pub fn triage(
   claim if succeeds {
     every finding in result.findings {
       finding.advice is not :enter
-        or not rules.may_be_broken(history, result.outages, finding.test, revision)
+        or not rules.is_held_back(history, result.outages, finding.test, revision)
     }
   }
 
@@ -319,13 +320,13 @@ fn judge_all(
 
   claim every finding in result {
     runs = rules.counted_runs(history, outages, finding.test)
-    in_doubt = rules.failed_in_suspected_outage(history, outages, finding.test, revision)
+    has_suspected_failure = rules.has_suspected_failure(history, outages, finding.test, revision)
     rules.is_broken_only_when_sure(finding, runs, revision, policy)
       and rules.is_well_advised(
         finding,
         runs,
         revision,
-        in_doubt,
+        has_suspected_failure,
         quarantined.has(finding.test),
         policy,
       )
@@ -345,7 +346,8 @@ fn judge_all(
   for name, record in records_by_test(history, outages, revision) {
     invariant every finding in findings { rules.is_fair(finding, history, outages, revision) }
 
-    finding = judge(name, record, revision, quarantined.has(name), known_flaky.has(name), policy)
+    status = Status { is_quarantined: quarantined.has(name), is_known_flaky: known_flaky.has(name) }
+    finding = judge(name, record, revision, status, policy)
     proof rules.fair_to_history(finding, history, outages, revision)
     findings.push(finding)
   }
@@ -354,42 +356,32 @@ fn judge_all(
   findings
 }
 
-fn judge(
-  name: Str,
-  record: Record,
-  revision: Str,
-  is_quarantined: Bool,
-  is_known_flaky: Bool,
-  policy: Policy,
-) -> Finding {
-  claim result.test == name and result.discounted == record.discounted
-  claim result.has_discounted_pass == record.has_discounted_pass
-  claim result.is_known_flaky == is_known_flaky
+fn judge(name: Str, record: Record, revision: Str, status: Status, policy: Policy) -> Finding {
+  claim result.test == name and result.discounted == record.in_outages.results
+  claim result.has_discounted_pass == record.in_outages.has_pass
+  claim result.is_known_flaky == status.is_known_flaky
   claim rules.fits_runs(result, record.runs, revision)
   claim rules.is_broken_only_when_sure(result, record.runs, revision, policy)
   claim rules.is_well_advised(
-    result, record.runs, revision, record.has_suspected_failure, is_quarantined, policy,
+    result, record.runs, revision, record.in_outages.has_suspected_failure, status.is_quarantined,
+    policy,
   )
   claim identical(result.evidence, verdicts.gather(record.runs, revision, policy))
   claim result.conduct
     == quarantine.conduct_of(record.runs, result.evidence.flaky_revisions, policy)
 
-  Record { runs, discounted, has_discounted_pass, has_suspected_failure } = record
+  Record { runs, in_outages } = record
   evidence = verdicts.gather(runs, revision, policy)
-  verdict = evidence.verdict(discounted, policy, has_discounted_pass)
   conduct = quarantine.conduct_of(runs, evidence.flaky_revisions, policy)
-  advice = quarantine.advise(
-    is_quarantined, is_known_flaky, evidence.on_revision, has_suspected_failure, conduct, policy,
-  )
   Finding {
     test: name,
-    verdict,
-    advice,
+    verdict: verdicts.verdict_of(evidence, in_outages, policy),
+    advice: quarantine.advise(status, evidence.on_revision, in_outages, conduct, policy),
     evidence,
     conduct,
-    discounted,
-    has_discounted_pass,
-    is_known_flaky,
+    discounted: in_outages.results,
+    has_discounted_pass: in_outages.has_pass,
+    is_known_flaky: status.is_known_flaky,
   }
 }
 
@@ -402,8 +394,7 @@ fn plan_reruns(findings: [Finding], budget: Budget, policy: Policy) -> List<Reru
   // No number of failures settles a test that a discounted pass keeps from being broken, so it
   // could use up every budget.
   undecided = findings.filter(finding => {
-    finding.verdict is :undecided
-      and finding.evidence.verdict(finding.discounted, policy) is not :broken
+    finding.verdict is :undecided and not verdicts.looks_broken(finding.evidence, policy)
   })
 
   gains = undecided.map(finding => rerun_gains.gains_of(finding.evidence, budget, policy))
@@ -428,22 +419,13 @@ fn mark_outages(size: Size, outages: [Outage]) -> List<Bool> {
   is_discounted
 }
 
-// One test's results that count, how many of its results on the revision don't, and whether one of
-// those is a pass, or a failure in a suspected outage.
-data Record {
-  runs: List<Run> = [],
-  discounted: Size = 0,
-  has_discounted_pass: Bool = false,
-  has_suspected_failure: Bool = false,
-}
+// One test's results that count, and what it did on the revision in outages.
+data Record { runs: List<Run> = [], in_outages: InOutages = InOutages {} }
 
 fn records_by_test(history: [TestResult], outages: [Outage], revision: Str) -> Map<Text, Record> {
   claim every name, record in result {
     record.runs == rules.counted_runs(history, outages, name)
-      and record.discounted == rules.discounted_count(history, outages, name, revision)
-      and record.has_discounted_pass == rules.passed_in_outage(history, outages, name, revision)
-      and record.has_suspected_failure
-        == rules.failed_in_suspected_outage(history, outages, name, revision)
+      and rules.sums_up(record.in_outages, history, outages, name, revision)
   }
 
   claim every run in history { result.has(run.test) }
@@ -460,27 +442,15 @@ fn records_by_test(history: [TestResult], outages: [Outage], revision: Str) -> M
     }
 
     invariant every name: Text {
-      (records.get(name) else Record {}).discounted
-        == rules.discounted_count(history[..at], outages, name, revision)
-    }
-
-    invariant every name: Text {
-      (records.get(name) else Record {}).has_discounted_pass
-        == rules.passed_in_outage(history[..at], outages, name, revision)
-    }
-
-    invariant every name: Text {
-      (records.get(name) else Record {}).has_suspected_failure
-        == rules.failed_in_suspected_outage(history[..at], outages, name, revision)
+      in_outages = (records.get(name) else Record {}).in_outages
+      rules.sums_up(in_outages, history[..at], outages, name, revision)
     }
 
     edit record = records.get_or_insert(run.test, Record {})
     if not is_discounted[at] {
       record.runs.push(Run { revision: run.revision, outcome: run.outcome })
     } else if run.revision == revision {
-      record.discounted += 1
-      if run.outcome is :passed { record.has_discounted_pass = true }
-      if run.outcome is :failed and is_suspected[at] { record.has_suspected_failure = true }
+      record.in_outages.add(run.outcome, is_suspected[at])
     }
   }
 

@@ -1,6 +1,6 @@
 // Decides which tests should enter or leave quarantine.
 import ./policy { Policy }
-import ./results { Run, Tally }
+import ./results { InOutages, Run, Tally }
 
 pub type Advice = stay_out | enter | stay_in | leave
 
@@ -30,34 +30,30 @@ pub fn conduct_of(runs: [Run], flaky_revisions: [Text], policy: Policy) -> Condu
   Conduct { clean_runs, flips: flaky_revisions.count(revision => failed_lately.has(revision)) }
 }
 
-// `has_suspected_failure` says whether the test failed on the revision in a suspected outage.
+// What the caller says of a test.
+pub data Status { is_quarantined: Bool, is_known_flaky: Bool }
+
+// `on_revision` and `in_outages` are what the test did on the revision that's being triaged.
 pub fn advise(
-  is_quarantined: Bool,
-  is_known_flaky: Bool,
+  status: Status,
   on_revision: Tally,
-  has_suspected_failure: Bool,
+  in_outages: InOutages,
   conduct: Conduct,
   policy: Policy,
 ) -> Advice {
   has_passed = on_revision.passes > 0
-  has_only_failed = not has_passed and on_revision.failures > 0
-  if is_known_flaky {
-    if is_quarantined { return :stay_in }
-
-    // A flaky test can really break too, and quarantine would hide that. A suspected outage may yet
-    // turn out to be such a breakage.
-    may_be_broken = has_only_failed or (has_suspected_failure and not has_passed)
-    return if may_be_broken { :stay_out } else { :enter }
+  if status.is_quarantined {
+    has_only_failed = not has_passed and on_revision.failures > 0
+    is_mended = conduct.clean_runs >= policy.passes_to_leave and not has_only_failed
+    return if is_mended and not status.is_known_flaky { :leave } else { :stay_in }
   }
 
-  // Without a pass on this revision the test may be really broken, and quarantine would hide that.
-  if not is_quarantined {
-    return if has_passed and conduct.flips >= policy.flips_to_enter { :enter } else { :stay_out }
-  }
+  belongs = status.is_known_flaky or (has_passed and conduct.flips >= policy.flips_to_enter)
+  if belongs and not is_held_back(on_revision, in_outages) { :enter } else { :stay_out }
+}
 
-  if conduct.clean_runs >= policy.passes_to_leave and not has_only_failed {
-    :leave
-  } else {
-    :stay_in
-  }
+// A flaky test can really break too, and quarantine would hide that. A suspected outage may yet
+// turn out to be such a breakage.
+fn is_held_back(on_revision: Tally, in_outages: InOutages) -> Bool {
+  on_revision.passes == 0 and (on_revision.failures > 0 or in_outages.has_suspected_failure)
 }

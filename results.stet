@@ -28,6 +28,23 @@ pub fn Tally.add(edit self, outcome: Outcome) {
 // Whether the same code gave both outcomes, if this is the tally of one test on one revision.
 pub fn Tally.has_flipped(self) -> Bool { @passes > 0 and @failures > 0 }
 
+// What one test did on one revision in outages. None of it counts, but a pass keeps the test from
+// being called broken, and a suspected failure can keep it out of quarantine.
+pub data InOutages {
+  results: Size = 0,
+  has_pass: Bool = false,
+  // Whether it failed in an outage that may yet be the revision's fault.
+  has_suspected_failure: Bool = false,
+}
+
+pub fn InOutages.add(edit self, outcome: Outcome, is_suspected: Bool) {
+  @results += 1
+  match outcome {
+    :passed => @has_pass = true
+    :failed => if is_suspected { @has_suspected_failure = true }
+  }
+}
+
 // Tallies one test's runs. Revisions are in order of first appearance.
 pub fn tally_by_revision(runs: [Run]) -> Map<Text, Tally> {
   claim every revision: Text {

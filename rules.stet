@@ -2,7 +2,7 @@
 import ./flaky { Budget, Finding, Outage, Policy, triage }
 import ./outage_rules
 import ./results {
-  Outcome, Run, TestResult, flipped_on, has_run, is_tally_of, only_failed_elsewhere,
+  InOutages, Outcome, Run, TestResult, flipped_on, has_run, is_tally_of, only_failed_elsewhere,
 }
 import ./rounds
 
@@ -39,14 +39,14 @@ spec fn had(
 
 // Whether the test has no pass that counts on this revision, and a failure there that counts or is
 // in a suspected outage.
-pub spec fn may_be_broken(
+pub spec fn is_held_back(
   history: [TestResult],
   outages: [Outage],
   name: Str,
   revision: Str,
 ) -> Bool {
   (had(history, outages, name, revision, :failed)
-      or failed_in_suspected_outage(history, outages, name, revision))
+      or has_suspected_failure(history, outages, name, revision))
     and not had(history, outages, name, revision, :passed)
 }
 
@@ -69,7 +69,7 @@ pub spec fn is_in_suspected_outage(outages: [Outage], at: Int) -> Bool {
   any outage in outages { outage.blame is :suspected and outage.positions.has(at) }
 }
 
-pub spec fn failed_in_suspected_outage(
+pub spec fn has_suspected_failure(
   history: [TestResult],
   outages: [Outage],
   name: Str,
@@ -138,6 +138,19 @@ pub spec fn discounted_count(
   at = history.size - 1
   discounted_count(history[..at], outages, name, revision)
     + Int(last.test == name and last.revision == revision and is_in_outage(outages, at))
+}
+
+// Whether this is just what the test did on the revision in outages.
+pub spec fn sums_up(
+  in_outages: InOutages,
+  history: [TestResult],
+  outages: [Outage],
+  name: Str,
+  revision: Str,
+) -> Bool {
+  in_outages.results == discounted_count(history, outages, name, revision)
+    and in_outages.has_pass == passed_in_outage(history, outages, name, revision)
+    and in_outages.has_suspected_failure == has_suspected_failure(history, outages, name, revision)
 }
 
 // Whether the line between broken and undecided is where the policy puts it, for a test with these

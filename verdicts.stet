@@ -1,7 +1,9 @@
 // Weighs one test's results, and gives its verdict.
 import ./policy { Policy }
 import ./rates { Streak }
-import ./results { Run, Tally, flipped_on, is_tally_of, only_failed_elsewhere, tally_by_revision }
+import ./results {
+  InOutages, Run, Tally, flipped_on, is_tally_of, only_failed_elsewhere, tally_by_revision,
+}
 
 // What a test did on the revision that's being triaged. The most urgent case is first.
 pub type Verdict =
@@ -87,20 +89,29 @@ fn remove_streak(edit timeline: List<Tally>, at: Size) -> Streak {
   streak
 }
 
-// `discounted` is how many of the test's results on the revision were left out of the evidence. A
-// pass among them settles nothing, but rules out that it's broken.
+// `in_outages` is what was left out of the evidence. A pass there settles nothing, but rules out
+// that the test is broken.
+pub fn verdict_of(evidence: Evidence, in_outages: InOutages, policy: Policy) -> Verdict {
+  on_revision = evidence.on_revision
+  if on_revision.has_flipped() { return :flaky }
+  if on_revision.passes > 0 { return :passing }
+  if on_revision.failures == 0 and in_outages.results == 0 { return :not_run }
+  if looks_broken(evidence, policy) and not in_outages.has_pass { :broken } else { :undecided }
+}
+
+// Whether the test would be broken, going only by the results that count.
+pub fn looks_broken(evidence: Evidence, policy: Policy) -> Bool {
+  evidence.on_revision.passes == 0
+    and evidence.on_revision.failures > 0
+    and rates.is_breakage(evidence.background, evidence.streak, policy)
+}
+
+// Gives a caller the verdict from a finding's `evidence`, `discounted` and `has_discounted_pass`.
 pub fn Evidence.verdict(
   self,
   discounted: Size,
   policy: Policy,
   has_discounted_pass: Bool = false,
 ) -> Verdict {
-  if @on_revision.has_flipped() { return :flaky }
-  if @on_revision.passes > 0 { return :passing }
-  if @on_revision.failures == 0 {
-    return if discounted > 0 { :undecided } else { :not_run }
-  }
-
-  if has_discounted_pass { return :undecided }
-  if rates.is_breakage(@background, @streak, policy) { :broken } else { :undecided }
+  verdict_of(self, InOutages { results: discounted, has_pass: has_discounted_pass }, policy)
 }

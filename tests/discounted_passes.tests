@@ -1,5 +1,5 @@
 // A pass in an outage doesn't count, but it does show that the revision can pass the test.
-import flaky { Report, Rerun, Tally, triage }
+import flaky { Policy, Report, Rerun, Tally, triage }
 import ./helpers { after_solid_past, blames, finding_of, report_of }
 
 const t9_fails = "---------F"
@@ -58,4 +58,13 @@ test "a discounted failure doesn't keep a test from being broken" {
   report = report_of(["a x FFFFFFFFFF", "g x PPPPPPPPPF", "g x {t9_fails}"])
   expect report.tests(:broken) == ["t9"]
   expect not finding_of(report, "t9").explanation().contains("passed on a machine")
+}
+
+test "a caller can work the verdict out from the evidence, with the pass or without it" {
+  evidence = finding_of(report_after(["g x {t9_fails}"]), "t9").evidence
+  expect evidence.verdict(1, Policy {}, has_discounted_pass: true) == :undecided
+  expect evidence.verdict(1, Policy {}) == :broken
+
+  unrun = finding_of(report_after([]), "t50").evidence
+  expect unrun.verdict(0, Policy {}) == :not_run and unrun.verdict(1, Policy {}) == :undecided
 }

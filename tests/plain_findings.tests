@@ -76,14 +76,20 @@ table verdict_of(has_run: Bool, has_passed: Bool, has_failed: Bool, is_sure: Boo
   _     | _     | _     | _    => :undecided
 }
 
-// `in_doubt` is the test's tally on the revision in suspected outages.
-fn advice_of(name: Text, world: World, here: Tally, in_doubt: Tally, conduct: Conduct) -> Advice {
+// `in_suspected` is the test's tally on the revision in suspected outages.
+fn advice_of(
+  name: Text,
+  world: World,
+  here: Tally,
+  in_suspected: Tally,
+  conduct: Conduct,
+) -> Advice {
   if world.quarantined.has(name) {
     if world.known_flaky.has(name) { return :stay_in }
     if here.failures > 0 and here.passes == 0 { return :stay_in }
     if conduct.clean_runs < world.policy.passes_to_leave { :stay_in } else { :leave }
   } else if world.known_flaky.has(name) {
-    if here.failures + in_doubt.failures > 0 and here.passes == 0 { :stay_out } else { :enter }
+    if here.failures + in_suspected.failures > 0 and here.passes == 0 { :stay_out } else { :enter }
   } else {
     if here.passes == 0 or conduct.flips < world.policy.flips_to_enter { :stay_out } else { :enter }
   }
@@ -122,8 +128,8 @@ fn check_finding(finding: Finding, runs: [TestResult], suspected: [TestResult], 
   conduct = conduct_of(runs, policy)
   expect finding.conduct == conduct
   expect finding.is_known_flaky == world.known_flaky.has(finding.test)
-  in_doubt = tally_of(on([revision], suspected).filter(run => run.test == finding.test))
-  expect finding.advice == advice_of(finding.test, world, here, in_doubt, conduct)
+  in_suspected = tally_of(on([revision], suspected).filter(run => run.test == finding.test))
+  expect finding.advice == advice_of(finding.test, world, here, in_suspected, conduct)
 }
 
 test "each test has one finding, which matches a plain model" (seed: Int) {
