@@ -1,10 +1,10 @@
 // Opens a case for each round: a record of what's known so far about whose fault its failures are.
 part proofs/cases
 
-import ./outage_rules
 import ./policy { Policy, is_nearly_all }
 import ./results { TestResult }
 import ./rounds as attempts { Round }
+import ./rules/outage_rules
 
 // What a round shows, leaving aside its machine's earlier rounds.
 pub type Standing =

@@ -3,9 +3,9 @@
 part proofs/downtime
 
 import ./cases { Case, Standing, are_the_rounds, is_large }
-import ./outage_rules
 import ./policy { Policy }
 import ./results { TestResult }
+import ./rules/outage_rules
 
 // Why a round is discounted.
 pub type Blame =

@@ -6,15 +6,17 @@ pub module
 import ./budget as budgets
 import ./cases
 import ./downtime
+import ./findings { judge_all }
 import ./machines
-import ./outage_rules
 import ./policy as policies
-import ./quarantine { Status }
+import ./proofs/cuts
+import ./quarantine
 import ./rates
 import ./reruns as rerun_gains
-import ./results { InOutages, Run }
-import ./rounds
-import ./rules
+import ./results
+import ./rules/finding_rules
+import ./rules/outage_rules
+import ./rules/round_rules
 import ./verdicts
 import ./wording
 
@@ -88,13 +90,16 @@ pub fn triage(
 ) -> Report fails UnknownRevision {
   claim fails == not history.any(run => run.revision == revision)
   claim if succeeds {
-    every finding in result.findings { rules.is_fair(finding, history, result.outages, revision) }
+    every finding in result.findings {
+      finding_rules.is_fair(finding, history, result.outages, revision)
+    }
   }
 
   // A test that passed on the revision, on any machine, isn't called broken there.
   claim if succeeds {
     every finding in result.findings {
-      finding.verdict is not :broken or not rules.ever_passed(history, finding.test, revision)
+      finding.verdict is not :broken
+        or not finding_rules.ever_passed(history, finding.test, revision)
     }
   }
 
@@ -102,23 +107,23 @@ pub fn triage(
   // discounted, and noted if it's a pass.
   claim if succeeds {
     every finding in result.findings {
-      runs = rules.counted_runs(history, result.outages, finding.test)
+      runs = finding_rules.counted_runs(history, result.outages, finding.test)
       identical(finding.evidence, verdicts.gather(runs, revision, policy))
         and finding.conduct == quarantine.conduct_of(runs, finding.evidence.flaky_revisions, policy)
         and finding.discounted
-          == rules.discounted_count(history, result.outages, finding.test, revision)
+          == finding_rules.discounted_count(history, result.outages, finding.test, revision)
         and finding.has_discounted_pass
-          == rules.passed_in_outage(history, result.outages, finding.test, revision)
+          == finding_rules.passed_in_outage(history, result.outages, finding.test, revision)
     }
   }
 
   claim if succeeds {
     every finding in result.findings {
-      runs = rules.counted_runs(history, result.outages, finding.test)
+      runs = finding_rules.counted_runs(history, result.outages, finding.test)
       has_suspected_failure =
-        rules.has_suspected_failure(history, result.outages, finding.test, revision)
-      rules.is_broken_only_when_sure(finding, runs, revision, policy)
-        and rules.is_well_advised(
+        finding_rules.has_suspected_failure(history, result.outages, finding.test, revision)
+      finding_rules.is_broken_only_when_sure(finding, runs, revision, policy)
+        and finding_rules.is_well_advised(
           finding,
           runs,
           revision,
@@ -144,7 +149,7 @@ pub fn triage(
   claim if succeeds {
     every finding in result.findings {
       finding.advice is not :enter
-        or not rules.is_held_back(history, result.outages, finding.test, revision)
+        or not finding_rules.is_held_back(history, result.outages, finding.test, revision)
     }
   }
 
@@ -178,8 +183,8 @@ pub fn triage(
   // Each large one is, unless its failures were reproduced.
   claim if succeeds {
     every at in 0..history.size {
-      if outage_rules.is_bad(history, rounds.round_of(history, at, policy), policy) {
-        rules.is_in_outage(result.outages, at)
+      if outage_rules.is_bad(history, round_rules.round_of(history, at, policy), policy) {
+        finding_rules.is_in_outage(result.outages, at)
       }
     }
   }
@@ -188,10 +193,10 @@ pub fn triage(
   // failures don't stand in for those that it takes to clear another.
   claim if succeeds {
     every at in 0..history.size {
-      round = rounds.round_of(history, at, policy)
+      round = round_rules.round_of(history, at, policy)
       if outage_rules.is_discredited(history, round, policy)
           or outage_rules.lacks_backing(history, round, policy) {
-        rules.is_in_outage(result.outages, at)
+        finding_rules.is_in_outage(result.outages, at)
       }
     }
   }
@@ -199,9 +204,9 @@ pub fn triage(
   // The first round after a cut is an outage, unless its failures were reproduced.
   claim if succeeds {
     every at in 0..history.size {
-      if rounds.is_first_after_cut(history, at, policy) {
-        rules.is_in_outage(result.outages, at)
-          or outage_rules.is_excused(history, rounds.round_of(history, at, policy), policy)
+      if round_rules.is_first_after_cut(history, at, policy) {
+        finding_rules.is_in_outage(result.outages, at)
+          or outage_rules.is_excused(history, round_rules.round_of(history, at, policy), policy)
       }
     }
   }
@@ -209,7 +214,9 @@ pub fn triage(
   // A cut never costs a job its good part.
   claim if succeeds {
     every at in 0..history.size {
-      if rounds.is_in_good_part(history, at, policy) { not rules.is_in_outage(result.outages, at) }
+      if round_rules.is_in_good_part(history, at, policy) {
+        not finding_rules.is_in_outage(result.outages, at)
+      }
     }
   }
 
@@ -241,7 +248,7 @@ pub fn triage(
   if not history.any(run => run.revision == revision) { fail UnknownRevision { revision } }
 
   diagnosis = machines.diagnose(history, policy)
-  proof rules.cuts_are_respected(history, diagnosis.outages, policy)
+  proof cuts.cuts_are_respected(history, diagnosis.outages, policy)
   findings = judge_all(
     history,
     diagnosis.outages,
@@ -296,95 +303,6 @@ pub fn Report.summary(self) -> Text { wording.summarize(self) }
 // Returns the evidence as one line of text.
 pub fn Finding.explanation(self) -> Text { wording.explain_finding(self) }
 
-fn judge_all(
-  history: [TestResult],
-  outages: [Outage],
-  revision: Str,
-  quarantined: Set<Text>,
-  known_flaky: Set<Text>,
-  policy: Policy,
-) -> List<Finding> {
-  claim every finding in result { rules.is_fair(finding, history, outages, revision) }
-  claim every finding in result {
-    finding.verdict is not :broken or not rules.ever_passed(history, finding.test, revision)
-  }
-
-  claim every finding in result {
-    runs = rules.counted_runs(history, outages, finding.test)
-    identical(finding.evidence, verdicts.gather(runs, revision, policy))
-      and finding.conduct == quarantine.conduct_of(runs, finding.evidence.flaky_revisions, policy)
-      and finding.discounted == rules.discounted_count(history, outages, finding.test, revision)
-      and finding.has_discounted_pass
-        == rules.passed_in_outage(history, outages, finding.test, revision)
-  }
-
-  claim every finding in result {
-    runs = rules.counted_runs(history, outages, finding.test)
-    has_suspected_failure = rules.has_suspected_failure(history, outages, finding.test, revision)
-    rules.is_broken_only_when_sure(finding, runs, revision, policy)
-      and rules.is_well_advised(
-        finding,
-        runs,
-        revision,
-        has_suspected_failure,
-        quarantined.has(finding.test),
-        policy,
-      )
-  }
-
-  claim every finding in result { finding.is_known_flaky == known_flaky.has(finding.test) }
-  claim every run in history {
-    any finding in result { finding.test == run.test }
-  }
-
-  claim result.all_distinct(finding => finding.test)
-  claim every finding in result {
-    any run in history { run.test == finding.test }
-  }
-
-  var findings = List<Finding>()
-  for name, record in records_by_test(history, outages, revision) {
-    invariant every finding in findings { rules.is_fair(finding, history, outages, revision) }
-
-    status = Status { is_quarantined: quarantined.has(name), is_known_flaky: known_flaky.has(name) }
-    finding = judge(name, record, revision, status, policy)
-    proof rules.fair_to_history(finding, history, outages, revision)
-    findings.push(finding)
-  }
-
-  findings.sort_by(finding => (Int(finding.verdict), finding.test[..]))
-  findings
-}
-
-fn judge(name: Str, record: Record, revision: Str, status: Status, policy: Policy) -> Finding {
-  claim result.test == name and result.discounted == record.in_outages.results
-  claim result.has_discounted_pass == record.in_outages.has_pass
-  claim result.is_known_flaky == status.is_known_flaky
-  claim rules.fits_runs(result, record.runs, revision)
-  claim rules.is_broken_only_when_sure(result, record.runs, revision, policy)
-  claim rules.is_well_advised(
-    result, record.runs, revision, record.in_outages.has_suspected_failure, status.is_quarantined,
-    policy,
-  )
-  claim identical(result.evidence, verdicts.gather(record.runs, revision, policy))
-  claim result.conduct
-    == quarantine.conduct_of(record.runs, result.evidence.flaky_revisions, policy)
-
-  Record { runs, in_outages } = record
-  evidence = verdicts.gather(runs, revision, policy)
-  conduct = quarantine.conduct_of(runs, evidence.flaky_revisions, policy)
-  Finding {
-    test: name,
-    verdict: verdicts.verdict_of(evidence, in_outages, policy),
-    advice: quarantine.advise(status, evidence.on_revision, in_outages, conduct, policy),
-    evidence,
-    conduct,
-    discounted: in_outages.results,
-    has_discounted_pass: in_outages.has_pass,
-    is_known_flaky: status.is_known_flaky,
-  }
-}
-
 fn plan_reruns(findings: [Finding], budget: Budget, policy: Policy) -> List<Rerun> {
   claim result.sum(rerun => rerun.times) <= budget
   claim every rerun in result {
@@ -404,55 +322,4 @@ fn plan_reruns(findings: [Finding], budget: Budget, policy: Policy) -> List<Reru
   }
 
   reruns
-}
-
-// Says for each position in a history of this size whether it's in an outage.
-fn mark_outages(size: Size, outages: [Outage]) -> List<Bool> {
-  claim result.size == size
-  claim every at in 0..size { result[at] == rules.is_in_outage(outages, at) }
-
-  var is_discounted = List.filled(size, false)
-  for outage in outages {
-    for at in outage.positions { is_discounted[at] = true }
-  }
-
-  is_discounted
-}
-
-// One test's results that count, and what it did on the revision in outages.
-data Record { runs: List<Run> = [], in_outages: InOutages = InOutages {} }
-
-fn records_by_test(history: [TestResult], outages: [Outage], revision: Str) -> Map<Text, Record> {
-  claim every name, record in result {
-    record.runs == rules.counted_runs(history, outages, name)
-      and rules.sums_up(record.in_outages, history, outages, name, revision)
-  }
-
-  claim every run in history { result.has(run.test) }
-  claim every name, _ in result {
-    any run in history { run.test == name }
-  }
-
-  is_discounted = mark_outages(history.size, outages)
-  is_suspected = mark_outages(history.size, outages.filter(outage => outage.blame is :suspected))
-  var records = Map<Text, Record>()
-  for at, run in history {
-    invariant every name: Text {
-      (records.get(name) else Record {}).runs == rules.counted_runs(history[..at], outages, name)
-    }
-
-    invariant every name: Text {
-      in_outages = (records.get(name) else Record {}).in_outages
-      rules.sums_up(in_outages, history[..at], outages, name, revision)
-    }
-
-    edit record = records.get_or_insert(run.test, Record {})
-    if not is_discounted[at] {
-      record.runs.push(Run { revision: run.revision, outcome: run.outcome })
-    } else if run.revision == revision {
-      record.in_outages.add(run.outcome, is_suspected[at])
-    }
-  }
-
-  records
 }

@@ -21,10 +21,11 @@ part proofs/machines
 
 import ./cases { Case, Comparison, are_the_rounds }
 import ./downtime { Blame, are_explained, discounts_down_time, follow_machines }
-import ./outage_rules
 import ./policy { Policy }
 import ./results { TestResult }
-import ./rounds as attempts { Round }
+import ./rounds { Round }
+import ./rules/outage_rules
+import ./rules/round_rules { round_of }
 import ./rulings { rule_on_rounds }
 
 // A round in which a machine failed nearly everything. None of its results count.
@@ -51,13 +52,13 @@ pub data Diagnosis {
 pub fn diagnose(history: [TestResult], policy: Policy) -> Diagnosis {
   claim every outage in result.outages { outage_rules.is_real(outage, history, policy) }
   claim every at in 0..history.size {
-    if outage_rules.is_bad(history, attempts.round_of(history, at, policy), policy) {
+    if outage_rules.is_bad(history, round_of(history, at, policy), policy) {
       any outage in result.outages { outage.positions.has(at) }
     }
   }
 
   claim every at in 0..history.size {
-    round = attempts.round_of(history, at, policy)
+    round = round_of(history, at, policy)
     if outage_rules.is_discredited(history, round, policy)
         or outage_rules.lacks_backing(history, round, policy) {
       any outage in result.outages { outage.positions.has(at) }

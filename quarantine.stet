@@ -1,6 +1,7 @@
 // Decides which tests should enter or leave quarantine.
 import ./policy { Policy }
 import ./results { InOutages, Run, Tally }
+import ./rules/run_rules
 
 pub type Advice = stay_out | enter | stay_in | leave
 
@@ -15,7 +16,7 @@ pub data Conduct {
 
 // Takes one test's runs, oldest first, and the revisions on which they both passed and failed.
 pub fn conduct_of(runs: [Run], flaky_revisions: [Text], policy: Policy) -> Conduct {
-  claim results.ends_with_passes(runs, result.clean_runs)
+  claim run_rules.ends_with_passes(runs, result.clean_runs)
   claim result.flips <= flaky_revisions.size
 
   var clean_runs: Size = 0, recent_start: Size = 0

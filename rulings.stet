@@ -6,9 +6,9 @@ part proofs/rulings
 
 import ./cases { Account, Case, Comparison, Standing, are_the_rounds, open_cases }
 import ./downtime { follow_machines }
-import ./outage_rules
 import ./policy { Policy, is_nearly_all }
 import ./results { TestResult }
+import ./rules/outage_rules
 import ./witnesses { are_compared, compare_suspects, told_is_witnessed, witnessed }
 
 // Fewer tests than this could agree or disagree by luck.

@@ -1,9 +1,8 @@
 // Weighs one test's results, and gives its verdict.
 import ./policy { Policy }
 import ./rates { Streak }
-import ./results {
-  InOutages, Run, Tally, flipped_on, is_tally_of, only_failed_elsewhere, tally_by_revision,
-}
+import ./results { InOutages, Run, Tally, tally_by_revision }
+import ./rules/run_rules { flipped_on, is_tally_of, lists_each_flip, only_failed_elsewhere }
 
 // What a test did on the revision that's being triaged. The most urgent case is first.
 pub type Verdict =
@@ -33,7 +32,7 @@ pub fn Evidence.failure_rate(self) -> F64 { rates.failure_rate(@background) }
 // Gathers the evidence from one test's runs, oldest first.
 pub fn gather(runs: [Run], revision: Str, policy: Policy) -> Evidence {
   claim is_tally_of(result.on_revision, runs, revision)
-  claim results.lists_each_flip(result.flaky_revisions, runs)
+  claim lists_each_flip(result.flaky_revisions, runs)
   claim result.streak.here
     == if result.on_revision.passes == 0 { result.on_revision.failures } else { 0 }
   claim result.streak.here + result.streak.nearby <= runs.count(run => run.outcome is :failed)

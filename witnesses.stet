@@ -4,9 +4,9 @@
 part proofs/witnesses
 
 import ./cases { Account, Case, Comparison, are_the_rounds }
-import ./outage_rules { Seen }
 import ./policy { Policy }
 import ./results { TestResult }
+import ./rules/outage_rules { Seen }
 
 // Asks the witnesses about each suspected round, and keeps their account in its case. It makes no
 // ruling. `is_witness` says for each case whether its round is asked.

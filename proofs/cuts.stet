@@ -1,29 +1,41 @@
-// The words in which the rules about cuts are claimed, and the lemmas behind them.
-part of rounds
-
-// Whether this result is a first attempt in a job whose first round, taken whole, mostly worked,
-// and comes no later than the job's last pass. It doesn't matter whether the job is cut.
-pub spec fn is_in_good_part(history: [TestResult], at: Int, policy: Policy) -> Bool {
-  opaque
-
-  run = history.get(at) else return false
-  batch = batch_of(history, job_of(run))
-  first = at_attempt(history, batch, 0)
-  first.has(at)
-    and not outage_rules.is_nearly_all(failures_in(history, first), first.size, policy)
-    and any later in batch { later >= at and history[later].outcome is :passed }
+// The lemmas that show that the rules about cuts follow from those about rounds.
+import ../machines { Outage }
+import ../policy { Policy }
+import ../results { TestResult }
+import ../rounds { Job, job_of }
+import ../rules/finding_rules { is_in_outage }
+import ../rules/outage_rules
+import ../rules/round_rules {
+  are_positions_in_order, at_attempt, attempt_in, batch_of, comes_after_cut, cut_of, failures_in,
+  is_first_after_cut, is_in_good_part, part_of, round_of, tests_in,
 }
 
-pub spec fn is_first_after_cut(history: [TestResult], at: Int, policy: Policy) -> Bool {
-  opaque
+pub proof fn cuts_are_respected(history: [TestResult], outages: [Outage], policy: Policy) {
+  require every outage in outages { outage_rules.is_real(outage, history, policy) }
+  require every at in 0..history.size {
+    if outage_rules.is_bad(history, round_of(history, at, policy), policy) {
+      is_in_outage(outages, at)
+    }
+  }
 
-  history.get(at) is some(run)
-    and comes_after_cut(history, at, policy)
-    and attempt_in(history, part_of(history, job_of(run), true, policy), at) == 0
+  claim every at in 0..history.size {
+    if is_first_after_cut(history, at, policy) {
+      is_in_outage(outages, at)
+        or outage_rules.is_excused(history, round_of(history, at, policy), policy)
+    }
+  } by {
+    bad_part_fails(history, at, policy)
+  }
+
+  claim every at in 0..history.size {
+    if is_in_good_part(history, at, policy) { not is_in_outage(outages, at) }
+  } by {
+    good_part_works(history, at, policy)
+  }
 }
 
 // A cut only takes failures out of the first round, so what's left of it still mostly worked.
-pub proof fn good_part_works(history: [TestResult], at: Int, policy: Policy) {
+proof fn good_part_works(history: [TestResult], at: Int, policy: Policy) {
   require is_in_good_part(history, at, policy)
   claim outage_rules.is_working(history, at, policy)
 
@@ -58,7 +70,7 @@ pub proof fn good_part_works(history: [TestResult], at: Int, policy: Policy) {
 }
 
 // The first round after a cut is large enough for an outage, and failed everything.
-pub proof fn bad_part_fails(history: [TestResult], at: Int, policy: Policy) {
+proof fn bad_part_fails(history: [TestResult], at: Int, policy: Policy) {
   spec round = round_of(history, at, policy)
 
   require is_first_after_cut(history, at, policy)
@@ -89,12 +101,12 @@ proof fn only_failures_follow_a_cut(history: [TestResult], job: Job, policy: Pol
 }
 
 proof fn attempt_before_cut(history: [TestResult], batch: [Size], cut: Int, at: Size) {
-  require are_in_order(batch, history) and 0 <= cut <= batch.size and batch[..cut].has(at)
+  require are_positions_in_order(batch, history) and 0 <= cut <= batch.size and batch[..cut].has(at)
   claim attempt_in(history, batch[..cut], at) == attempt_in(history, batch, at)
 }
 
 proof fn one_first_attempt_per_test(history: [TestResult], batch: [Size], end: Int) {
-  require are_in_order(batch, history) and 0 <= end <= batch.size
+  require are_positions_in_order(batch, history) and 0 <= end <= batch.size
   claim batch[..end].filter(at => attempt_in(history, batch, at) == 0).size
     == tests_in(history, batch[..end])
 

@@ -1,8 +1,9 @@
 // The words in which the rules about bad machines are claimed. None of this is compiled.
-import ./machines { Outage }
-import ./policy { Policy }
-import ./results { TestResult }
-import ./rounds { Job, failures_in, is_round, round_of }
+import ../machines { Outage }
+import ../policy { Policy }
+import ../results { TestResult }
+import ../rounds { Job }
+import ./round_rules { failures_in, is_round, round_of }
 
 pub spec fn is_nearly_all(part: Int, whole: Int, policy: Policy) -> Bool {
   100 * part >= policy.outage_percent * whole
