@@ -1,15 +1,15 @@
 // Gives each test its finding, from its results that count and what it did in outages.
 part proofs/findings
 
-import ./flaky { Budget, Finding, triage }
+import ./flaky { Budget, Finding, Report, triage }
 import ./machines { Outage }
 import ./policy { Policy }
 import ./quarantine { Status }
 import ./results { InOutages, Outcome, Run, TestResult }
 import ./rules/finding_rules {
-  counted_runs, discounted_count, flipped, had, has_suspected_failure, is_fair, passed_in_outage,
-  ran,
+  counted_runs, discounted_count, flipped, had, has_suspected_failure, passed_in_outage, ran,
 }
+import ./rules/outage_rules { is_in_outage }
 import ./rules/run_rules { flipped_on, has_run }
 import ./verdicts
 
@@ -21,51 +21,16 @@ pub fn judge_all(
   known_flaky: Set<Text>,
   policy: Policy,
 ) -> List<Finding> {
-  claim every finding in result { is_fair(finding, history, outages, revision) }
+  claim finding_rules.each_test_has_one_finding(result, history)
   claim every finding in result {
-    finding.verdict is not :broken or not finding_rules.ever_passed(history, finding.test, revision)
-  }
-
-  claim every finding in result {
-    runs = counted_runs(history, outages, finding.test)
-    identical(finding.evidence, verdicts.gather(runs, revision, policy))
-      and finding.conduct == quarantine.conduct_of(runs, finding.evidence.flaky_revisions, policy)
-      and finding.discounted == discounted_count(history, outages, finding.test, revision)
-      and finding.has_discounted_pass == passed_in_outage(history, outages, finding.test, revision)
-  }
-
-  claim every finding in result {
-    runs = counted_runs(history, outages, finding.test)
-    has_suspected_failure = has_suspected_failure(history, outages, finding.test, revision)
-    finding_rules.is_broken_only_when_sure(finding, runs, revision, policy)
-      and finding_rules.is_well_advised(
-        finding,
-        runs,
-        revision,
-        has_suspected_failure,
-        quarantined.has(finding.test),
-        policy,
-      )
-  }
-
-  claim every finding in result { finding.is_known_flaky == known_flaky.has(finding.test) }
-  claim every run in history {
-    any finding in result { finding.test == run.test }
-  }
-
-  claim result.all_distinct(finding => finding.test)
-  claim every finding in result {
-    any run in history { run.test == finding.test }
+    is_judged(finding, history, outages, revision, quarantined.has(finding.test), policy)
+      and finding.is_known_flaky == known_flaky.has(finding.test)
   }
 
   var findings = List<Finding>()
   for name, record in records_by_test(history, outages, revision) {
-    invariant every finding in findings { is_fair(finding, history, outages, revision) }
-
     status = Status { is_quarantined: quarantined.has(name), is_known_flaky: known_flaky.has(name) }
-    finding = judge(name, record, revision, status, policy)
-    proof fair_to_history(finding, history, outages, revision)
-    findings.push(finding)
+    findings.push(judge(name, record, revision, status, policy))
   }
 
   findings.sort_by(finding => (Int(finding.verdict), finding.test[..]))
@@ -73,18 +38,10 @@ pub fn judge_all(
 }
 
 fn judge(name: Str, record: Record, revision: Str, status: Status, policy: Policy) -> Finding {
-  claim result.test == name and result.discounted == record.in_outages.results
-  claim result.has_discounted_pass == record.in_outages.has_pass
-  claim result.is_known_flaky == status.is_known_flaky
-  claim fits_runs(result, record.runs, revision)
-  claim finding_rules.is_broken_only_when_sure(result, record.runs, revision, policy)
-  claim finding_rules.is_well_advised(
-    result, record.runs, revision, record.in_outages.has_suspected_failure, status.is_quarantined,
-    policy,
+  claim result.test == name and result.is_known_flaky == status.is_known_flaky
+  claim follows_from(
+    result, record.runs, record.in_outages, revision, status.is_quarantined, policy,
   )
-  claim identical(result.evidence, verdicts.gather(record.runs, revision, policy))
-  claim result.conduct
-    == quarantine.conduct_of(record.runs, result.evidence.flaky_revisions, policy)
 
   Record { runs, in_outages } = record
   evidence = verdicts.gather(runs, revision, policy)
@@ -142,7 +99,7 @@ fn records_by_test(history: [TestResult], outages: [Outage], revision: Str) -> M
 // Says for each position in a history of this size whether it's in an outage.
 fn mark_outages(size: Size, outages: [Outage]) -> List<Bool> {
   claim result.size == size
-  claim every at in 0..size { result[at] == finding_rules.is_in_outage(outages, at) }
+  claim every at in 0..size { result[at] == is_in_outage(outages, at) }
 
   var is_discounted = List.filled(size, false)
   for outage in outages {

@@ -6,7 +6,7 @@ pub module
 import ./budget as budgets
 import ./cases
 import ./downtime
-import ./findings { judge_all }
+import ./findings { judge_all, report_is_true_to_history }
 import ./machines
 import ./policy as policies
 import ./proofs/cuts
@@ -14,9 +14,17 @@ import ./quarantine
 import ./rates
 import ./reruns as rerun_gains
 import ./results
-import ./rules/finding_rules
-import ./rules/outage_rules
-import ./rules/round_rules
+import ./rules/finding_rules {
+  advice_is_exact, broken_means_sure, broken_tests_never_passed, conduct_is_borne_out,
+  each_test_has_one_finding, flaky_needs_both_outcomes, held_back_tests_never_enter,
+  listed_tests_are_marked, listed_tests_never_leave, no_failure_is_dropped, outages_leave_no_trace,
+  reruns_are_undecided, verdicts_fit_the_results,
+}
+import ./rules/outage_rules {
+  all_went_down, bad_parts_are_outages, bad_rounds_are_outages, contradictions_stand,
+  down_time_is_discounted, good_parts_count, no_suspect_is_refuted, outages_are_real,
+  relapses_have_causes, vouched_rounds_count,
+}
 import ./verdicts
 import ./wording
 
@@ -89,161 +97,45 @@ pub fn triage(
   known_flaky: [Text] = [],
 ) -> Report fails UnknownRevision {
   claim fails == not history.any(run => run.revision == revision)
-  claim if succeeds {
-    every finding in result.findings {
-      finding_rules.is_fair(finding, history, result.outages, revision)
-    }
-  }
+  claim if succeeds { result.revision == revision }
 
-  // A test that passed on the revision, on any machine, isn't called broken there.
-  claim if succeeds {
-    every finding in result.findings {
-      finding.verdict is not :broken
-        or not finding_rules.ever_passed(history, finding.test, revision)
-    }
-  }
-
-  // A run in an outage leaves no trace in a test's evidence or conduct. It's only counted as
-  // discounted, and noted if it's a pass.
-  claim if succeeds {
-    every finding in result.findings {
-      runs = finding_rules.counted_runs(history, result.outages, finding.test)
-      identical(finding.evidence, verdicts.gather(runs, revision, policy))
-        and finding.conduct == quarantine.conduct_of(runs, finding.evidence.flaky_revisions, policy)
-        and finding.discounted
-          == finding_rules.discounted_count(history, result.outages, finding.test, revision)
-        and finding.has_discounted_pass
-          == finding_rules.passed_in_outage(history, result.outages, finding.test, revision)
-    }
-  }
-
-  claim if succeeds {
-    every finding in result.findings {
-      runs = finding_rules.counted_runs(history, result.outages, finding.test)
-      has_suspected_failure =
-        finding_rules.has_suspected_failure(history, result.outages, finding.test, revision)
-      finding_rules.is_broken_only_when_sure(finding, runs, revision, policy)
-        and finding_rules.is_well_advised(
-          finding,
-          runs,
-          revision,
-          has_suspected_failure,
-          quarantined.has(finding.test),
-          policy,
-        )
-    }
-  }
-
-  claim if succeeds {
-    every finding in result.findings { finding.is_known_flaky == known_flaky.has(finding.test) }
-  }
-
-  // A listed test is never advised to leave quarantine.
-  claim if succeeds {
-    every finding in result.findings {
-      finding.advice is not :leave or not known_flaky.has(finding.test)
-    }
-  }
-
-  // Listed or not, a test that may be really broken is never sent there.
-  claim if succeeds {
-    every finding in result.findings {
-      finding.advice is not :enter
-        or not finding_rules.is_held_back(history, result.outages, finding.test, revision)
-    }
-  }
-
-  claim if succeeds {
-    every run in history {
-      any finding in result.findings { finding.test == run.test }
-    }
-  }
-
-  claim if succeeds { result.findings.all_distinct(finding => finding.test) }
-  claim if succeeds {
-    every finding in result.findings {
-      any run in history { run.test == finding.test }
-    }
-  }
-
+  // These follow the rules in NOTES.md, and their names are defined in rules/. Rules 1 to 3:
+  claim if succeeds { flaky_needs_both_outcomes(result, history) }
+  claim if succeeds { outages_leave_no_trace(result, history, policy) }
   claim if succeeds { result.reruns.sum(rerun => rerun.times) <= budget }
-  claim if succeeds {
-    every rerun in result.reruns {
-      any finding in result.findings {
-        finding.test == rerun.test and finding.verdict is :undecided
-      }
-    }
-  }
 
-  // Only a round that failed nearly everything is attributed to its machine.
-  claim if succeeds {
-    every outage in result.outages { outage_rules.is_real(outage, history, policy) }
-  }
+  // Rule 4: what isn't settled is undecided.
+  claim if succeeds { each_test_has_one_finding(result.findings, history) }
+  claim if succeeds { no_failure_is_dropped(result, history) }
+  claim if succeeds { verdicts_fit_the_results(result, history) }
+  claim if succeeds { broken_means_sure(result, history, policy) }
+  claim if succeeds { broken_tests_never_passed(result, history) }
 
-  // Each large one is, unless its failures were reproduced.
-  claim if succeeds {
-    every at in 0..history.size {
-      if outage_rules.is_bad(history, round_rules.round_of(history, at, policy), policy) {
-        finding_rules.is_in_outage(result.outages, at)
-      }
-    }
-  }
+  // Rule 5: quarantine never hides a real breakage.
+  claim if succeeds { held_back_tests_never_enter(result, history) }
 
-  // Only working rounds can clear a round that one of them has contradicted. Unless they do, its
-  // failures don't stand in for those that it takes to clear another.
-  claim if succeeds {
-    every at in 0..history.size {
-      round = round_rules.round_of(history, at, policy)
-      if outage_rules.is_discredited(history, round, policy)
-          or outage_rules.lacks_backing(history, round, policy) {
-        finding_rules.is_in_outage(result.outages, at)
-      }
-    }
-  }
+  // Rules 6 to 8, on contradictions and cuts. Rule 9 is a lemma, in proofs/cuts.stet.
+  claim if succeeds { contradictions_stand(history, result.outages, policy) }
+  claim if succeeds { bad_parts_are_outages(history, result.outages, policy) }
+  claim if succeeds { good_parts_count(history, result.outages, policy) }
 
-  // The first round after a cut is an outage, unless its failures were reproduced.
-  claim if succeeds {
-    every at in 0..history.size {
-      if round_rules.is_first_after_cut(history, at, policy) {
-        finding_rules.is_in_outage(result.outages, at)
-          or outage_rules.is_excused(history, round_rules.round_of(history, at, policy), policy)
-      }
-    }
-  }
+  // Rule 10, on the list. Rule 11 compares two calls, so it's a lemma, in proofs/findings.stet.
+  claim if succeeds { listed_tests_never_leave(result.findings, known_flaky) }
 
-  // A cut never costs a job its good part.
-  claim if succeeds {
-    every at in 0..history.size {
-      if round_rules.is_in_good_part(history, at, policy) {
-        not finding_rules.is_in_outage(result.outages, at)
-      }
-    }
-  }
+  // Rules 12 and 13, on machines that are down and rounds that are suspected.
+  claim if succeeds { down_time_is_discounted(history, result.outages, policy) }
+  claim if succeeds { no_suspect_is_refuted(result.outages, policy) }
 
-  // A real breakage isn't hidden by blaming a machine that was in good standing.
-  claim if succeeds {
-    every outage in result.outages {
-      outage.blame is :not_recovered
-        or not outage_rules.is_vouched_for(history, outage.positions, policy)
-    }
-  }
-
-  // No round is left suspected when its comparison would confirm it.
-  claim if succeeds {
-    every outage in result.outages {
-      outage.blame is not :suspected or not outage_rules.has_grounds_to_confirm(outage, policy)
-    }
-  }
-
-  // A failing round never counts if it had a failure while its machine was known to be bad.
-  claim if succeeds {
-    outage_rules.down_time_is_discounted(history, result.outages, policy)
-  }
-
-  claim if succeeds { outage_rules.relapses_have_causes(result.outages, policy) }
-  claim if succeeds {
-    every machine in result.machines_to_avoid { outage_rules.went_down(machine, result.outages) }
-  }
+  // The rest say which rounds are outages, and what the advice and the reruns are.
+  claim if succeeds { outages_are_real(history, result.outages, policy) }
+  claim if succeeds { bad_rounds_are_outages(history, result.outages, policy) }
+  claim if succeeds { vouched_rounds_count(history, result.outages, policy) }
+  claim if succeeds { relapses_have_causes(result.outages, policy) }
+  claim if succeeds { all_went_down(result.machines_to_avoid, result.outages) }
+  claim if succeeds { listed_tests_are_marked(result.findings, known_flaky) }
+  claim if succeeds { conduct_is_borne_out(result, history) }
+  claim if succeeds { advice_is_exact(result, history, quarantined, policy) }
+  claim if succeeds { reruns_are_undecided(result.reruns, result.findings) }
 
   if not history.any(run => run.revision == revision) { fail UnknownRevision { revision } }
 
@@ -258,13 +150,16 @@ pub fn triage(
     policy,
   )
   reruns = plan_reruns(findings, budget, policy)
-  Report {
+  report = Report {
     revision,
     findings,
     reruns,
     outages: diagnosis.outages,
     machines_to_avoid: diagnosis.still_down,
   }
+
+  proof report_is_true_to_history(report, history, quarantined, policy)
+  report
 }
 
 // Returns none if the history doesn't mention the test.
@@ -305,9 +200,7 @@ pub fn Finding.explanation(self) -> Text { wording.explain_finding(self) }
 
 fn plan_reruns(findings: [Finding], budget: Budget, policy: Policy) -> List<Rerun> {
   claim result.sum(rerun => rerun.times) <= budget
-  claim every rerun in result {
-    any finding in findings { finding.test == rerun.test and finding.verdict is :undecided }
-  }
+  claim reruns_are_undecided(result, findings)
 
   // No number of failures settles a test that a discounted pass keeps from being broken, so it
   // could use up every budget.

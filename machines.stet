@@ -7,12 +7,11 @@
 //
 // The steps borrow their words from a court, and each has a module:
 // - rounds.stet splits the history into rounds.
-// - cases.stet opens a *case* for each. Its *standing* is what the round shows by itself. One that
+// - cases.stet opens a *case* for each. Its *standing* is what the round shows so far. One that
 //   didn't fail nearly everything is *working*, and a large one that did is a *suspect*.
 // - witnesses.stet asks other rounds, the *witnesses*, about a suspect's failed tests. What they
 //   saw of one test is a *testimony*, and those add up to their *account* of the suspect. A suspect
-//   is
-//   *contradicted* if a working round passed a test that it failed, and is then not *credible*.
+//   is *contradicted* if a working round passed a test that it failed, and is then not *credible*.
 // - rulings.stet chooses the witnesses, and makes a *ruling* from their account. The suspect is
 //   *confirmed* as its machine's fault, or *cleared*, or stays suspected.
 // - downtime.stet follows each machine as it goes down and recovers. That and a round's standing
@@ -26,7 +25,7 @@ import ./results { TestResult }
 import ./rounds { Round }
 import ./rules/outage_rules
 import ./rules/round_rules { round_of }
-import ./rulings { rule_on_rounds }
+import ./rulings { are_well_ruled, rule_on_rounds }
 
 // A round in which a machine failed nearly everything. None of its results count.
 pub data Outage {
@@ -50,37 +49,19 @@ pub data Diagnosis {
 }
 
 pub fn diagnose(history: [TestResult], policy: Policy) -> Diagnosis {
-  claim every outage in result.outages { outage_rules.is_real(outage, history, policy) }
-  claim every at in 0..history.size {
-    if outage_rules.is_bad(history, round_of(history, at, policy), policy) {
-      any outage in result.outages { outage.positions.has(at) }
-    }
-  }
-
-  claim every at in 0..history.size {
-    round = round_of(history, at, policy)
-    if outage_rules.is_discredited(history, round, policy)
-        or outage_rules.lacks_backing(history, round, policy) {
-      any outage in result.outages { outage.positions.has(at) }
-    }
-  }
-
-  claim every outage in result.outages {
-    outage.blame is :not_recovered
-      or not outage_rules.is_vouched_for(history, outage.positions, policy)
-  }
-
-  claim every outage in result.outages {
-    outage.blame is not :suspected or not outage_rules.has_grounds_to_confirm(outage, policy)
-  }
-
+  claim outage_rules.outages_are_real(history, result.outages, policy)
+  claim outage_rules.bad_rounds_are_outages(history, result.outages, policy)
+  claim outage_rules.vouched_rounds_count(history, result.outages, policy)
+  claim outage_rules.contradictions_stand(history, result.outages, policy)
+  claim outage_rules.no_suspect_is_refuted(result.outages, policy)
   claim outage_rules.down_time_is_discounted(history, result.outages, policy)
   claim outage_rules.relapses_have_causes(result.outages, policy)
-  claim every machine in result.still_down { outage_rules.went_down(machine, result.outages) }
+  claim outage_rules.all_went_down(result.still_down, result.outages)
 
   cases = rule_on_rounds(history, policy)
   (blames, still_down) = follow_machines(history, cases, policy)
   outages = outages_of(cases, blames)
+  proof rulings_are_reported(history, cases, blames, outages, policy)
   proof relapses_are_reported(history, cases, blames, outages, policy)
   proof down_time_is_reported(history, cases, blames, outages, policy)
   Diagnosis { outages, still_down }

@@ -3,22 +3,19 @@ import ../machines { Outage }
 import ../policy { Policy }
 import ../results { TestResult }
 import ../rounds { Job, job_of }
-import ../rules/finding_rules { is_in_outage }
-import ../rules/outage_rules
+import ../rules/outage_rules { is_in_outage }
 import ../rules/round_rules {
   are_positions_in_order, at_attempt, attempt_in, batch_of, comes_after_cut, cut_of, failures_in,
   is_first_after_cut, is_in_good_part, part_of, round_of, tests_in,
 }
 
 pub proof fn cuts_are_respected(history: [TestResult], outages: [Outage], policy: Policy) {
-  require every outage in outages { outage_rules.is_real(outage, history, policy) }
-  require every at in 0..history.size {
-    if outage_rules.is_bad(history, round_of(history, at, policy), policy) {
-      is_in_outage(outages, at)
-    }
-  }
+  require outage_rules.outages_are_real(history, outages, policy)
+  require outage_rules.bad_rounds_are_outages(history, outages, policy)
+  claim outage_rules.bad_parts_are_outages(history, outages, policy)
+  claim outage_rules.good_parts_count(history, outages, policy)
 
-  claim every at in 0..history.size {
+  prove every at in 0..history.size {
     if is_first_after_cut(history, at, policy) {
       is_in_outage(outages, at)
         or outage_rules.is_excused(history, round_of(history, at, policy), policy)
@@ -27,7 +24,7 @@ pub proof fn cuts_are_respected(history: [TestResult], outages: [Outage], policy
     bad_part_fails(history, at, policy)
   }
 
-  claim every at in 0..history.size {
+  prove every at in 0..history.size {
     if is_in_good_part(history, at, policy) { not is_in_outage(outages, at) }
   } by {
     good_part_works(history, at, policy)
@@ -84,7 +81,8 @@ proof fn bad_part_fails(history: [TestResult], at: Int, policy: Policy) {
   prove round == at_attempt(history, ending, 0)
 }
 
-// Results with no job are grouped by machine, revision and attempt alone, under any policy.
+// Rule 9 of NOTES.md: results with no job are grouped by machine, revision and attempt alone, under
+// any policy.
 pub proof fn unnamed_results_are_never_cut(history: [TestResult], at: Int, policy: Policy) {
   require history.get(at) is some(run) and run.job == ""
 

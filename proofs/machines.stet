@@ -23,6 +23,28 @@ spec fn are_reported_as(cases: [Case], blames: [Blame?], outages: [Outage]) -> B
     }
 }
 
+proof fn rulings_are_reported(
+  history: [TestResult],
+  cases: [Case],
+  blames: [Blame?],
+  outages: [Outage],
+  policy: Policy,
+) {
+  require are_well_ruled(cases, history, policy)
+  require are_explained(blames, cases) and are_reported_as(cases, blames, outages)
+  claim outage_rules.bad_rounds_are_outages(history, outages, policy)
+  claim outage_rules.contradictions_stand(history, outages, policy)
+
+  prove every case in cases {
+    every at in case.round.positions { round_of(history, at, policy) == case.round.positions }
+  }
+
+  prove every case in cases {
+    case.standing is not :suspected | :confirmed
+      or every at in case.round.positions { outage_rules.is_in_outage(outages, at) }
+  }
+}
+
 proof fn relapses_are_reported(
   history: [TestResult],
   cases: [Case],

@@ -1,9 +1,113 @@
-// The words in which the rules about bad machines are claimed. None of this is compiled.
+// The rules about bad machines that `triage` claims, and then the words that they use. None of this
+// is compiled.
 import ../machines { Outage }
 import ../policy { Policy }
 import ../results { TestResult }
 import ../rounds { Job }
-import ./round_rules { failures_in, is_round, round_of }
+import ./round_rules { failures_in, is_first_after_cut, is_in_good_part, is_round, round_of }
+
+// Whether only rounds that failed nearly everything are attributed to their machines.
+pub spec fn outages_are_real(history: [TestResult], outages: [Outage], policy: Policy) -> Bool {
+  every outage in outages { is_real(outage, history, policy) }
+}
+
+// Whether each large one is, unless its failures were reproduced.
+pub spec fn bad_rounds_are_outages(
+  history: [TestResult],
+  outages: [Outage],
+  policy: Policy,
+) -> Bool {
+  every at in 0..history.size {
+    if is_bad(history, round_of(history, at, policy), policy) { is_in_outage(outages, at) }
+  }
+}
+
+// Whether no real breakage is hidden by blaming a machine that was in good standing.
+pub spec fn vouched_rounds_count(history: [TestResult], outages: [Outage], policy: Policy) -> Bool {
+  every outage in outages {
+    outage.blame is :not_recovered or not is_vouched_for(history, outage.positions, policy)
+  }
+}
+
+// Whether only working rounds have cleared a round that one of them contradicted. Unless they do,
+// its failures don't stand in for those that it takes to clear another.
+pub spec fn contradictions_stand(history: [TestResult], outages: [Outage], policy: Policy) -> Bool {
+  every at in 0..history.size {
+    round = round_of(history, at, policy)
+    if is_discredited(history, round, policy) or lacks_backing(history, round, policy) {
+      is_in_outage(outages, at)
+    }
+  }
+}
+
+// Whether the first round after each cut is an outage, unless its failures were reproduced.
+pub spec fn bad_parts_are_outages(
+  history: [TestResult],
+  outages: [Outage],
+  policy: Policy,
+) -> Bool {
+  every at in 0..history.size {
+    if is_first_after_cut(history, at, policy) {
+      is_in_outage(outages, at) or is_excused(history, round_of(history, at, policy), policy)
+    }
+  }
+}
+
+// Whether no cut has cost a job its good part.
+pub spec fn good_parts_count(history: [TestResult], outages: [Outage], policy: Policy) -> Bool {
+  every at in 0..history.size {
+    if is_in_good_part(history, at, policy) { not is_in_outage(outages, at) }
+  }
+}
+
+// Whether no round is left suspected when its comparison would confirm it.
+pub spec fn no_suspect_is_refuted(outages: [Outage], policy: Policy) -> Bool {
+  every outage in outages {
+    outage.blame is not :suspected or not has_grounds_to_confirm(outage, policy)
+  }
+}
+
+// Whether each failure that came while its machine was known to be bad is in an outage that's
+// confirmed or not recovered.
+pub spec fn down_time_is_discounted(
+  history: [TestResult],
+  outages: [Outage],
+  policy: Policy,
+) -> Bool {
+  every at in 0..history.size {
+    if failed_while_down(history, outages, at, policy) {
+      any outage in outages { outage.blame is not :suspected and outage.positions.has(at) }
+    }
+  }
+}
+
+// Whether each outage that's blamed on another has one that began before it ended. That one is
+// confirmed, or else it's large and this one is small.
+pub spec fn relapses_have_causes(outages: [Outage], policy: Policy) -> Bool {
+  every outage in outages {
+    outage.blame is not :not_recovered or any cause in outages {
+      cause.machine == outage.machine
+        and began_by_end_of(cause.positions, outage.positions)
+        and (cause.blame is :confirmed
+          or outage.positions.size < policy.outage_tests <= cause.positions.size)
+    }
+  }
+}
+
+// Whether each machine that's to be avoided had an outage of its own.
+pub spec fn all_went_down(machines: [Text], outages: [Outage]) -> Bool {
+  every machine in machines { went_down(machine, outages) }
+}
+
+// Whether the result at this position in the history is attributed to a bad machine.
+pub spec fn is_in_outage(outages: [Outage], at: Int) -> Bool {
+  any outage in outages { outage.positions.has(at) }
+}
+
+// Whether the result at this position is in an outage that may yet be the revision's fault.
+pub spec fn is_in_suspected_outage(outages: [Outage], at: Int) -> Bool {
+  any outage in outages { outage.blame is :suspected and outage.positions.has(at) }
+}
 
 pub spec fn is_nearly_all(part: Int, whole: Int, policy: Policy) -> Bool {
   100 * part >= policy.outage_percent * whole
@@ -29,19 +133,6 @@ pub spec fn went_down(machine: Str, outages: [Outage]) -> Bool {
 pub spec fn began_by_end_of(round: [Size], other: [Size]) -> Bool {
   any start in round {
     any end in other { start <= end }
-  }
-}
-
-// Whether each outage that's blamed on another has one that began before it ended. That one is
-// confirmed, or else it's large and this one is small.
-pub spec fn relapses_have_causes(outages: [Outage], policy: Policy) -> Bool {
-  every outage in outages {
-    outage.blame is not :not_recovered or any cause in outages {
-      cause.machine == outage.machine
-        and began_by_end_of(cause.positions, outage.positions)
-        and (cause.blame is :confirmed
-          or outage.positions.size < policy.outage_tests <= cause.positions.size)
-    }
   }
 }
 
@@ -107,19 +198,6 @@ pub spec fn failed_while_down(
         and outage.machine == run.machine
         and is_unmended(history, run.machine, outage.positions, at, policy)
     }
-}
-
-// Whether each such failure is in an outage that's confirmed or not recovered.
-pub spec fn down_time_is_discounted(
-  history: [TestResult],
-  outages: [Outage],
-  policy: Policy,
-) -> Bool {
-  every at in 0..history.size {
-    if failed_while_down(history, outages, at, policy) {
-      any outage in outages { outage.blame is not :suspected and outage.positions.has(at) }
-    }
-  }
 }
 
 // Which other runs are asked about a failure.
