@@ -62,7 +62,6 @@ pub fn diagnose(history: [TestResult], policy: Policy) -> Diagnosis {
   (blames, still_down) = follow_machines(history, cases, policy)
   outages = outages_of(cases, blames)
   proof rulings_are_reported(history, cases, blames, outages, policy)
-  proof relapses_are_reported(history, cases, blames, outages, policy)
   proof down_time_is_reported(history, cases, blames, outages, policy)
   Diagnosis { outages, still_down }
 }

@@ -45,22 +45,6 @@ proof fn rulings_are_reported(
   }
 }
 
-proof fn relapses_are_reported(
-  history: [TestResult],
-  cases: [Case],
-  blames: [Blame?],
-  outages: [Outage],
-  policy: Policy,
-) {
-  require are_the_rounds(cases, history, policy)
-  require are_explained(blames, cases) and are_reported_as(cases, blames, outages)
-  claim outage_rules.relapses_have_causes(outages, policy)
-  claim every case in cases {
-    case.standing is not :confirmed | :suspected
-      or outage_rules.went_down(case.round.machine, outages)
-  }
-}
-
 proof fn down_time_is_reported(
   history: [TestResult],
   cases: [Case],

@@ -168,6 +168,8 @@ proof fn working_accounts(
 
   witnesses.working_witnesses(history, cases, is_witness, round, :any_run, policy)
   witnesses.working_witnesses(history, cases, is_witness, round, :failure, policy)
+
+  // They're among the witnesses that may be asked, and none is discredited.
   witnesses.any_witnesses(history, cases, is_witness, round, policy)
   witnesses.credible_witnesses(history, cases, is_witness, round, policy)
 }

@@ -163,7 +163,7 @@ pub proof fn told_is_witnessed(
   claim is_account_of(account, case, history, cases, is_witness)
 
   counts_agree(testimonies, history, cases, is_witness, case.round.positions)
-  counts_agree(testimonies, history, cases, is_witness, case.new_failures)
+  counts_agree(testimonies, history, cases, is_witness, case.new_failures)  // And for the new ones.
 }
 
 proof fn counts_agree(
