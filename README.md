@@ -206,3 +206,41 @@ Each of these is only tested:
 - That generated policies and budgets cause no panic. Indexes and sums that the compiler can't show to be safe are checked at run time.
 - Accuracy, on a simulated CI (tests/season.tests). It found all 92 outages and blamed no other machine, called 98% of the breakages broken after one round of reruns, and was wrong in 1.4% of its broken verdicts. The test fails below 90% or above 2%.
 - Speed. test/large.stet triages a million results, with job names and without, and with every test listed. Each takes a second or two, or up to four if nearly every result is in an outage, though the script doesn't fail if it's slower.
+
+## Working on the package
+Check a change with `stet prove --thorough`, and then `stet test --thorough --scripts`.
+
+- flaky.stet has `triage`, which is the place to start. It finds the outages (machines.stet, which introduces its own steps), judges each test (findings.stet), and plans the reruns (reruns.stet and budget.stet).
+- rules/ defines the names that the claims use. proofs/ has the lemmas and the proofs' own terms, in a file for each module, and one for cuts. Neither is compiled.
+- tests/ has a file of examples for each topic. Generated tests of outages go in generated_outages.tests, the plain models in plain_*.tests, and shared helpers in helpers.tests. limits.tests shows limits that belong to no one topic.
+
+This table says where each rule in NOTES.md is checked. The claims are those of `triage`, unless they're marked as lemmas, and the tests are files in tests/. For rules 14 and up, a claim covers only the part that the exact account gives.
+
+| Rule | Claims | Tests |
+|-|-|-|
+| 1 | `flaky_needs_both_outcomes` | verdicts |
+| 2 | `outages_leave_no_trace` | outages, generated_outages |
+| 3 | The one on the sum of the reruns | reruns |
+| 4 | `each_test_has_one_finding`, `no_failure_is_dropped`, `verdicts_fit_the_results`, `broken_means_sure`, `broken_tests_never_passed` | verdicts, discounted_passes, plain_findings |
+| 5 | `held_back_tests_never_enter` | quarantine, known_flaky |
+| 6 | `contradictions_stand` | contradictions |
+| 7 | `bad_parts_are_outages` | cuts |
+| 8 | `good_parts_count` | cuts |
+| 9 | `outages_are_real`, and the lemma `unnamed_results_are_never_cut`. The summary is only tested | cuts, jobs, wording |
+| 10 | `listed_tests_never_leave` | known_flaky |
+| 11 | The lemma `list_only_changes_its_advice`. The reruns are only tested | known_flaky |
+| 12 | `down_time_is_discounted` | recovery |
+| 13 | `no_suspect_is_refuted`. The comparison's counts are only tested | rulings, plain_machines |
+| 14 | `each_test_has_one_finding`, `listed_tests_are_marked` | jobs, known_flaky, quarantine |
+| 15 | None | outages, plain_findings, plain_machines |
+| 16 | None | verdicts, plain_findings |
+| 17 | `outages_are_real`, `bad_parts_are_outages` | cuts |
+| 18 | `outages_are_real`, `bad_rounds_are_outages` | jobs, plain_machines |
+| 19 | `bad_rounds_are_outages`, `vouched_rounds_count` | rulings, plain_machines |
+| 20 | None | rulings, generated_outages, plain_machines |
+| 21 | `contradictions_stand` | contradictions, plain_machines |
+| 22 | `down_time_is_discounted`, `relapses_have_causes`, `all_went_down` | recovery, plain_machines |
+| 23 | `conduct_is_borne_out`, `advice_is_exact` | quarantine, known_flaky, plain_findings |
+| 24 | `outages_leave_no_trace` | discounted_passes, plain_findings |
+| 25 | None | wording |
+| 26 | None | known_flaky |

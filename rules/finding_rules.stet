@@ -56,8 +56,7 @@ pub spec fn verdicts_fit_the_results(report: Report, history: [TestResult]) -> B
   }
 }
 
-// Whether a test that has only failed is undecided until the policy is sure, and broken from then
-// on.
+// Whether a test that has only failed is called broken just when the policy is sure.
 pub spec fn broken_means_sure(report: Report, history: [TestResult], policy: Policy) -> Bool {
   every finding in report.findings {
     runs = counted_runs(history, report.outages, finding.test)

@@ -1,5 +1,5 @@
-// Compares the outages with a slow, plain reading of NOTES.md, which shares no code with the
-// package.
+// Compares the outages with a slow, plain reading of README.md and NOTES.md, which shares no code
+// with the package.
 import flaky { Blame, Comparison, Outage, Policy, TestResult }
 import ./worlds { crowded_worlds, worlds }
 
