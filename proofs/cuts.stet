@@ -32,7 +32,7 @@ pub proof fn cuts_are_respected(history: [TestResult], outages: [Outage], policy
 }
 
 // A cut only takes failures out of the first round, so what's left of it still mostly worked.
-proof fn good_part_works(history: [TestResult], at: Int, policy: Policy) {
+pub proof fn good_part_works(history: [TestResult], at: Int, policy: Policy) {
   require is_in_good_part(history, at, policy)
   claim outage_rules.is_working(history, at, policy)
 
@@ -67,7 +67,7 @@ proof fn good_part_works(history: [TestResult], at: Int, policy: Policy) {
 }
 
 // The first round after a cut is large enough for an outage, and failed everything.
-proof fn bad_part_fails(history: [TestResult], at: Int, policy: Policy) {
+pub proof fn bad_part_fails(history: [TestResult], at: Int, policy: Policy) {
   spec round = round_of(history, at, policy)
 
   require is_first_after_cut(history, at, policy)
