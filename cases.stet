@@ -3,7 +3,7 @@ part proofs/cases
 
 import ./policy { Policy, is_nearly_all }
 import ./results { TestResult }
-import ./rounds as attempts { Round }
+import ./rounds { Round, split }
 import ./rules/outage_rules
 
 // What a round shows, leaving aside its machine's earlier rounds.
@@ -37,7 +37,7 @@ pub fn open_cases(history: [TestResult], policy: Policy) -> List<Case> {
   claim are_the_rounds(result, history, policy)
   claim every case in result { case.is_newly_opened() }
 
-  rounds = attempts.split(history, policy)
+  rounds = split(history, policy)
   is_new = mark_new_failures(history, mark_working(history.size, rounds, policy), policy)
   rounds.map(round => Case {
     round,

@@ -231,7 +231,7 @@ pub proof fn working_witnesses(
   prove every case in cases { case.holds_its_results(history, policy) }
 }
 
-// Whoever is asked, a failing machine isn't heard about itself.
+// Whoever is asked, a failing machine isn't asked about itself.
 pub proof fn any_witnesses(
   history: [TestResult],
   cases: [Case],

@@ -240,7 +240,7 @@ pub spec fn is_well_compared(history: [TestResult], round: [Size], policy: Polic
 }
 
 // Whether a round's failures were reproduced. Working rounds decide that if they can. Otherwise
-// this only says the least that it takes, since some failing rounds may not be heard.
+// this only says the least that it takes, since some failing rounds may not be asked.
 pub spec fn is_reproduced(history: [TestResult], round: [Size], policy: Policy) -> Bool {
   if is_well_compared(history, round, policy) {
     compared = count_seen(history, round, :any_run, :working_rounds, policy)

@@ -62,7 +62,7 @@ test "a contradicted round doesn't stop other failing rounds from clearing one" 
   expect blames(report) == ["a suspected"]
 }
 
-// The retries on m aren't heard until it has been cleared. By themselves they would clear b.
+// The retries on m aren't asked until it has been cleared. By themselves they would clear b.
 test "a contradicted round's passes still stand in the way of clearing another" {
   jobs: List<Text> = ["m w FFFFFF", "n w FFF", "b x FFFFFFFFFF", "m x -FFF"]
   expect blames(report_of(jobs)) == []

@@ -126,7 +126,7 @@ test "the second machine is then down, and clears no round on another revision" 
   expect blames(report)[4..] == ["d suspected", "a not_recovered"]
 }
 
-// Machine m is suspected on w, so its retries on x are only heard once it has been cleared.
+// Machine m is suspected on w, so its retries on x are only asked once it has been cleared.
 test "a round that's confirmed by a cleared machine's retries doesn't clear another" {
   jobs: List<Text> = [
     "m w FFFFFF",
